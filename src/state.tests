@@ -1,0 +1,24 @@
+// These tests break each rule in `State.rules` on purpose. The handlers never do, so nothing else
+// would notice if a rule were weakened.
+
+const direct = Route { origin: "CNSHA", destination: "NLRTM" }
+
+fn sample_state() -> State {
+  var state = State {}
+  state.routes.insert("direct", direct)
+  state
+}
+
+// Returns whether the rules let `user_id` make this edit to the sample.
+fn is_allowed(user_id: Str, make_edit: fn(edit State)) -> Bool {
+  before = sample_state()
+  var after = copy before, tx = saved_state.fake_tx(user_id, Moment.epoch())
+  make_edit(edit after)
+  saved_state.run_rules(before, after, edit tx)
+  tx.broken_rule is none
+}
+
+test "a route never changes" {
+  expect is_allowed("sam", state => state.routes.insert("other", direct))
+  expect not is_allowed("sam", state => state.routes.put("direct", Route { ..direct, via: ["X"] }))
+}
