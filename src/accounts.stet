@@ -1,14 +1,25 @@
-// Logging in and out.
-import server/http { Anyone, NoLimit, Request, Response, SignedIn }
+// Logging in, and the accounts that an admin hands out. Nobody can join by themselves.
+import error
+import json { Json }
+import server/account
+import server/http { Anyone, Created, NoLimit, Reply, Request, Response, SignedIn, Staff }
 import server/members
 import server/verbs { Verbs }
-import ./state { database }
+import ./paging { Page, Paging }
+import ./routes { Code }
+import ./state { database, Party }
 
 pub fn add_routes(edit router: http.Router<Text>) {
   router.write("POST /logout", log_out)
+  router.read("GET /accounts", list)
+  router.write("DELETE /accounts/:id", remove)
 
   // These hash a password, so they get a longer time limit.
-  router.with(members.slow, group => { group.write("POST /login", log_in) })
+  router.with(members.slow, group => {
+    group.write("POST /login", log_in)
+    group.write("POST /password", change_password)
+    group.write("POST /accounts", create)
+  })
 }
 
 // server/members limits the attempts itself.
@@ -18,4 +29,74 @@ fn log_in(_: Anyone<NoLimit>, request: Request) -> Response {
 
 fn log_out(caller: SignedIn<Text>, request: Request) -> Response {
   members.log_out(request, caller, database)
+}
+
+data PasswordChange is Json { old_password: account.Password, new_password: account.Password }
+
+fn change_password(caller: SignedIn<Text>, request: Request, form: PasswordChange) -> Response {
+  members.new_password(
+    request,
+    caller,
+    form.old_password,
+    form.new_password,
+    database,
+    (_, member) => { member.to_response() },
+  )
+}
+
+type Role = sales | carrier | customer
+
+data NewAccount is Json { name: Text, password: Text, role: Role, company: Code? }
+
+fn NewAccount.party(self) -> Party {
+  match (@role, @company) {
+    (:sales, none) => :sales
+    (:carrier, some(company)) => :carrier(company)
+    (:customer, some(company)) => :customer(company)
+    else => fail error.bad_request(
+      "A carrier or a customer has a company, and sales staff don't.",
+      code: "bad_company",
+    )
+  }
+}
+
+data AccountReply is Json { id: Text, name: Text, role: Text, company: Text? }
+
+fn account_reply(id: Str, name: Str, party: Party) -> AccountReply {
+  match party {
+    :admin => AccountReply { id, name, role: "admin", company: none }
+    :sales => AccountReply { id, name, role: "sales", company: none }
+    :carrier(company) => AccountReply { id, name, role: "carrier", company }
+    :customer(company) => AccountReply { id, name, role: "customer", company }
+  }
+}
+
+fn create(caller: Staff<Text>, request: Request, new: NewAccount) -> Response {
+  party = new.party()
+  password = members.hash_password(new.password, database)
+  database.write(request, caller, (state, tx) => {
+    member = members.add_account(edit tx, new.name, password, database)
+    state.parties.insert(member.id, party)
+    Created(account_reply(member.id, member.name, party)).respond()
+  })
+}
+
+fn list(_: Staff<Text>, paging: Paging) -> Page<AccountReply> {
+  (state, everyone) = (database.state(), database.members())
+  page = state.parties.all().page(paging.from, paging.limit, (id, party) => {
+    member = try everyone.get(id)  // It's gone if it was removed between those two reads.
+    account_reply(id, member.name, party)
+  })
+
+  Page { items: page.items, next: page.next }
+}
+
+// Shipments and milestones belong to a company, so they outlast its accounts.
+fn remove(caller: Staff<Text>, request: Request, id: Str) -> Response {
+  database.write(request, caller, (state, tx) => {
+    if not state.parties.has(id) { fail error.not_found() }
+    members.remove_account(edit tx, id, members.as_staff(caller), database)
+    state.parties.remove(id)
+    http.empty(204)
+  })
 }

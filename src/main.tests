@@ -1,4 +1,5 @@
 // These tests run the real server on a simulated network, disk and clock.
+import json
 import server/scenarios { TestClient, anonymous, as_user, kill, start }
 
 with scenarios
@@ -10,6 +11,13 @@ fn with_server(scene: fn()) {
 fn log_in(name: Str) -> TestClient {
   as_user(name)
     .with_login(anonymous().post("/login", "name={name}&password={name}+password", :form))
+}
+
+// Has the admin make an account, and logs in to it.
+fn new_account(name: Str, role: Str, company: Str? = none) -> TestClient {
+  body = json.object().put("name", name).put("password", "{name} password").put("role", role)
+  expect log_in("admin").post("/accounts", body.put("company", company).finish()).status() == 201
+  log_in(name)
 }
 
 const direct = `{"code":"direct","origin":"CNSHA","destination":"NLRTM"}`
@@ -32,5 +40,47 @@ test "a route joins two places, each with one spelling" {
     expect admin.post("/routes", direct.replace("NLRTM", "CNSHA")).text_at("error") == "same_place"
     expect admin.post("/routes", direct.replace("NLRTM", "nlrtm")).status() == 400
     expect admin.post("/routes", direct.replace("direct", "a/b")).status() == 400
+  })
+}
+
+test "only staff see and plan routes, and only an admin makes accounts" {
+  with_server(() => {
+    sam = new_account("sam", "sales")
+    expect sam.post("/routes", direct).status() == 201
+    expect sam.get("/routes").text_at("items.0.code") == "direct"
+    expect sam.post("/accounts", `{"name":"x","password":"x password","role":"sales"}`).status()
+      == 403
+
+    for outsider in [
+      new_account("ann", "customer", "acme"),
+      new_account("cal", "carrier", "blue"),
+    ] {
+      expect outsider.post("/routes", direct).status() == 403
+      expect outsider.get("/routes").status() == 403
+      expect outsider.get("/accounts").status() == 403
+    }
+  })
+}
+
+test "an account has a company unless it's for sales staff" {
+  with_server(() => {
+    for rest in [`"role":"customer"}`, `"role":"carrier"}`, `"role":"sales","company":"acme"}`] {
+      reply = log_in("admin").post("/accounts", `{"name":"x","password":"x password",` + rest)
+      expect reply.text_at("error") == "bad_company"
+    }
+  })
+}
+
+test "a new password or a removal ends an account's sessions" {
+  with_server(() => {
+    (admin, sam) = (log_in("admin"), new_account("sam", "sales"))
+    change = `{"old_password":"sam password","new_password":"a better password"}`
+    renewed = as_user("sam").with_login(sam.post("/password", change))
+    expect sam.get("/routes").status() == 401 and renewed.get("/routes").status() == 200
+
+    id = admin.get("/accounts").text_at("items.0.id")
+    expect admin.delete("/accounts/{id}").status() == 204
+    expect renewed.get("/routes").status() == 401
+    expect admin.get("/accounts").int_at("items.size") == 0
   })
 }

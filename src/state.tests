@@ -5,6 +5,8 @@ const direct = Route { origin: "CNSHA", destination: "NLRTM" }
 
 fn sample_state() -> State {
   var state = State {}
+  state.parties.insert("sam", :sales)
+  state.parties.insert("ann", :customer("acme"))
   state.routes.insert("direct", direct)
   state
 }
@@ -12,7 +14,8 @@ fn sample_state() -> State {
 // Returns whether the rules let `user_id` make this edit to the sample.
 fn is_allowed(user_id: Str, make_edit: fn(edit State)) -> Bool {
   before = sample_state()
-  var after = copy before, tx = saved_state.fake_tx(user_id, Moment.epoch())
+  role = if user_id == "admin" { admin_role } else { 0 }
+  var after = copy before, tx = saved_state.fake_tx(user_id, Moment.epoch(), role)
   make_edit(edit after)
   saved_state.run_rules(before, after, edit tx)
   tx.broken_rule is none
@@ -21,4 +24,15 @@ fn is_allowed(user_id: Str, make_edit: fn(edit State)) -> Bool {
 test "a route never changes" {
   expect is_allowed("sam", state => state.routes.insert("other", direct))
   expect not is_allowed("sam", state => state.routes.put("direct", Route { ..direct, via: ["X"] }))
+}
+
+test "only staff plan routes" {
+  user = each("ann", "stranger", "")
+  expect not is_allowed(user, state => state.routes.insert("other", direct))
+}
+
+test "only an admin manages accounts" {
+  expect is_allowed("admin", state => state.parties.put("ann", :sales))
+  user = each("ann", "sam", "")
+  expect not is_allowed(user, state => state.parties.put("ann", :sales))
 }
