@@ -1,0 +1,109 @@
+// What the carriers have reported about one shipment.
+import json { Json }
+import server/store
+import ./routes { Code, Place }
+
+// Milestones at the same moment are taken to have happened in this order.
+pub type Kind = discharged | transferred | loaded | sailed | delivered
+pub Kind is Json
+
+pub data Milestone {
+  id: Text,
+  carrier: Code,
+  kind: Kind,
+  place: Place,
+  at: Moment,
+  estimated: Bool,
+}
+
+pub type Journey {
+  pub readonly origin: Place,
+  pub readonly destination: Place,
+  pub readonly actuals: List<Milestone> = [],
+  pub readonly estimates: List<Milestone> = [],
+}
+  claim every actual in @actuals { not actual.estimated }
+  // A journey ends with its delivery, so that a transit time can't be negative or cut short.
+  // allow(slow-guard): the inner loop only runs for a delivery, and a carrier has few milestones.
+  claim every delivery in @actuals {
+    if delivery.kind is :delivered {
+      delivery.place == @destination and every actual in @actuals { actual.at <= delivery.at }
+    }
+  }
+
+pub Journey is store.Row
+pub Journey is Equal
+
+pub fn Journey.new(origin: Place, destination: Place) -> Journey { Journey { origin, destination } }
+
+// How many actual milestones one carrier may have on a shipment, and how many estimates.
+const max_per_carrier = 100
+
+// The start of 2000. Anything older is an unset clock or a slip, and would ruin a route's curve.
+const earliest = Moment.from_seconds(946_684_800)
+
+pub type Refusal =
+  | too_old
+  | in_future
+  | not_destination
+  | after_delivery
+  | before_other_milestones
+  | too_many
+
+pub fn Milestone.is_same_event(self, other: Milestone) -> Bool {
+  @kind == other.kind and @place == other.place
+}
+
+// Returns the milestone that says just what this one does, if its carrier has already sent it.
+pub fn Journey.repeat_of(self, new: Milestone) -> Milestone? {
+  known = if new.estimated { @estimates } else { @actuals }
+  known.first_where(other => other == Milestone { ..new, id: other.id })
+}
+
+// Milestones may come in any order. A carrier's estimate replaces its last one for the same event.
+pub fn Journey.record(edit self, new: Milestone, now: Moment) {
+  claim if new.estimated or fails { @actuals == old @actuals }
+  claim if succeeds and not new.estimated { @actuals == old @actuals + [new] and new.at <= now }
+
+  if new.at < earliest { fail Refusal.too_old }
+  if new.kind is :delivered and new.place != @destination { fail Refusal.not_destination }
+  if new.estimated { @record_estimate(new) } else { @record_actual(new, now) }
+}
+
+fn Journey.record_estimate(edit self, new: Milestone) {
+  var kept =
+    @estimates.filter(other => other.carrier != new.carrier or not other.is_same_event(new))
+  check_room(kept, new.carrier)
+  kept.push(new)
+  @estimates = kept
+}
+
+fn Journey.record_actual(edit self, new: Milestone, now: Moment) {
+  proved require not new.estimated and (new.kind is not :delivered or new.place == @destination)
+
+  if new.at > now { fail Refusal.in_future }
+  if @actuals.any(other => other.kind is :delivered and other.at < new.at) {
+    fail Refusal.after_delivery
+  }
+
+  if new.kind is :delivered and @actuals.any(other => other.at > new.at) {
+    fail Refusal.before_other_milestones
+  }
+
+  check_room(@actuals, new.carrier)
+  @actuals.push(new)
+}
+
+fn check_room(milestones: [Milestone], carrier: Str) {
+  if milestones.count(other => other.carrier == carrier) >= max_per_carrier {
+    fail Refusal.too_many
+  }
+}
+
+pub fn Journey.milestones(self) -> List<Milestone> { @actuals + @estimates }
+
+// Takes back a milestone that was sent by mistake.
+pub fn Journey.withdraw(edit self, id: Str) {
+  @actuals.retain(milestone => milestone.id != id)
+  @estimates.retain(milestone => milestone.id != id)
+}

@@ -1,0 +1,22 @@
+// Journeys for tests, from the shipper's DOOR to the customer's SHOP.
+import ./journey { Journey, Kind, Milestone }
+import ./routes { Place }
+
+// This many days into 2027.
+pub fn day(number: Int) -> Moment { Moment.from_seconds(1_798_761_600) + number * 24h }
+
+pub fn actual(kind: Kind, place: Place, on_day: Int) -> Milestone {
+  id = "{kind} {place} {on_day}"
+  Milestone { id, carrier: "blue", kind, place, at: day(on_day), estimated: false }
+}
+
+pub fn estimate(kind: Kind, place: Place, on_day: Int) -> Milestone {
+  milestone = actual(kind, place, on_day)
+  Milestone { ..milestone, id: "{milestone.id}?", estimated: true }
+}
+
+pub fn journey_of(milestones: [Milestone]) -> Journey {
+  var journey = Journey("DOOR", "SHOP")
+  for milestone in milestones { journey.record(milestone, now: day(100)) }
+  journey
+}
