@@ -1,8 +1,11 @@
-// Who may do what. Handlers don't test the caller themselves.
+// Who may do what. Handlers look inside shipments only through these functions, and don't test the
+// caller themselves.
 import error
 import server/http
+import server/private_rows { Private }
 import server/saved_state { Tx }
-import ./state { Party, State }
+import ./paging { Page, Paging }
+import ./state { Party, Shipment, State }
 
 // Who is asking. The field is private, so that handlers can't test a role themselves.
 pub check Viewer { party: Party }
@@ -27,4 +30,52 @@ table may(party: Party, action: Action) -> Bool {
 
 pub fn Viewer.permit(self, action: Action) {
   if not may(@party, action) { fail error.forbidden(code: "not_allowed") }
+}
+
+// A shipment as one viewer sees it. A carrier isn't told who the customer is.
+pub data Seen { reference: Text, customer: Text?, shipment: Shipment }
+
+// Returns none if the viewer may not see this shipment.
+pub fn read_shipment(viewer: Viewer, reference: Str, stored: Private<Shipment>) -> Seen? {
+  claim if viewer.party is :customer(company) { (result is not none) == (stored.owner == company) }
+  claim if viewer.party is :carrier(company) and result is some(seen) {
+    seen.shipment.carriers.has(company) and seen.customer is none
+  }
+
+  shipment = stored.read(private_rows.read_as(stored.owner)) else panic("that's its owner")
+  match viewer.party {
+    :admin | :sales => Seen { reference, customer: stored.owner, shipment }
+    :customer(company) if company == stored.owner => Seen {
+      reference,
+      customer: stored.owner,
+      shipment,
+    }
+    :carrier(company) if shipment.carriers.has(company) => Seen {
+      reference,
+      customer: none,
+      shipment,
+    }
+    :customer(_) | :carrier(_) => none
+  }
+}
+
+// Someone else's shipment gets 404, as if it didn't exist.
+pub fn shipment(state: State, viewer: Viewer, reference: Str) -> Seen {
+  error.found(read_shipment(viewer, reference, error.found(state.shipments.get(reference))))
+}
+
+pub fn shipments(state: State, viewer: Viewer, paging: Paging) -> Page<Seen> {
+  Paging { from, limit } = paging
+  page = match viewer.party {
+    :admin | :sales =>
+      state.shipments.all().page(from, limit, (key, row) => read_shipment(viewer, key, row))
+    :customer(company) => state.shipments
+      .all_with_key(it => it.customer, company)
+      .page(from, limit, (key, row) => read_shipment(viewer, key, row))
+    :carrier(company) => state.shipments
+      .all_with_key(it => it.carrier, company)
+      .page(from, limit, (key, row) => read_shipment(viewer, key, row))
+  }
+
+  Page { items: page.items, next: page.next }
 }

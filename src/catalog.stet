@@ -11,6 +11,7 @@ import ./state { database }
 pub fn add_routes(edit router: http.Router<Text>) {
   router.write("POST /routes", create)
   router.read("GET /routes", list)
+  router.write("DELETE /routes/:code", remove)
 }
 
 data NamedRoute is Json { code: Code, origin: Place, via: Stops = [], destination: Place }
@@ -37,5 +38,18 @@ fn list(caller: SignedIn<Text>, request: Request, paging: Paging) -> Page<NamedR
     })
 
     Page { items: page.items, next: page.next }
+  })
+}
+
+fn remove(caller: SignedIn<Text>, request: Request, code: Str) -> Response {
+  database.write(request, caller, (state, tx) => {
+    access.writer_for(state, tx).permit(:plan)
+    if not state.routes.has(code) { fail error.not_found() }
+    if state.shipments.count_by(it => it.route, code) > 0 {
+      fail error.conflict("Shipments are booked on that route.", code: "in_use")
+    }
+
+    state.routes.remove(code)
+    http.empty(204)
   })
 }

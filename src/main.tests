@@ -1,6 +1,6 @@
 // These tests run the real server on a simulated network, disk and clock.
 import json
-import server/scenarios { TestClient, anonymous, as_user, kill, start }
+import server/scenarios { Reply, TestClient, anonymous, as_user, kill, start }
 
 with scenarios
 
@@ -82,5 +82,71 @@ test "a new password or a removal ends an account's sessions" {
     expect admin.delete("/accounts/{id}").status() == 204
     expect renewed.get("/routes").status() == 401
     expect admin.get("/accounts").int_at("items.size") == 0
+  })
+}
+
+fn book(staff: TestClient, reference: Str, customer: Str = "acme", route: Str = "direct") -> Reply {
+  booking = json.object().put("reference", reference).put("customer", customer).put("route", route)
+  staff.post("/shipments", booking.put("carriers", ["blue", "green"]).finish())
+}
+
+// Returns a member of sales, who has booked S1 for acme on the direct route, with blue and green.
+fn open_office() -> TestClient {
+  sam = new_account("sam", "sales")
+  expect sam.post("/routes", direct).status() == 201
+  expect book(sam, "S1").status() == 201
+  sam
+}
+
+test "a booking needs a new reference and a known route, which then stays" {
+  with_server(() => {
+    sam = open_office()
+    expect book(sam, "S1", "other").text_at("error") == "taken"
+    expect book(sam, "S2", route: "nowhere").text_at("error") == "unknown_route"
+    expect sam.delete("/routes/direct").text_at("error") == "in_use"
+
+    expect sam.post("/routes", direct.replace("direct", "north").replace("NLRTM", "DEHAM")).status()
+      == 201
+    expect sam.patch("/shipments/S1", `{"route":"north"}`).text_at("destination") == "DEHAM"
+    expect sam.delete("/routes/direct").status() == 204
+  })
+}
+
+test "a shipment is seen by its customer and its carriers, until it's amended" {
+  with_server(() => {
+    sam = open_office()
+    insiders = [new_account("ann", "customer", "acme"), new_account("cal", "carrier", "blue")]
+
+    // A customer and a carrier are different companies, even if they have the same code.
+    outsiders = [new_account("bo", "customer", "blue"), new_account("di", "carrier", "acme")]
+    expect insiders[0].get("/shipments/S1").text_at("customer") == "acme"
+    expect not insiders[1].get("/shipments/S1").contains("acme")
+    expect insiders.all(client => sees_only_s1(client) and book(client, "S2").status() == 403)
+    expect outsiders.all(client => sees_nothing(client))
+
+    amendment = `{"customer":"blue","carriers":["acme","acme"]}`
+    expect insiders.all(client => client.patch("/shipments/S1", amendment).status() == 403)
+    expect sam.patch("/shipments/S1", amendment).status() == 200
+    expect insiders.all(client => sees_nothing(client))
+    expect outsiders.all(client => sees_only_s1(client))
+  })
+}
+
+fn sees_only_s1(client: TestClient) -> Bool {
+  client.get("/shipments/S1").status() == 200 and client.get("/shipments").int_at("items.size") == 1
+}
+
+fn sees_nothing(client: TestClient) -> Bool {
+  client.get("/shipments/S1").status() == 404 and client.get("/shipments").int_at("items.size") == 0
+}
+
+test "shipments are listed in pages" {
+  with_server(() => {
+    sam = open_office()
+    for reference in ["S2", "S3"] { _ = book(sam, reference) }
+    first = sam.get("/shipments?limit=2")
+    second = sam.get("/shipments?limit=2&from={first.text_at("next")}")
+    expect first.int_at("items.size") == 2 and second.text_at("items.0.reference") == "S3"
+    expect second.json_at("next") == "null"
   })
 }

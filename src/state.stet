@@ -1,6 +1,8 @@
 // The stored data, and the rules that every change to it has to pass.
+import server/private_rows { Private }
 import server/saved_state { Tx }
 import server/store
+import ./journey { Journey }
 import ./routes { Code, Route }
 
 // Who an account acts for. A carrier or a customer is a company, which may have many accounts.
@@ -9,9 +11,33 @@ pub type Party = admin | sales | carrier(Code) | customer(Code)
 // The role that server/members gives to the admins who are named in the environment.
 pub const admin_role = 1
 
+pub type Carriers = List<Code> where 1 <= it.size <= 20, "must have 1 to 20 carriers"
+
+// `carriers` are the companies that may report on it. Its customer is the owner of its row.
+pub data Shipment { route: Code, carriers: Carriers, journey: Journey }
+
+pub data ShipmentIndexes {
+  customer: store.Index<Text>,
+  carrier: store.Index<Text>,
+  route: store.Index<Text>,
+}
+
+pub ShipmentIndexes is store.Indexes<Text, Private<Shipment>> {
+  fn add_keys(edit self, _reference: Text, stored: Private<Shipment>) {
+    shipment = stored.read_for_index(@route)
+    @customer.add(stored.owner)
+    @route.add(shipment.route)
+    for carrier in shipment.carriers { @carrier.add(carrier) }
+  }
+}
+
 pub type State {
   pub parties: store.Table<Text, Party> = store.Table(),  // by member id
   pub routes: store.Table<Text, Route> = store.Table(),   // by code
+
+  // By reference. Only access.stet can look inside a row.
+  pub shipments: store.Table<Text, Private<Shipment>, store.InMemory, ShipmentIndexes> =
+    store.Table(),
 }
 
 pub State is store.Tables
@@ -22,11 +48,23 @@ pub fn State.party_of(self, member_id: Str, role: Int) -> Party? {
   if role >= admin_role { :admin } else { @parties.get(member_id) }
 }
 
+// Replaces a shipment that's already booked. It stays with its customer unless another is given.
+pub fn State.save_shipment(
+  edit self,
+  reference: Str,
+  take shipment: Shipment,
+  customer: Str? = none,
+) {
+  stored = @shipments.get(reference) else panic("the shipment was read in this change")
+  @shipments.put(reference, Private(customer else stored.owner, shipment))
+}
+
 pub State is saved_state.Stored {
   keeps_members = true
 
   fn rules(before: State, after: State, edit tx: Tx) {
-    State { parties, routes } = after  // A new table won't compile until it's listed here.
+    // A new table won't compile until it's listed here.
+    State { parties, routes, shipments } = after
 
     author = before.party_of(tx.user_id, tx.role)
 
@@ -38,7 +76,17 @@ pub State is saved_state.Stored {
       routes.all_changes(before.routes, (_, _, _) => author is some(:admin | :sales))
     tx.guard_rule("only staff plan routes", staff_plan_routes)
 
-    routes_are_fixed = routes.all_old_rows(before.routes, _ => false)
-    tx.guard_rule("a route never changes", routes_are_fixed)
+    used_routes_are_fixed = routes.all_changes(before.routes, (code, _, _) => {
+      before.shipments.count_by(it => it.route, code) == 0
+    })
+
+    tx.guard_rule("a route that has shipments never changes", used_routes_are_fixed)
+
+    shipments_stay = shipments.all_changes(before.shipments, (_, _, row) => row is not none)
+    tx.guard_rule("a shipment is never removed", shipments_stay)
+
+    staff_book =
+      shipments.all_changes(before.shipments, (_, _, _) => author is some(:admin | :sales))
+    tx.guard_rule("only staff book shipments", staff_book)
   }
 }

@@ -1,13 +1,16 @@
 // These tests break each rule in `State.rules` on purpose. The handlers never do, so nothing else
 // would notice if a rule were weakened.
 
-const direct = Route { origin: "CNSHA", destination: "NLRTM" }
+const direct = Route { origin: "DOOR", destination: "SHOP" }
+
+const booked = Shipment { route: "direct", carriers: ["blue"], journey: Journey("DOOR", "SHOP") }
 
 fn sample_state() -> State {
   var state = State {}
   state.parties.insert("sam", :sales)
   state.parties.insert("ann", :customer("acme"))
   state.routes.insert("direct", direct)
+  state.shipments.insert("S1", Private("acme", booked))
   state
 }
 
@@ -21,7 +24,8 @@ fn is_allowed(user_id: Str, make_edit: fn(edit State)) -> Bool {
   tx.broken_rule is none
 }
 
-test "a route never changes" {
+test "a route that has shipments never changes" {
+  expect not is_allowed("sam", state => state.routes.remove("direct"))
   expect is_allowed("sam", state => state.routes.insert("other", direct))
   expect not is_allowed("sam", state => state.routes.put("direct", Route { ..direct, via: ["X"] }))
 }
@@ -35,4 +39,10 @@ test "only an admin manages accounts" {
   expect is_allowed("admin", state => state.parties.put("ann", :sales))
   user = each("ann", "sam", "")
   expect not is_allowed(user, state => state.parties.put("ann", :sales))
+}
+
+test "only staff book shipments, and nobody removes one" {
+  expect is_allowed("sam", state => state.shipments.insert("S2", Private("acme", booked)))
+  expect not is_allowed("ann", state => state.shipments.insert("S2", Private("acme", booked)))
+  expect not is_allowed("admin", state => state.shipments.remove("S1"))
 }
