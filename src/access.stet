@@ -4,6 +4,8 @@ import error
 import server/http
 import server/private_rows { Private }
 import server/saved_state { Tx }
+import ./journey { Milestone }
+import ./routes { Code }
 import ./paging { Page, Paging }
 import ./state { Party, Shipment, State }
 
@@ -30,6 +32,19 @@ table may(party: Party, action: Action) -> Bool {
 
 pub fn Viewer.permit(self, action: Action) {
   if not may(@party, action) { fail error.forbidden(code: "not_allowed") }
+}
+
+// The company in whose name the viewer posts milestones.
+pub fn Viewer.as_carrier(self) -> Code {
+  :carrier(company) = @party else fail error.forbidden(code: "not_allowed")
+  company
+}
+
+// Sales staff can't, since they gain from a route that looks fast.
+pub fn Viewer.permit_withdrawing(self, milestone: Milestone) {
+  if @party is not :admin and @party != :carrier(milestone.carrier) {
+    fail error.forbidden(code: "not_allowed")
+  }
 }
 
 // A shipment as one viewer sees it. A carrier isn't told who the customer is.

@@ -102,6 +102,10 @@ fn check_room(milestones: [Milestone], carrier: Str) {
 
 pub fn Journey.milestones(self) -> List<Milestone> { @actuals + @estimates }
 
+pub fn in_order(milestones: [Milestone]) -> List<Milestone> {
+  milestones.sorted_by(milestone => (milestone.at, Int(milestone.kind), milestone.place[..]))
+}
+
 // Takes back a milestone that was sent by mistake.
 pub fn Journey.withdraw(edit self, id: Str) {
   @actuals.retain(milestone => milestone.id != id)

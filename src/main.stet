@@ -14,15 +14,17 @@ import ./accounts
 import ./catalog
 import ./access
 import ./shipments
-import ./state { admin_role, database }
+import ./tracking
+import ./state { admin_role, database, State }
 
 // These are the only ways to look inside a saved shipment.
-claim never uses private_rows.read_as except [access.read_shipment]
+claim never uses private_rows.read_as except [access.read_shipment, State.rules]
 
 fn add_routes(edit router: http.Router<Text>) {
   accounts.add_routes(edit router)
   catalog.add_routes(edit router)
   shipments.add_routes(edit router)
+  tracking.add_routes(edit router)
   router.health("/healthz", () => true)
 }
 

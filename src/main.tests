@@ -1,5 +1,6 @@
 // These tests run the real server on a simulated network, disk and clock.
 import json
+import tasks
 import server/scenarios { Reply, TestClient, anonymous, as_user, kill, start }
 
 with scenarios
@@ -148,5 +149,85 @@ test "shipments are listed in pages" {
     second = sam.get("/shipments?limit=2&from={first.text_at("next")}")
     expect first.int_at("items.size") == 2 and second.text_at("items.0.reference") == "S3"
     expect second.json_at("next") == "null"
+  })
+}
+
+fn report(
+  carrier: TestClient,
+  reference: Str,
+  kind: Str,
+  place: Str,
+  at: Moment,
+  estimated: Bool = false,
+) -> Reply {
+  body = json.object().put("kind", kind).put("place", place).put("at", "{at}")
+  carrier.post("/shipments/{reference}/milestones", body.put("estimated", estimated).finish())
+}
+
+fn days_ago(days: Int) -> Moment { Clock.now() - days * 24h }
+
+test "only a shipment's carriers post its milestones, and only the sender or an admin withdraws one" {
+  with_server(() => {
+    (sam, ann) = (open_office(), new_account("ann", "customer", "acme"))
+    (blue, green) = (new_account("cal", "carrier", "blue"), new_account("di", "carrier", "green"))
+    red = new_account("ed", "carrier", "red")
+    expect [sam, ann, red].map(
+      client => report(client, "S1", "loaded", "CNSHA", days_ago(3)).status()
+    ) == [403, 403, 404]
+
+    for withdrawer in [blue, log_in("admin")] {
+      path = "/shipments/S1/milestones/{report(blue, "S1", "loaded", "CNSHA", days_ago(3)).text_at("id")}"
+      expect ann.get("/shipments/S1").text_at("milestones.0.carrier") == "blue"
+      expect [sam, ann, green, red].map(client => client.delete(path).status())
+        == [403, 403, 403, 404]
+      expect withdrawer.delete(path).status() == 204 and withdrawer.delete(path).status() == 404
+    }
+  })
+}
+
+test "a milestone has to say whether it's an estimate, and has to be possible" {
+  with_server(() => {
+    (sam, blue) = (open_office(), new_account("cal", "carrier", "blue"))
+    unsaid = `{"kind":"delivered","place":"NLRTM","at":"2027-02-01T00:00:00Z"}`
+    expect blue.post("/shipments/S1/milestones", unsaid).status() == 400
+    expect report(blue, "S1", "delivered", "NLRTM", days_ago(-1)).text_at("error") == "in_future"
+    expect report(blue, "S1", "delivered", "SGSIN", days_ago(1)).text_at("error")
+      == "not_destination"
+    expect report(blue, "S1", "delivered", "NLRTM", days_ago(2)).status() == 201
+    expect report(blue, "S1", "sailed", "CNSHA", days_ago(1)).text_at("error") == "after_delivery"
+    expect sam.patch("/shipments/S1", `{"route":"other"}`).text_at("error") == "has_started"
+  })
+}
+
+test "of two carriers who contradict each other at once, only one is believed" {
+  with_server(() => {
+    sam = open_office()
+    carriers = [new_account("cal", "carrier", "blue"), new_account("di", "carrier", "green")]
+    statuses = simulate(only: [], () => tasks.map_index(2, i => {
+      report(carriers[i], "S1", "delivered", "NLRTM", days_ago(i + 1)).status()
+    }))
+
+    expect statuses.has(201) and statuses.has(409)
+    expect sam.get("/shipments/S1").int_at("milestones.size") == 1
+  })
+}
+
+// This runs many times, each with a different crash, power loss or disk fault inside `simulate`.
+test "whatever fails, an acknowledged milestone is kept and a retry doesn't save it twice" {
+  with_server(() => {
+    (sam, blue) = (open_office(), new_account("cal", "carrier", "blue"))
+    at = days_ago(1)
+    replies = simulate(() => tasks.map_index(3, i => report(blue, "S1", "sailed", "P{i}", at)))
+    saved = sam.get("/shipments/S1")
+    for reply in replies {
+      if reply.end is :status(201) { expect saved.contains(reply.text_at("id")) }
+    }
+
+    for i in 0..3 {
+      status = if saved.contains("\"P{i}\"") { 200 } else { 201 }
+      expect report(blue, "S1", "sailed", "P{i}", at).status() == status
+    }
+
+    expect sam.get("/shipments/S1").int_at("milestones.size") == 3
   })
 }

@@ -82,11 +82,31 @@ pub State is saved_state.Stored {
 
     tx.guard_rule("a route that has shipments never changes", used_routes_are_fixed)
 
-    shipments_stay = shipments.all_changes(before.shipments, (_, _, row) => row is not none)
-    tx.guard_rule("a shipment is never removed", shipments_stay)
+    within_rights = shipments.all_changes(before.shipments, (_, old_row, new_row) => {
+      party = author else return false
+      saved = new_row else return false
+      shipment = saved.read(private_rows.read_as(saved.owner)) else panic("that's its owner")
+      stored = old_row else return party is :admin | :sales and shipment.journey.actuals.is_empty()
+      earlier = stored.read(private_rows.read_as(stored.owner)) else panic("that's its owner")
+      may_edit(party, earlier, shipment, keeps_customer: saved.owner == stored.owner)
+    })
 
-    staff_book =
-      shipments.all_changes(before.shipments, (_, _, _) => author is some(:admin | :sales))
-    tx.guard_rule("only staff book shipments", staff_book)
+    tx.guard_rule(
+      "staff book a shipment, its carriers report on it, and nobody removes it",
+      within_rights,
+    )
+  }
+}
+
+fn may_edit(party: Party, before: Shipment, after: Shipment, keeps_customer: Bool) -> Bool {
+  match party {
+    :admin => true
+    :sales => after.journey.actuals == before.journey.actuals
+    :carrier(company) => before.carriers.has(company)
+      and keeps_customer
+      and after == Shipment { ..before, journey: after.journey }
+      and after.journey.milestones().filter(milestone => milestone.carrier != company)
+        == before.journey.milestones().filter(milestone => milestone.carrier != company)
+    :customer(_) => false
   }
 }
