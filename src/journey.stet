@@ -3,7 +3,7 @@ import json { Json }
 import server/store
 import ./routes { Code, Place }
 
-// Milestones at the same moment are taken to have happened in this order.
+// Milestones at the same place and moment are taken to have happened in this order.
 pub type Kind = discharged | transferred | loaded | sailed | delivered
 pub Kind is Json
 
@@ -102,8 +102,33 @@ fn check_room(milestones: [Milestone], carrier: Str) {
 
 pub fn Journey.milestones(self) -> List<Milestone> { @actuals + @estimates }
 
-pub fn in_order(milestones: [Milestone]) -> List<Milestone> {
-  milestones.sorted_by(milestone => (milestone.at, Int(milestone.kind), milestone.place[..]))
+// When it was actually delivered, if it has been.
+pub fn Journey.delivery(self) -> Moment? {
+  claim (result is none) == not @actuals.any(actual => actual.kind is :delivered)
+  claim if result is some(at) {
+    @actuals.any(actual => actual.kind is :delivered and not actual.estimated and actual.at == at)
+  }
+
+  @actuals.first_where(actual => actual.kind is :delivered)?.at
+}
+
+pub type Status = booked | underway | delivered
+pub Status is Json
+
+pub fn Journey.status(self) -> Status {
+  claim (result is :delivered) == @actuals.any(actual => actual.kind is :delivered)
+
+  if @delivery() is not none { return :delivered }
+  if @actuals.is_empty() { :booked } else { :underway }
+}
+
+// Sorts by time. Of milestones at the same moment, the origin's are first and the destination's
+// last.
+pub fn Journey.in_order(self, milestones: [Milestone]) -> List<Milestone> {
+  milestones.sorted_by(milestone => {
+    stage = Int(milestone.place == @destination) - Int(milestone.place == @origin)
+    (milestone.at, stage, Int(milestone.kind), milestone.place[..])
+  })
 }
 
 // Takes back a milestone that was sent by mistake.

@@ -231,3 +231,21 @@ test "whatever fails, an acknowledged milestone is kept and a retry doesn't save
     expect sam.get("/shipments/S1").int_at("milestones.size") == 3
   })
 }
+
+test "a customer sees the legs, and no delivery until there's an actual one" {
+  with_server(() => {
+    _ = open_office()
+    (ann, blue) = (new_account("ann", "customer", "acme"), new_account("cal", "carrier", "blue"))
+    _ = report(blue, "S1", "delivered", "NLRTM", days_ago(1), estimated: true)
+    expect ann.get("/shipments/S1").text_at("status") == "booked"
+
+    _ = report(blue, "S1", "loaded", "CNSHA", days_ago(30))
+    shown = ann.get("/shipments/S1")
+    expect shown.text_at("status") == "underway" and shown.json_at("delivered_at") == "null"
+    expect shown.text_at("legs.0.to") == "NLRTM" and shown.text_at("legs.0.progress") == "underway"
+
+    _ = report(blue, "S1", "delivered", "NLRTM", days_ago(2))
+    expect ann.get("/shipments/S1").text_at("status") == "delivered"
+    expect ann.get("/shipments/S1").text_at("legs.0.progress") == "completed"
+  })
+}

@@ -1,7 +1,8 @@
 // How a shipment is sent to clients.
 import json { Json }
 import ./access { Seen }
-import ./journey { in_order, Kind, Milestone }
+import ./journey { Kind, Milestone, Status }
+import ./legs { Leg, Progress }
 
 pub data MilestoneView {
   id: Text,
@@ -19,6 +20,26 @@ pub fn milestone(saved: Milestone) -> MilestoneView {
   MilestoneView { id, carrier, kind, place, at, estimated }
 }
 
+pub data LegView {
+  from: Text,
+  to: Text?,
+  progress: Progress,
+  start: MilestoneView,
+  end: MilestoneView?,
+}
+
+pub LegView is Json { writes_null = true }
+
+fn leg_view(leg: Leg) -> LegView {
+  LegView {
+    from: leg.start.place,
+    to: leg.end.map(end => Text(end.place)),
+    progress: leg.progress(),
+    start: milestone(leg.start),
+    end: leg.end.map(end => milestone(end)),
+  }
+}
+
 pub data ShipmentView {
   reference: Text,
   customer: Text?,
@@ -26,6 +47,9 @@ pub data ShipmentView {
   origin: Text,
   destination: Text,
   carriers: List<Text>,
+  status: Status,
+  delivered_at: Moment?,
+  legs: List<LegView>,
   milestones: List<MilestoneView>,
 }
 
@@ -40,6 +64,9 @@ pub fn shipment(seen: Seen) -> ShipmentView {
     origin: journey.origin,
     destination: journey.destination,
     carriers: seen.shipment.carriers.map(carrier => Text(carrier)),
-    milestones: in_order(journey.milestones()).map(saved => milestone(saved)),
+    status: journey.status(),
+    delivered_at: journey.delivery(),
+    legs: legs.assemble(journey).map(leg => leg_view(leg)),
+    milestones: journey.in_order(journey.milestones()).map(saved => milestone(saved)),
   }
 }

@@ -1,0 +1,45 @@
+// Assembles a journey's milestones into legs, each from one place to the next.
+import json { Json }
+import ./journey { Journey, Milestone }
+
+// `start` is the last milestone in one place, and `end` is the first in the next, if one is known.
+pub data Leg { start: Milestone, end: Milestone? }
+
+pub type Progress = planned | underway | completed
+pub Progress is Json
+
+pub fn Leg.progress(self) -> Progress {
+  claim if result is :completed { @end is some(end) and not end.estimated }
+
+  if @start.estimated { return :planned }
+  if @end is some(end) and not end.estimated { :completed } else { :underway }
+}
+
+pub fn assemble(journey: Journey) -> List<Leg> {
+  is_delivered = journey.delivery() is not none
+  var timeline = journey.in_order(journey.actuals)
+  if not is_delivered {
+    ahead = journey.estimates.filter(estimate => is_ahead(estimate, timeline))
+    timeline.append(journey.in_order(ahead))
+  }
+
+  last = timeline.last() else return []
+  var legs = List<Leg>()
+  for at in 1..timeline.size {
+    (start, end) = (timeline[at - 1], timeline[at])
+    if start.place != end.place { legs.push(Leg { start, end }) }
+  }
+
+  if last.place != journey.destination { legs.push(Leg { start: last, end: none }) }
+  legs
+}
+
+// Returns false if the actual milestones, which are in order, have overtaken the estimate. It would
+// then send the journey backward.
+fn is_ahead(estimate: Milestone, actuals: [Milestone]) -> Bool {
+  latest = actuals.last() else return true
+  estimate.at >= latest.at and not actuals.any(actual => {
+    actual.is_same_event(estimate)
+      or (actual.place == estimate.place and actual.place != latest.place)
+  })
+}
