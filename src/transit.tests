@@ -1,0 +1,34 @@
+import ./journey { Milestone }
+import ./samples { actual, day, estimate, journey_of }
+
+fn observed(time: Duration, arrived: Bool) -> Standing { :observed(Observation { time, arrived }) }
+
+test "a delivered shipment counts from door to door, however long ago that was" {
+  journey = journey_of([
+    actual(:delivered, "SHOP", 31),
+    actual(:sailed, "PORT", 4),
+    actual(:loaded, "DOOR", 1),
+  ])
+  expect standing(journey, day(each(31, 9000))) == observed(30 * 24h, arrived: true)
+}
+
+test "an unfinished shipment counts until now, and not until its last milestone" {
+  journey = journey_of([actual(:loaded, "DOOR", 1), actual(:sailed, "PORT", 4)])
+  expect standing(journey, day(41) + 90m) == observed(40 * 24h + 90m, arrived: false)
+  expect standing(journey, day(0)) is :not_started
+}
+
+test "estimates neither start a journey nor end it, even once they're past" {
+  plan = [estimate(:loaded, "DOOR", 1), estimate(:delivered, "SHOP", 9)]
+  expect standing(journey_of(plan), day(50)) is :not_started
+  expect standing(journey_of(plan[..] + [actual(:loaded, "DOOR", 2)]), day(50))
+    == observed(48 * 24h, arrived: false)
+}
+
+test "without its loading, a journey counts while it's underway but gives no transit time" {
+  so_far: List<Milestone> = [estimate(:loaded, "DOOR", 1), actual(:loaded, "PORT", 4)]
+  delivery = actual(:delivered, "SHOP", 20)
+  expect standing(journey_of(so_far), day(10)) == observed(6 * 24h, arrived: false)
+  expect standing(journey_of(so_far + [delivery]), day(30)) is :missing_start
+  expect standing(journey_of([delivery]), day(30)) is :missing_start
+}
