@@ -8,6 +8,7 @@ import ./journey { Milestone }
 import ./routes { Code }
 import ./paging { Page, Paging }
 import ./state { Party, Shipment, State }
+import ./transit { Standing }
 
 // Who is asking. The field is private, so that handlers can't test a role themselves.
 pub check Viewer { party: Party }
@@ -23,11 +24,11 @@ fn viewer_of(state: State, id: Str, role: Int) -> Viewer {
   Viewer { party: state.party_of(id, role) else fail error.forbidden(code: "not_allowed") }
 }
 
-pub type Action = plan
+pub type Action = plan | compare
 
 table may(party: Party, action: Action) -> Bool {
-  :admin or :sales | :plan => true
-  _                | _     => false
+  :admin or :sales | :plan or :compare => true
+  _                | _                 => false
 }
 
 pub fn Viewer.permit(self, action: Action) {
@@ -93,4 +94,13 @@ pub fn shipments(state: State, viewer: Viewer, paging: Paging) -> Page<Seen> {
   }
 
   Page { items: page.items, next: page.next }
+}
+
+// This reads every customer's shipments on the route, so it only returns how long they've taken.
+pub fn standings_on(state: State, route: Str, now: Moment) -> List<Standing> {
+  state.shipments.all_with_key(it => it.route, route).map(row => {
+    stored = row.value()
+    shipment = stored.read(private_rows.read_as(stored.owner)) else panic("that's its owner")
+    transit.standing(shipment.journey, now)
+  })
 }

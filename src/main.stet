@@ -13,18 +13,24 @@ import server/saved_state
 import ./accounts
 import ./catalog
 import ./access
+import ./forecasts
 import ./shipments
 import ./tracking
 import ./state { admin_role, database, State }
 
 // These are the only ways to look inside a saved shipment.
-claim never uses private_rows.read_as except [access.read_shipment, State.rules]
+claim never uses private_rows.read_as except [
+  access.read_shipment,
+  access.standings_on,
+  State.rules,
+]
 
 fn add_routes(edit router: http.Router<Text>) {
   accounts.add_routes(edit router)
   catalog.add_routes(edit router)
   shipments.add_routes(edit router)
   tracking.add_routes(edit router)
+  forecasts.add_routes(edit router)
   router.health("/healthz", () => true)
 }
 

@@ -1,7 +1,7 @@
 // These tests run the real server on a simulated network, disk and clock.
 import json
 import tasks
-import server/scenarios { Reply, TestClient, anonymous, as_user, kill, start }
+import server/scenarios { Reply, TestClient, anonymous, as_user, kill, start, wait }
 
 with scenarios
 
@@ -247,5 +247,78 @@ test "a customer sees the legs, and no delivery until there's an actual one" {
     _ = report(blue, "S1", "delivered", "NLRTM", days_ago(2))
     expect ann.get("/shipments/S1").text_at("status") == "delivered"
     expect ann.get("/shipments/S1").text_at("legs.0.progress") == "completed"
+  })
+}
+
+// Books a shipment for acme that was loaded `age` days ago, and delivered after `took` days if
+// ever.
+fn ship(
+  sam: TestClient,
+  blue: TestClient,
+  reference: Str,
+  route: Str,
+  age: Int,
+  took: Int? = none,
+) {
+  loaded = days_ago(age)
+  expect book(sam, reference, route: route).status() == 201
+  expect report(blue, reference, "loaded", "CNSHA", loaded).status() == 201
+  if took is some(days) {
+    expect report(blue, reference, "delivered", "NLRTM", loaded + days * 24h).status() == 201
+  }
+}
+
+test "shipments still underway slow a route down, whatever their estimates say" {
+  with_server(() => {
+    (sam, blue) = (open_office(), new_account("cal", "carrier", "blue"))
+    for took in [20, 22, 30] { ship(sam, blue, "D{took}", "direct", age: 60, took: took) }
+    for age in [10, 40, 41] {
+      ship(sam, blue, "U{age}", "direct", age)
+      _ = report(blue, "U{age}", "delivered", "NLRTM", days_ago(1), estimated: true)
+    }
+
+    // The delivered ones alone have a median of 22. U10 is too young to say anything about day 20.
+    path = "/routes/direct/curve?percentile=50&percentile=61"
+    reply = sam.get(path)
+    expect reply.json_at("shipments")
+      == `{"arrived":3,"unfinished":3,"not_started":1,"missing_start":0}`
+    expect reply.json_at("curve.20") == `{"day":20,"chance":0.2000,"arrived":1,"at_risk":4}`
+    expect reply.int_at("percentiles.0.days") == 30
+    expect reply.json_at("percentiles.1.days") == "null"
+    expect reply.text_at("percentiles.1.status") == "not_yet_estimable"
+    expect reply.text_at("percentiles.1.message").contains("can't yet be estimated")
+
+    // Twelve days on, U10 has been observed past two of the arrivals.
+    wait(12 * 24h + 1h)
+    kill()
+    start([])
+    expect sam.get(path).json_at("curve.22") == `{"day":22,"chance":0.3333,"arrived":2,"at_risk":4}`
+  })
+}
+
+test "sales staff compare the routes of one lane" {
+  with_server(() => {
+    (sam, blue) = (open_office(), new_account("cal", "carrier", "blue"))
+    _ = sam.post("/routes", `{"code":"hub","origin":"CNSHA","via":["SGSIN"],"destination":"NLRTM"}`)
+    _ = sam.post("/routes", `{"code":"new","origin":"CNSHA","destination":"NLRTM"}`)
+    _ = sam.post("/routes", `{"code":"back","origin":"NLRTM","destination":"CNSHA"}`)
+    ship(sam, blue, "D1", "direct", age: 60, took: 25)
+    for took in [35, 38] { ship(sam, blue, "H{took}", "hub", age: 60, took: took) }
+
+    lane = sam.get("/lanes/CNSHA/NLRTM?percentile=60")
+    expect lane.int_at("routes.size") == 3 and lane.text_at("routes.1.via.0") == "SGSIN"
+    expect [0, 1, 2].map(i => lane.json_at("routes.{i}.percentiles.0.days")) == ["25", "38", "null"]
+    expect lane.int_at("percentiles.0.days") == 35 and lane.int_at("shipments.arrived") == 3
+    expect sam.get("/lanes/CNSHA/NLRTM").int_at("percentiles.size") == 3
+
+    for path in ["/lanes/CNSHA/DEHAM", "/routes/nowhere/curve"] {
+      expect sam.get(path).status() == 404
+    }
+
+    ann = new_account("ann", "customer", "acme")
+    for path in ["/lanes/CNSHA/NLRTM", "/routes/hub/curve"] {
+      expect blue.get(path).status() == 403 and ann.get(path).status() == 403
+      for bad in ["0", "101", "half"] { expect sam.get("{path}?percentile={bad}").status() == 400 }
+    }
   })
 }

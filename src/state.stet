@@ -11,6 +11,12 @@ pub type Party = admin | sales | carrier(Code) | customer(Code)
 // The role that server/members gives to the admins who are named in the environment.
 pub const admin_role = 1
 
+pub data RouteIndexes { lane: store.Index<(Text, Text)> }
+
+pub RouteIndexes is store.Indexes<Text, Route> {
+  fn add_keys(edit self, _code: Text, route: Route) { @lane.add((route.origin, route.destination)) }
+}
+
 pub type Carriers = List<Code> where 1 <= it.size <= 20, "must have 1 to 20 carriers"
 
 // `carriers` are the companies that may report on it. Its customer is the owner of its row.
@@ -33,7 +39,7 @@ pub ShipmentIndexes is store.Indexes<Text, Private<Shipment>> {
 
 pub type State {
   pub parties: store.Table<Text, Party> = store.Table(),  // by member id
-  pub routes: store.Table<Text, Route> = store.Table(),   // by code
+  pub routes: store.Table<Text, Route, store.InMemory, RouteIndexes> = store.Table(),  // by code
 
   // By reference. Only access.stet can look inside a row.
   pub shipments: store.Table<Text, Private<Shipment>, store.InMemory, ShipmentIndexes> =

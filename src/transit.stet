@@ -47,6 +47,10 @@ fn has_loading(journey: Journey) -> Bool {
   journey.actuals.any(actual => actual.kind is :loaded and actual.place == journey.origin)
 }
 
+pub fn observations(standings: [Standing]) -> List<Observation> {
+  standings.filter_map(each => if each is :observed(seen) { seen } else { none })
+}
+
 pub proof fn estimates_change_nothing(a: Journey, b: Journey, now: Moment) {
   require identical(a.actuals, b.actuals) and a.origin == b.origin
   claim standing(a, now) == standing(b, now)
