@@ -24,11 +24,12 @@ fn viewer_of(state: State, id: Str, role: Int) -> Viewer {
   Viewer { party: state.party_of(id, role) else fail error.forbidden(code: "not_allowed") }
 }
 
-pub type Action = plan | compare
+pub type Action = plan | compare | forecast
 
 table may(party: Party, action: Action) -> Bool {
-  :admin or :sales | :plan or :compare => true
-  _                | _                 => false
+  :admin or :sales | :plan or :compare or :forecast => true
+  :customer(_)     | :forecast                      => true
+  _                | _                              => false
 }
 
 pub fn Viewer.permit(self, action: Action) {

@@ -33,6 +33,16 @@ pub fn estimate(observations: [Observation]) -> List<Point> {
   })
 }
 
+// Returns what's left of each observation that outlasted `elapsed`. Their curve is the chance of
+// arrival for a shipment that has already been underway that long.
+pub fn beyond(observations: [Observation], elapsed: Duration) -> List<Observation> {
+  require elapsed >= 0s
+
+  observations
+    .filter(each => each.time > elapsed)
+    .map(each => Observation { ..each, time: each.time - elapsed })
+}
+
 // A time at which `arrivals` shipments arrived, out of `at_risk` that were observed that long.
 data Step { time: Duration, at_risk: Int, arrivals: Int } where 1 <= arrivals <= at_risk
 

@@ -84,3 +84,11 @@ test "a shipment that's slower than all the rest never makes a route look faster
   with_slow = estimate(observations + [underway(200h)])
   for point in estimate(observations) { expect with_slow[point.day].chance <= point.chance }
 }
+
+test "the remaining time only goes by shipments that took longer than this one has" {
+  observations = [arrived(24h), arrived(100h), arrived(101h), underway(130h), arrived(200h)]
+  curve = estimate(beyond(observations, 100h))
+  expect curve.map(point => "{point.chance}").join(" ")
+    == "0.0000 0.3333 0.3333 0.3333 0.3333 1.0000"
+  expect percentile(estimate(beyond(observations, 200h)), 1) is none
+}

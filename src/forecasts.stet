@@ -4,13 +4,15 @@ import json { Json }
 import server/http { Request, SignedIn }
 import server/verbs { Verbs }
 import ./access
-import ./curve { Observation, Percent, Point }
+import ./curve { Percent, Point }
+import ./journey { Status }
 import ./state { database, State }
 import ./transit { Standing }
 
 pub fn add_routes(edit router: http.Router<Text>) {
   router.read("GET /routes/:code/curve", route_curve)
   router.read("GET /lanes/:origin/:destination", compare_routes)
+  router.read("GET /shipments/:reference/remaining", remaining)
 }
 
 type Percents = List<Percent> where it.size <= 100, "can be asked for at most 100 times"
@@ -132,5 +134,44 @@ fn compare_routes(
       percentiles,
       routes,
     }
+  })
+}
+
+type Days = Decimal(2)
+
+// This has no counts, which would tell a customer how much the others ship.
+data Remaining {
+  reference: Text,
+  as_of: Moment,
+  status: Status,
+  days_underway: Days?,
+  percentiles: List<Percentile>,
+}
+
+Remaining is Json { writes_null = true }
+
+fn remaining(
+  caller: SignedIn<Text>,
+  request: Request,
+  reference: Str,
+  wanted: Wanted,
+) -> Remaining {
+  now = Clock.now()
+  database.read(request, state => {
+    viewer = access.viewer_for(state, caller)
+    viewer.permit(:forecast)
+    shipment = access.shipment(state, viewer, reference).shipment
+    status = shipment.journey.status()
+    var reply = Remaining { reference, as_of: now, status, days_underway: none, percentiles: [] }
+    if status is :delivered { return reply }
+
+    var peers = transit.observations(access.standings_on(state, shipment.route, now))
+    if transit.standing(shipment.journey, now) is :observed(so_far) {
+      peers = curve.beyond(peers, so_far.time)
+      reply.days_underway = Days.units(so_far.time / (24h / 100))
+    }
+
+    reply.percentiles = wanted.read_off(curve.estimate(peers))
+    reply
   })
 }

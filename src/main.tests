@@ -322,3 +322,29 @@ test "sales staff compare the routes of one lane" {
     }
   })
 }
+
+test "a customer's remaining time allows for how long their shipment has been underway" {
+  with_server(() => {
+    (sam, blue) = (open_office(), new_account("cal", "carrier", "blue"))
+    ann = new_account("ann", "customer", "acme")
+    for took in [10, 12, 14, 30, 40] { ship(sam, blue, "D{took}", "direct", age: 60, took: took) }
+    expect ann.get("/shipments/S1/remaining").int_at("percentiles.0.days") == 14
+
+    // Only the two slow ones were still underway after 20 days.
+    _ = report(blue, "S1", "loaded", "CNSHA", days_ago(20))
+    _ = report(blue, "S1", "delivered", "NLRTM", days_ago(-1), estimated: true)
+    reply = ann.get("/shipments/S1/remaining?percentile=50&percentile=90")
+    expect reply.json_at("days_underway") == "20.00"
+    expect reply.int_at("percentiles.0.days") == 10 and reply.int_at("percentiles.1.days") == 20
+
+    // Nothing has ever taken this long, so there's nothing to go by.
+    wait(21 * 24h)
+    overdue = ann.get("/shipments/S1/remaining?percentile=1")
+    expect overdue.text_at("percentiles.0.status") == "not_yet_estimable"
+
+    done = ann.get("/shipments/D10/remaining")
+    expect done.text_at("status") == "delivered" and done.int_at("percentiles.size") == 0
+    expect new_account("bo", "customer", "other").get("/shipments/S1/remaining").status() == 404
+    expect blue.get("/shipments/S1/remaining").status() == 403
+  })
+}
