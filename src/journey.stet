@@ -42,8 +42,11 @@ const max_per_carrier = 100
 // The start of 2000. Anything older is an unset clock or a slip, and would ruin a route's curve.
 const earliest = Moment.from_seconds(946_684_800)
 
+// The start of the year 10000, which RFC 3339 can't write.
+const end_of_calendar = Moment.from_seconds(253_402_300_800)
+
 pub type Refusal =
-  | too_old
+  | bad_year
   | in_future
   | not_destination
   | after_delivery
@@ -65,7 +68,7 @@ pub fn Journey.record(edit self, new: Milestone, now: Moment) {
   claim if new.estimated or fails { @actuals == old @actuals }
   claim if succeeds and not new.estimated { @actuals == old @actuals + [new] and new.at <= now }
 
-  if new.at < earliest { fail Refusal.too_old }
+  if not (earliest <= new.at < end_of_calendar) { fail Refusal.bad_year }
   if new.kind is :delivered and new.place != @destination { fail Refusal.not_destination }
   if new.estimated { @record_estimate(new) } else { @record_actual(new, now) }
 }

@@ -13,7 +13,9 @@ test "an actual milestone is neither in the future nor absurdly old" {
   expect journey_of([actual(:loaded, "DOOR", 100), estimate(:sailed, "PORT", 101)]).actuals.size
     == 1
   expect journey_of([actual(:loaded, "DOOR", 101)]) fails :in_future
-  expect journey_of([Milestone { ..actual(:loaded, "DOOR", 1), at: Moment.epoch() }]) fails :too_old
+  expect journey_of([
+    Milestone { ..actual(:loaded, "DOOR", 1), at: Moment.epoch() },
+  ]) fails :bad_year
 }
 
 test "a delivery is at the destination and comes last, whichever is posted first" {

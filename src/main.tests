@@ -1,6 +1,8 @@
 // These tests run the real server on a simulated network, disk and clock.
 import json
 import tasks
+import server/access_test { Customer }
+import server/request_search
 import server/scenarios { Reply, TestClient, anonymous, as_user, kill, start, wait }
 
 with scenarios
@@ -346,5 +348,76 @@ test "a customer's remaining time allows for how long their shipment has been un
     expect done.text_at("status") == "delivered" and done.int_at("percentiles.size") == 0
     expect new_account("bo", "customer", "other").get("/shipments/S1/remaining").status() == 404
     expect blue.get("/shipments/S1/remaining").status() == 403
+  })
+}
+
+// The staff and the routes are the forwarder's, and serve every customer.
+fn with_office(scene: fn()) {
+  with_server(() => {
+    sam = new_account("sam", "sales")
+    for code in ["direct", "spare"] { _ = sam.post("/routes", direct.replace("direct", code)) }
+    scene()
+  })
+}
+
+// A customer with a delivered shipment and one that's underway, and a carrier of its own.
+fn set_up_customer(name: Str) -> Customer {
+  (admin, sam) = (log_in("admin"), log_in("sam"))
+  _ = sam.post(
+    "/routes",
+    direct.replace("direct", "extra{sam.get("/routes").int_at("items.size")}"),
+  )
+  change =
+    json.object().put("old_password", "{name} password").put("new_password", "{name} password")
+  customer =
+    as_user(name).with_login(new_account(name, "customer", name).post("/password", change.finish()))
+  carrier = new_account("{name}-carrier", "carrier", "{name}-line")
+  for reference in ["{name}-1", "{name}-2"] {
+    booking = json.object().put("reference", reference).put("customer", name).put("route", "direct")
+    _ = sam.post("/shipments", booking.put("carriers", ["{name}-line"]).finish())
+    _ = report(carrier, reference, "loaded", "CNSHA", days_ago(9))
+  }
+
+  _ = report(carrier, "{name}-1", "delivered", "NLRTM", days_ago(1))
+  _ = sam.get("/lanes/CNSHA/NLRTM")
+  spare = log_in(name)
+  Customer {
+    people: [carrier, customer],
+    staff: [admin, sam],
+    staff_only: [
+      "/accounts/*",
+      "/routes/*",
+      "/lanes/*",
+      "POST /shipments",
+      "PATCH /shipments/:reference",
+    ],
+    refused: [(customer, "POST DELETE /shipments/*")],
+    leavers: [(spare, spare.new_request("POST", "/logout", ""))],
+  }
+}
+
+// This finds each route by itself, and fails if one customer can see or change another's data.
+test "each route keeps customers apart" {
+  set_time_limit(5m)
+  access_test.run(with_office, set_up_customer)
+}
+
+// This fails if a generated request breaks a rule in state.stet, causes a panic or gets a 500.
+test "no sequence of requests breaks a rule" (seed: request_search.Seed) {
+  request_search.run(with_office, seed, set_up_customer)
+}
+
+test "times at the ends of the calendar are handled" {
+  with_server(() => {
+    (sam, blue) = (open_office(), new_account("cal", "carrier", "blue"))
+    path = "/shipments/S1/milestones"
+    far = `{"kind":"delivered","place":"NLRTM","at":"9999-12-31T23:59:59-23:59","estimated":true}`
+    expect blue.post(path, far).text_at("error") == "bad_year"
+    expect blue.post(path, far.replace("-23:59", "Z")).status() == 201
+    oldest = `{"kind":"loaded","place":"CNSHA","at":"2000-01-01T00:00:00Z","estimated":false}`
+    expect blue.post(path, oldest.replace("Z", "+00:01")).text_at("error") == "bad_year"
+    expect blue.post(path, oldest).status() == 201
+    expect sam.get("/shipments/S1").text_at("legs.0.end.at") == "9999-12-31T23:59:59.000Z"
+    expect sam.get("/routes/direct/curve").int_at("curve.size") == 9923
   })
 }

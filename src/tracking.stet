@@ -36,7 +36,7 @@ fn post(caller: SignedIn<Text>, request: Request, reference: Str, report: Report
 
 fn explain(refusal: Refusal) -> error.Error {
   match refusal {
-    :too_old => error.bad_request("A milestone can't be from before 2000.", code: "too_old")
+    :bad_year => error.bad_request("The year has to be 2000 to 9999.", code: "bad_year")
     :in_future => error.bad_request("Only an estimate can be in the future.", code: "in_future")
     :not_destination =>
       error.bad_request("A delivery has to be at the route's destination.", code: "not_destination")
