@@ -48,6 +48,11 @@ fn has_loading(journey: Journey) -> Bool {
 }
 
 pub fn observations(standings: [Standing]) -> List<Observation> {
+  claim result.size == standings.count(each => each is :observed(_))
+  claim every each in standings {
+    if each is :observed(seen) { result.has(seen) }
+  }
+
   standings.filter_map(each => if each is :observed(seen) { seen } else { none })
 }
 
