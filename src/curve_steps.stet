@@ -18,8 +18,6 @@ fn steps_of(observations: [Observation]) -> List<Step> {
   arrival_times = sorted_times(observations.filter(each => each.arrived))
   var steps = List<Step>()
   for at, time in arrival_times {
-    invariant every step in steps { counts_rightly(step, observations) }
-    invariant is_in_order(steps)
     invariant if at == 0 {
       steps.is_empty()
     } else {

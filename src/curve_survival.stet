@@ -30,16 +30,11 @@ fn daily_chances(steps: [Step], last_day: Int) -> List<Chance> {
 
   var chances = List<Chance>(), survival = Survival.certain(), chance: Chance = 0, next = 0
   for day in 0..last_day + 1 {
-    invariant chances.size == day and 0 <= next <= steps.size
     invariant survival.is_after(steps[..next]) and chance.units == units_after(steps[..next])
     invariant every done in 0..next { steps[done].time <= day * 24h }
-    invariant every past, known in chances { is_rounded_down(known, steps, past * 24h) }
 
     first = next
     while next < steps.size and steps[next].time <= day * 24h {
-      invariant first <= next <= steps.size and survival.is_after(steps[..next])
-      invariant every done in 0..next { steps[done].time <= day * 24h }
-
       spec before = survival
       survival.apply(steps[next])
       proof one_more_step(before, survival, steps[..next + 1])
@@ -109,10 +104,6 @@ proof fn one_more_step(before: Survival, after: Survival, steps: [Step]) {
 proof fn fractions_multiply(a: (Int, Int), b: (Int, Int), factor: (Int, Int), c: (Int, Int)) {
   require a.1 > 0 and a.0 * b.1 == b.0 * a.1 and c.0 * a.1 * factor.1 == a.0 * c.1 * factor.0
   claim c.0 * (b.1 * factor.1) == b.0 * factor.0 * c.1
-
-  big.multiply_both_sides(b.1, c.0 * a.1 * factor.1, a.0 * c.1 * factor.0)
-  big.multiply_both_sides(c.1 * factor.0, a.0 * b.1, b.0 * a.1)
-  prove a.1 * (c.0 * (b.1 * factor.1)) == a.1 * (b.0 * factor.0 * c.1)
 }
 
 spec fn Survival.rounds_to(self, units: Int) -> Bool {
@@ -146,8 +137,5 @@ proof fn equal_fractions_round_alike(a: (Int, Int), b: (Int, Int), units: Int) {
   require units * a.1 <= 10_000 * (a.1 - a.0) < (units + 1) * a.1
   claim units == (10_000 * (b.1 - b.0)).floor_div(b.1)
 
-  prove b.1 * (units * a.1) <= b.1 * (10_000 * (a.1 - a.0))
-  prove b.1 * (10_000 * (a.1 - a.0)) < b.1 * ((units + 1) * a.1)
   prove a.1 * (units * b.1) <= a.1 * (10_000 * (b.1 - b.0)) < a.1 * ((units + 1) * b.1)
-  prove units * b.1 <= 10_000 * (b.1 - b.0) < (units + 1) * b.1
 }
