@@ -7,6 +7,8 @@
 - **What if the loading at the origin is never reported?** While the shipment is underway it counts
   from its first actual milestone. Once it's delivered, its door-to-door time is unknown, so it's
   left out of the curves and counted as `missing_start` until the loading is posted.
+- **What about a shipment that's lost or sent back?** Nothing ends its observation, so it goes on
+  counting as one that hasn't arrived. If it shouldn't count, an admin can withdraw its milestones.
 - **Should a small sample be refused?** The spec gives no minimum, so there is none, and sales staff
   see the counts. On a quiet route, a customer's estimate may rest on one other shipment, and so
   show about how long that one took, though not whose it was.
@@ -19,3 +21,25 @@
 4. The chance of arrival that I quote is the Kaplan-Meier estimate, and is never rounded up.
 5. No other customer sees my shipments, and only their own carriers report on them.
 6. A milestone that was acknowledged isn't lost, and sending it again doesn't count it twice.
+
+## Other rules
+- A day is 24 hours from a shipment's own start. Percentiles are rounded up to whole days.
+- A shipment that's still underway at the very time when another arrives is at risk then.
+- A curve ends on the day that its longest observation reaches. That day may be only partly observed.
+- A shipment counts for the route that it was booked on, wherever its milestones say it went. The
+  route can be changed until it has an actual milestone, which discards its estimates.
+- The remaining time goes by the route's shipments that were underway for longer than this one has
+  been. It doesn't use the shipment's position or the carriers' estimates. Before a shipment starts
+  it's the whole transit time, and after its delivery there are no percentiles.
+- Milestones may come in any order, from the years 2000 to 9999. An actual one can't be in the
+  future, or later than the actual delivery. Any delivery has to be at the route's destination.
+- A carrier that repeats a milestone gets 200 and the first one. Its estimate replaces the last one
+  that it sent for that kind and place. To correct an actual one, it withdraws it and posts another.
+- A leg runs from the last milestone in one place to the first in the next. It leaves out estimates
+  that actual milestones have overtaken, though they're still listed with the milestones.
+- A carrier isn't told who a shipment's customer is. Someone else's shipment gets 404.
+- Codes have 1 to 64 letters, digits, hyphens or underscores, and their case matters. A place has no
+  small letters. A company is just its code, so a shipment can be booked before it has an account.
+- A route has at most 20 `via` places, and a shipment 1 to 20 carriers. Each carrier may have 100
+  actual milestones and 100 estimates on a shipment. A request may ask for 100 percentiles.
+- For a forgotten password, an admin removes the account and makes another. The company's data stays.
