@@ -7,7 +7,10 @@ import ./journey { Journey }
 pub type Standing = not_started | missing_start | observed(Observation)
 
 pub fn standing(journey: Journey, now: Moment) -> Standing {
-  // An arrival is timed from the first actual milestone to an actual delivery at the destination.
+  // These four cases cover every journey. An arrival takes an actual loading at the origin and an
+  // actual delivery at the destination, and is timed from the first actual milestone.
+  claim (result is :observed(seen) and seen.arrived)
+    == (is_delivered(journey) and is_loaded(journey))
   claim if result is :observed(seen) and seen.arrived {
     any delivery in journey.actuals {
       delivery.kind is :delivered
@@ -18,15 +21,12 @@ pub fn standing(journey: Journey, now: Moment) -> Standing {
   }
 
   // An unfinished shipment is never left out, and counts for just the time since it started.
-  claim if journey.delivery() is none and journey.actuals.any(actual => actual.at <= now) {
-    result is :observed(seen) and not seen.arrived and is_start(journey, now - seen.time)
-  }
+  claim (result is :observed(seen) and not seen.arrived) == is_underway(journey, now)
+  claim if result is :observed(seen) and not seen.arrived { is_start(journey, now - seen.time) }
 
-  claim if journey.delivery() is not none and has_loading(journey) {
-    result is :observed(seen) and seen.arrived
-  }
-
-  claim if journey.actuals.is_empty() { result is :not_started }
+  claim (result is :missing_start) == (is_delivered(journey) and not is_loaded(journey))
+  claim (result is :not_started)
+    == (not is_delivered(journey) and journey.actuals.all(actual => actual.at > now))
 
   start = journey.actuals.min_by(actual => actual.at)?.at else return :not_started
   if journey.delivery() is some(end) {
@@ -36,6 +36,22 @@ pub fn standing(journey: Journey, now: Moment) -> Standing {
 
   if now < start { return :not_started }  // The machine's clock has been set back.
   :observed(Observation { time: now - start, arrived: false })
+}
+
+// The claims have their own terms, so that a slip in `delivery` or `has_loading` can't change both
+// sides.
+spec fn is_delivered(journey: Journey) -> Bool {
+  any actual in journey.actuals { actual.kind is :delivered and not actual.estimated }
+}
+
+spec fn is_loaded(journey: Journey) -> Bool {
+  any actual in journey.actuals {
+    actual.kind is :loaded and not actual.estimated and actual.place == journey.origin
+  }
+}
+
+spec fn is_underway(journey: Journey, now: Moment) -> Bool {
+  not is_delivered(journey) and any actual in journey.actuals { actual.at <= now }
 }
 
 spec fn is_start(journey: Journey, moment: Moment) -> Bool {

@@ -32,3 +32,10 @@ test "without its loading, a journey counts while it's underway but gives no tra
   expect standing(journey_of(so_far + [delivery]), day(30)) is :missing_start
   expect standing(journey_of([delivery]), day(30)) is :missing_start
 }
+
+test "only a loading at the origin gives a transit time, and it's timed from the first milestone" {
+  so_far: List<Milestone> = [actual(:sailed, "DOOR", 1), actual(:delivered, "SHOP", 20)]
+  expect standing(journey_of(so_far), day(30)) is :missing_start
+  expect standing(journey_of(so_far + [actual(:loaded, "DOOR", 3)]), day(30))
+    == observed(19 * 24h, arrived: true)
+}
