@@ -1,4 +1,6 @@
 // What the carriers have reported about one shipment.
+part journey_specs
+
 import json { Json }
 import server/store
 import ./routes { Code, Place }
@@ -23,6 +25,7 @@ pub type Journey {
   pub readonly estimates: List<Milestone> = [],
 }
   claim every actual in @actuals { not actual.estimated }
+  claim every estimate in @estimates { estimate.estimated }
   // A journey ends with its delivery, so that a transit time can't be negative or cut short.
   // allow(slow-guard): the inner loop only runs for a delivery, and a carrier has few milestones.
   claim every delivery in @actuals {
@@ -59,14 +62,31 @@ pub fn Milestone.is_same_event(self, other: Milestone) -> Bool {
 
 // Returns the milestone that says just what this one does, if its carrier has already sent it.
 pub fn Journey.repeat_of(self, new: Milestone) -> Milestone? {
+  claim (result is none) == (@times_reported(new) == 0)
+  claim if result is some(first) {
+    says_the_same(first, new) and (@actuals.has(first) or @estimates.has(first))
+  }
+
   known = if new.estimated { @estimates } else { @actuals }
   known.first_where(other => other == Milestone { ..new, id: other.id })
 }
 
 // Milestones may come in any order. A carrier's estimate replaces its last one for the same event.
 pub fn Journey.record(edit self, new: Milestone, now: Moment) {
+  // Callers answer a repeat with `repeat_of`, so nothing is counted twice.
+  proved require @times_reported(new) == 0
+  claim if succeeds { @times_reported(new) == 1 }
+
+  // Every valid milestone is accepted, and no other.
+  claim succeeds == (old self).is_valid_next(new, now)
+
+  claim @origin == old @origin and @destination == old @destination
   claim if new.estimated or fails { @actuals == old @actuals }
   claim if succeeds and not new.estimated { @actuals == old @actuals + [new] and new.at <= now }
+  claim if not new.estimated or fails { @estimates == old @estimates }
+  claim if succeeds and new.estimated {
+    @estimates == (old @estimates).filter(other => not is_revised_by(other, new)) + [new]
+  }
 
   if not (earliest <= new.at < end_of_calendar) { fail Refusal.bad_year }
   if new.kind is :delivered and new.place != @destination { fail Refusal.not_destination }
@@ -74,6 +94,8 @@ pub fn Journey.record(edit self, new: Milestone, now: Moment) {
 }
 
 fn Journey.record_estimate(edit self, new: Milestone) {
+  proved require new.estimated
+
   var kept =
     @estimates.filter(other => other.carrier != new.carrier or not other.is_same_event(new))
   check_room(kept, new.carrier)
@@ -136,6 +158,11 @@ pub fn Journey.in_order(self, milestones: [Milestone]) -> List<Milestone> {
 
 // Takes back a milestone that was sent by mistake.
 pub fn Journey.withdraw(edit self, id: Str) {
+  // That one is gone, and every other stays as it was.
+  claim @actuals == (old @actuals).filter(actual => actual.id != id)
+  claim @estimates == (old @estimates).filter(estimate => estimate.id != id)
+  claim @origin == old @origin and @destination == old @destination
+
   @actuals.retain(milestone => milestone.id != id)
   @estimates.retain(milestone => milestone.id != id)
 }

@@ -214,6 +214,23 @@ test "of two carriers who contradict each other at once, only one is believed" {
   })
 }
 
+test "a milestone is saved once, if it's sent three times at once or again after a restart" {
+  with_server(() => {
+    (sam, blue) = (open_office(), new_account("cal", "carrier", "blue"))
+    path = "/shipments/S1/milestones"
+    body = `{"kind":"loaded","place":"CNSHA","at":"2027-02-01T08:00:00.123456Z","estimated":false}`
+    replies = simulate(only: [], () => tasks.map_index(3, _ => blue.post(path, body)))
+    expect replies.map(reply => reply.status()).sorted() == [200, 200, 201]
+
+    kill()
+    start([])
+    in_local_time = blue.post(path, body.replace("T08", "T16").replace("Z", "+08:00"))
+    expect in_local_time.status() == 200
+    expect replies.all(reply => reply.text_at("id") == in_local_time.text_at("id"))
+    expect sam.get("/shipments/S1").int_at("milestones.size") == 1
+  })
+}
+
 // This runs many times, each with a different crash, power loss or disk fault inside `simulate`.
 test "whatever fails, an acknowledged milestone is kept and a retry doesn't save it twice" {
   with_server(() => {

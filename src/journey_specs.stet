@@ -1,0 +1,48 @@
+// The rules for milestones as NOTES.md gives them. They share no helper and no limit with the code,
+// so that one slip can't change both.
+part of journey
+
+spec fn says_the_same(a: Milestone, b: Milestone) -> Bool {
+  a.carrier == b.carrier
+    and a.kind == b.kind
+    and a.place == b.place
+    and a.at == b.at
+    and a.estimated == b.estimated
+}
+
+spec fn Journey.times_reported(self, milestone: Milestone) -> Int {
+  @actuals.count(other => says_the_same(other, milestone))
+    + @estimates.count(other => says_the_same(other, milestone))
+}
+
+spec fn is_revised_by(estimate: Milestone, new: Milestone) -> Bool {
+  estimate.carrier == new.carrier and estimate.kind == new.kind and estimate.place == new.place
+}
+
+spec fn Journey.is_valid_next(self, new: Milestone, now: Moment) -> Bool {
+  is_in_calendar(new.at)
+    and (new.kind is not :delivered or new.place == @destination)
+    and @has_room_for(new)
+    and (new.estimated or (new.at <= now and @would_end_with_delivery(new)))
+}
+
+// The years 2000 to 9999 are 20 of the calendar's cycles of 146,097 days, and begin 10,957 days
+// after 1970 did.
+spec fn is_in_calendar(at: Moment) -> Bool {
+  10_957 * 24h.micros() <= at.micros() < (10_957 + 20 * 146_097) * 24h.micros()
+}
+
+spec fn Journey.has_room_for(self, new: Milestone) -> Bool {
+  if new.estimated {
+    @estimates.count(other => other.carrier == new.carrier and not is_revised_by(other, new)) < 100
+  } else {
+    @actuals.count(other => other.carrier == new.carrier) < 100
+  }
+}
+
+spec fn Journey.would_end_with_delivery(self, new: Milestone) -> Bool {
+  every other in @actuals {
+    (other.kind is not :delivered or new.at <= other.at)
+      and (new.kind is not :delivered or other.at <= new.at)
+  }
+}
