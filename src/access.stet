@@ -99,9 +99,19 @@ pub fn shipments(state: State, viewer: Viewer, paging: Paging) -> Page<Seen> {
 
 // This reads every customer's shipments on the route, so it only returns how long they've taken.
 pub fn standings_on(state: State, route: Str, now: Moment) -> List<Standing> {
-  state.shipments.all_with_key(it => it.route, route).map(row => {
-    stored = row.value()
-    shipment = stored.read(private_rows.read_as(stored.owner)) else panic("that's its owner")
-    transit.standing(shipment.journey, now)
+  spec references = state.references_on(route)
+  claim result.size == references.size
+  claim every at, reference in references {
+    state.booked(reference) is some(shipment)
+      and result[at] == transit.standing(shipment.journey, now)
+  }
+
+  state.references_on(route).map(reference => {
+    standing = state.shipments.read(reference, stored => {
+      shipment = stored.read(private_rows.read_as(stored.owner)) else panic("that's its owner")
+      transit.standing(shipment.journey, now)
+    })
+
+    standing else panic("the index has just found it")
   })
 }

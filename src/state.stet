@@ -22,6 +22,11 @@ pub type Carriers = List<Code> where 1 <= it.size <= 20, "must have 1 to 20 carr
 // `carriers` are the companies that may report on it. Its customer is the owner of its row.
 pub data Shipment { route: Code, carriers: Carriers, journey: Journey }
 
+// What's in a row, for claims.
+pub spec fn contents(stored: Private<Shipment>) -> Shipment? {
+  stored.read(private_rows.read_as(stored.owner))
+}
+
 pub data ShipmentIndexes {
   customer: store.Index<Text>,
   carrier: store.Index<Text>,
@@ -30,6 +35,10 @@ pub data ShipmentIndexes {
 
 pub ShipmentIndexes is store.Indexes<Text, Private<Shipment>> {
   fn add_keys(edit self, _reference: Text, stored: Private<Shipment>) {
+    claim every code: Text {
+      @route.has(code) == ((old @route).has(code) or contents(stored)?.route == code)
+    }
+
     shipment = stored.read_for_index(@route)
     @customer.add(stored.owner)
     @route.add(shipment.route)
@@ -52,6 +61,24 @@ pub const database = saved_state.Database<State>.new()
 
 pub fn State.party_of(self, member_id: Str, role: Int) -> Party? {
   if role >= admin_role { :admin } else { @parties.get(member_id) }
+}
+
+// The shipment that has this reference, for claims.
+pub spec fn State.booked(self, reference: Str) -> Shipment? {
+  contents(try @shipments.row(reference))
+}
+
+pub fn State.references_on(self, route: Str) -> List<Text> {
+  // Each shipment that's booked on the route comes once, and no other does.
+  claim every reference: Text {
+    result.has(reference) == (@booked(reference)?.route == route)
+  }
+
+  claim every later in 0..result.size {
+    every earlier in 0..later { result[earlier] != result[later] }
+  }
+
+  @shipments.all_with_key(it => it.route, route).keys()
 }
 
 // Replaces a shipment that's already booked. It stays with its customer unless another is given.

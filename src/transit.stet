@@ -64,6 +64,9 @@ fn has_loading(journey: Journey) -> Bool {
 }
 
 pub fn observations(standings: [Standing]) -> List<Observation> {
+  // No time is lost, changed or repeated.
+  claim result.map(seen => Standing.observed(seen))
+    == standings.filter(each => each is :observed(_))
   claim result.size == standings.count(each => each is :observed(_))
   claim every each in standings {
     if each is :observed(seen) { result.has(seen) }
