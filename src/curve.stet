@@ -24,27 +24,56 @@ pub fn estimate(observations: [Observation]) -> List<Point> {
   claim every day, point in result { point.day == day }
   claim result.is_empty() == observations.is_empty()
   claim every each in observations { each.time.micros() <= (result.size - 1) * 24h.micros() }
+  claim result.is_empty()
+    or observations.any(each => each.time.micros() > (result.size - 2) * 24h.micros())
   claim every day, point in result {
     is_rounded_down(point.chance, steps_of(observations), day * 24h)
   }
+
+  claim every point in result { is_counted(point, observations) }
+
+  // No chance of arrival is quoted for a day by which nothing has ever arrived.
+  claim every point in result { point.arrived > 0 or point.chance == 0 }
 
   all_times = sorted_times(observations)
   arrival_times = sorted_times(observations.filter(each => each.arrived))
   longest = all_times.last() else return []
   last_day = longest.micros().ceil_div(24h.micros())
   chances = daily_chances(steps_of(observations), last_day)
-  List.filled_by(chances.size, day => Point {
-    day,
-    chance: chances[day],
-    arrived: count_through(arrival_times, day * 24h),
-    at_risk: all_times.size - count_through(all_times, day * 24h),
-  })
+  var points = List<Point>()
+  for day, chance in chances {
+    invariant points.size == day
+    invariant every done, point in points {
+      point.day == done
+        and point.chance == chances[done]
+        and is_counted(point, observations)
+        and (point.arrived > 0 or point.chance == 0)
+    }
+
+    arrived = count_through(arrival_times, day * 24h)
+    at_risk = all_times.size - count_through(all_times, day * 24h)
+    proof counts_through(observations, day * 24h)
+    proof no_chance_before_an_arrival(steps_of(observations), observations, day * 24h)
+    points.push(Point { day, chance, arrived, at_risk })
+  }
+
+  points
+}
+
+spec fn is_counted(point: Point, observations: [Observation]) -> Bool {
+  point.arrived == observations.count(each => each.arrived and each.time <= point.day * 24h)
+    and point.at_risk == observations.count(each => each.time > point.day * 24h)
 }
 
 // Returns what's left of each observation that outlasted `elapsed`. Their curve is the chance of
 // arrival for a shipment that has already been underway that long.
 pub fn beyond(observations: [Observation], elapsed: Duration) -> List<Observation> {
   require elapsed >= 0s
+  claim result.map(left => (left.time + elapsed, left.arrived))
+    == observations.filter(each => each.time > elapsed).map(each => (each.time, each.arrived))
+
+  // A shipment that's still underway is never told that it has no time left.
+  claim every left in result { left.time > 0s }
 
   observations
     .filter(each => each.time > elapsed)

@@ -55,6 +55,19 @@ proof fn counts_split(observations: [Observation], time: Duration) {
       - observations.filter(each => each.arrived).count(each => each.time < time)
 }
 
+proof fn counts_through(observations: [Observation], time: Duration) {
+  claim observations.count(each => each.time > time)
+    == observations.size - observations.count(each => each.time <= time)
+  claim observations.count(each => each.arrived and each.time <= time)
+    == observations.filter(each => each.arrived).count(each => each.time <= time)
+}
+
+proof fn no_chance_before_an_arrival(steps: [Step], observations: [Observation], time: Duration) {
+  require every step in steps { counts_rightly(step, observations) }
+  claim observations.count(each => each.arrived and each.time <= time) > 0
+    or steps.count(step => step.time <= time) == 0
+}
+
 fn sorted_times(observations: [Observation]) -> List<Duration> {
   claim result.is_sorted() and result.size == observations.size
   claim every limit: Duration {
