@@ -6,7 +6,7 @@ import server/verbs { Verbs }
 import ./access
 import ./curve { Percent, Point }
 import ./journey { Status }
-import ./state { database, State }
+import ./state { database, Shipment, State }
 import ./transit { Standing }
 
 pub fn add_routes(edit router: http.Router<Text>) {
@@ -27,8 +27,20 @@ data Percentile { percentile: Int, status: Certainty, days: Int?, message: Text 
 Percentile is Json { writes_null = true }
 
 fn Wanted.read_off(self, points: [Point]) -> List<Percentile> {
+  claim result.map(each => each.percentile)
+    == if @percentile.is_empty() { [50, 80, 95] } else { @percentile }
+  claim are_read_off(result, points)
+
   percents = if @percentile.is_empty() { usual_percents } else { @percentile }
   percents.map(percent => read_percentile(points, percent))
+}
+
+spec fn are_read_off(percentiles: [Percentile], points: [Point]) -> Bool {
+  every each in percentiles {
+    1 <= each.percentile <= 100
+      and each.days == curve.percentile(points, each.percentile)
+      and (each.status is :not_yet_estimable) == (each.days is none)
+  }
 }
 
 fn read_percentile(points: [Point], percent: Percent) -> Percentile {
@@ -55,6 +67,12 @@ fn read_percentile(points: [Point], percent: Percent) -> Percentile {
 data Counts is Json { arrived: Int, unfinished: Int, not_started: Int, missing_start: Int }
 
 fn count(standings: [Standing]) -> Counts {
+  claim result.arrived + result.unfinished + result.not_started + result.missing_start
+    == standings.size
+  claim result.arrived == transit.observations(standings).count(seen => seen.arrived)
+  claim result.unfinished == transit.observations(standings).count(seen => not seen.arrived)
+  claim result.missing_start == standings.count_of(:missing_start)
+
   Counts {
     arrived: standings.count(standing => standing is :observed(seen) and seen.arrived),
     unfinished: standings.count(standing => standing is :observed(seen) and not seen.arrived),
@@ -76,16 +94,63 @@ fn route_curve(caller: SignedIn<Text>, request: Request, code: Str, wanted: Want
   database.read(request, state => {
     access.viewer_for(state, caller).permit(:compare)
     if not state.routes.has(code) { fail error.not_found() }
-    standings = access.standings_on(state, code, now)
-    points = curve.estimate(transit.observations(standings))
-    RouteCurve {
-      route: code,
-      as_of: now,
-      shipments: count(standings),
-      percentiles: wanted.read_off(points),
-      curve: points,
-    }
+    curve_of_route(state, code, wanted, now)
   })
+}
+
+fn curve_of_route(state: State, code: Str, wanted: Wanted, now: Moment) -> RouteCurve {
+  spec on_route = access.standings_on(state, code, now)
+  claim result.shipments == count(on_route)
+  claim result.curve == curve.estimate(transit.observations(on_route))
+  claim result.percentiles == wanted.read_off(result.curve)
+
+  // From the saved shipments to the reply: each is at risk for just the days that it was observed.
+  claim every point in result.curve {
+    point.at_risk == state.references_on(code).count(reference => {
+      state.booked(reference) is some(shipment)
+        and transit.outlasts(shipment.journey, point.day * 24h, now)
+    })
+  }
+
+  standings = access.standings_on(state, code, now)
+  observations = transit.observations(standings)
+  points = curve.estimate(observations)
+  prove every point in points {
+    point.at_risk == state.references_on(code).count(reference => {
+      state.booked(reference) is some(shipment)
+        and transit.outlasts(shipment.journey, point.day * 24h, now)
+    })
+  } by {
+    transit.counts_carry_over(standings, observations, point.day * 24h)
+    one_standing_each(state, state.references_on(code), standings, point.day * 24h, now)
+  }
+
+  RouteCurve {
+    route: code,
+    as_of: now,
+    shipments: count(standings),
+    percentiles: wanted.read_off(points),
+    curve: points,
+  }
+}
+
+proof fn one_standing_each(
+  state: State,
+  references: [Text],
+  standings: [Standing],
+  time: Duration,
+  now: Moment,
+) {
+  require standings.size == references.size
+  require every at, reference in references {
+    (state.booked(reference) is some(shipment) and transit.outlasts(shipment.journey, time, now))
+      == (standings[at] is :observed(seen) and seen.time > time)
+  }
+
+  claim standings.count(each => each is :observed(seen) and seen.time > time)
+    == references.count(reference => {
+      state.booked(reference) is some(shipment) and transit.outlasts(shipment.journey, time, now)
+    })
 }
 
 data RouteTimes is Json {
@@ -115,26 +180,57 @@ fn compare_routes(
   now = Clock.now()
   database.read(request, state => {
     access.viewer_for(state, caller).permit(:compare)
-    var routes = List<RouteTimes>(), whole_lane = List<Standing>()
-    for (code, route) in state.routes.all_with_key(it => it.lane, (origin, destination)).to_list() {
-      standings = access.standings_on(state, code, now)
-      percentiles = wanted.read_off(curve.estimate(transit.observations(standings)))
-      via = route.via.map(place => Text(place))
-      routes.push(RouteTimes { route: code, via, shipments: count(standings), percentiles })
-      whole_lane.extend(standings)
-    }
-
-    if routes.is_empty() { fail error.not_found() }
-    percentiles = wanted.read_off(curve.estimate(transit.observations(whole_lane)))
-    Comparison {
-      origin,
-      destination,
-      as_of: now,
-      shipments: count(whole_lane),
-      percentiles,
-      routes,
-    }
+    error.found(comparison(state, origin, destination, wanted, now))
   })
+}
+
+// Returns none if no route serves the lane.
+fn comparison(
+  state: State,
+  origin: Str,
+  destination: Str,
+  wanted: Wanted,
+  now: Moment,
+) -> Comparison? {
+  spec codes = state.routes_on(origin, destination)
+  spec on_lane = codes.flat_map(code => access.standings_on(state, code, now))
+  claim (result is none) == codes.is_empty()
+  claim if result is some(lane) {
+    lane.routes.map(times => times.route) == codes
+      and on_lane.size <= Size.max_items()
+      and lane.shipments == count(on_lane)
+      and lane.percentiles == percentiles_of(on_lane, wanted)
+  }
+
+  claim if result is some(lane) {
+    every times in lane.routes {
+      times.shipments == count(access.standings_on(state, times.route, now))
+        and times.percentiles
+          == percentiles_of(access.standings_on(state, times.route, now), wanted)
+    }
+  }
+
+  var routes = List<RouteTimes>(), whole_lane = List<Standing>()
+  for at, code in state.routes_on(origin, destination) {
+    invariant whole_lane == codes[..at].flat_map(done => access.standings_on(state, done, now))
+
+    route = state.routes.get(code) else panic("the index has just found it")
+    standings = access.standings_on(state, code, now)
+    percentiles = percentiles_of(standings, wanted)
+    via = route.via.map(place => Text(place))
+    routes.push(RouteTimes { route: code, via, shipments: count(standings), percentiles })
+    whole_lane.extend(standings)
+  }
+
+  if routes.is_empty() { return none }
+  percentiles = percentiles_of(whole_lane, wanted)
+  Comparison { origin, destination, as_of: now, shipments: count(whole_lane), percentiles, routes }
+}
+
+fn percentiles_of(standings: [Standing], wanted: Wanted) -> List<Percentile> {
+  claim result == wanted.read_off(curve.estimate(transit.observations(standings)))
+
+  wanted.read_off(curve.estimate(transit.observations(standings)))
 }
 
 type Days = Decimal(2)
@@ -161,17 +257,46 @@ fn remaining(
     viewer = access.viewer_for(state, caller)
     viewer.permit(:forecast)
     shipment = access.shipment(state, viewer, reference).shipment
-    status = shipment.journey.status()
-    var reply = Remaining { reference, as_of: now, status, days_underway: none, percentiles: [] }
-    if status is :delivered { return reply }
-
-    var peers = transit.observations(access.standings_on(state, shipment.route, now))
-    if transit.standing(shipment.journey, now) is :observed(so_far) {
-      peers = curve.beyond(peers, so_far.time)
-      reply.days_underway = Days.units(so_far.time / (24h / 100))
-    }
-
-    reply.percentiles = wanted.read_off(curve.estimate(peers))
-    reply
+    time_left(state, reference, shipment, wanted, now)
   })
+}
+
+fn time_left(
+  state: State,
+  reference: Str,
+  shipment: Shipment,
+  wanted: Wanted,
+  now: Moment,
+) -> Remaining {
+  spec on_route = transit.observations(access.standings_on(state, shipment.route, now))
+  claim result.status == shipment.journey.status()
+  claim match transit.standing(shipment.journey, now) {
+    :not_started => result.days_underway is none
+      and result.percentiles == wanted.read_off(curve.estimate(on_route))
+    :observed(so_far) if not so_far.arrived => result.days_underway is some(days)
+      and days.units == so_far.time.micros() * 100 / 24h.micros()
+      and result.percentiles == wanted.read_off(curve.estimate(curve.beyond(on_route, so_far.time)))
+    :observed(_) | :missing_start => result.days_underway is none and result.percentiles.is_empty()
+  }
+
+  // A shipment that's underway is never said to be due in no time at all.
+  claim if result.days_underway is not none { result.percentiles.all(each => each.days != 0) }
+
+  status = shipment.journey.status()
+  var reply = Remaining { reference, as_of: now, status, days_underway: none, percentiles: [] }
+  if status is :delivered { return reply }
+
+  var peers = transit.observations(access.standings_on(state, shipment.route, now))
+  if transit.standing(shipment.journey, now) is :observed(so_far) {
+    peers = curve.beyond(peers, so_far.time)
+    reply.days_underway = Days.units(so_far.time / (24h / 100))
+  }
+
+  points = curve.estimate(peers)
+  prove if reply.days_underway is not none {
+    every point in points { point.day != 0 or point.chance == 0 }
+  }
+
+  reply.percentiles = wanted.read_off(points)
+  reply
 }

@@ -142,6 +142,7 @@ pub Status is Json
 
 pub fn Journey.status(self) -> Status {
   claim (result is :delivered) == @actuals.any(actual => actual.kind is :delivered)
+  claim (result is :booked) == @actuals.is_empty()
 
   if @delivery() is not none { return :delivered }
   if @actuals.is_empty() { :booked } else { :underway }

@@ -74,11 +74,29 @@ pub fn State.references_on(self, route: Str) -> List<Text> {
     result.has(reference) == (@booked(reference)?.route == route)
   }
 
-  claim every later in 0..result.size {
-    every earlier in 0..later { result[earlier] != result[later] }
-  }
+  claim has_no_repeats(result)
 
   @shipments.all_with_key(it => it.route, route).keys()
+}
+
+pub fn State.routes_on(self, origin: Str, destination: Str) -> List<Text> {
+  // Each route that serves the lane comes once, and no other does.
+  claim every code: Text {
+    result.has(code)
+      == (@routes.row(code) is some(route)
+        and route.origin == origin
+        and route.destination == destination)
+  }
+
+  claim has_no_repeats(result)
+
+  @routes.all_with_key(it => it.lane, (origin, destination)).keys()
+}
+
+spec fn has_no_repeats(keys: [Text]) -> Bool {
+  every later in 0..keys.size {
+    every earlier in 0..later { keys[earlier] != keys[later] }
+  }
 }
 
 // Replaces a shipment that's already booked. It stays with its customer unless another is given.

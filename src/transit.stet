@@ -28,6 +28,12 @@ pub fn standing(journey: Journey, now: Moment) -> Standing {
   claim (result is :not_started)
     == (not is_delivered(journey) and journey.actuals.all(actual => actual.at > now))
 
+  claim every time: Duration {
+    if time >= 0s {
+      outlasts(journey, time, now) == (result is :observed(seen) and seen.time > time)
+    }
+  }
+
   start = journey.actuals.min_by(actual => actual.at)?.at else return :not_started
   if journey.delivery() is some(end) {
     if not has_loading(journey) { return :missing_start }
@@ -59,6 +65,18 @@ spec fn is_start(journey: Journey, moment: Moment) -> Bool {
     and journey.actuals.all(actual => actual.at >= moment)
 }
 
+// Whether the journey has been observed for longer than `time`, up to its delivery or else until
+// now.
+pub spec fn outlasts(journey: Journey, time: Duration, now: Moment) -> Bool {
+  if not is_delivered(journey) {
+    return any actual in journey.actuals { now - actual.at > time }
+  }
+
+  is_loaded(journey) and any delivery in journey.actuals {
+    delivery.kind is :delivered and any actual in journey.actuals { delivery.at - actual.at > time }
+  }
+}
+
 fn has_loading(journey: Journey) -> Bool {
   journey.actuals.any(actual => actual.kind is :loaded and actual.place == journey.origin)
 }
@@ -73,6 +91,13 @@ pub fn observations(standings: [Standing]) -> List<Observation> {
   }
 
   standings.filter_map(each => if each is :observed(seen) { seen } else { none })
+}
+
+pub proof fn counts_carry_over(standings: [Standing], times: [Observation], time: Duration) {
+  require times.map(seen => Standing.observed(seen))
+    == standings.filter(each => each is :observed(_))
+  claim times.count(seen => seen.time > time)
+    == standings.count(each => each is :observed(seen) and seen.time > time)
 }
 
 pub proof fn estimates_change_nothing(a: Journey, b: Journey, now: Moment) {
