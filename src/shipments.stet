@@ -56,7 +56,6 @@ fn amend(
     var shipment = access.shipment(state, viewer, reference).shipment
     if amendment.carriers is some(carriers) { shipment.carriers = carriers }
 
-    // Moving late shipments off a route would make it look faster than it is.
     if amendment.route is some(route) and route != shipment.route {
       if not shipment.journey.actuals.is_empty() {
         fail error.conflict("A shipment keeps the route that it set out on.", code: "has_started")

@@ -2,7 +2,7 @@
 import server/private_rows { Private }
 import server/saved_state { Tx }
 import server/store
-import ./journey { Journey }
+import ./journey { Journey, Milestone }
 import ./routes { Code, Route }
 
 // Who an account acts for. A carrier or a customer is a company, which may have many accounts.
@@ -133,31 +133,69 @@ pub State is saved_state.Stored {
 
     tx.guard_rule("a route that has shipments never changes", used_routes_are_fixed)
 
-    within_rights = shipments.all_changes(before.shipments, (_, old_row, new_row) => {
-      party = author else return false
-      saved = new_row else return false
-      shipment = saved.read(private_rows.read_as(saved.owner)) else panic("that's its owner")
-      stored = old_row else return party is :admin | :sales and shipment.journey.actuals.is_empty()
-      earlier = stored.read(private_rows.read_as(stored.owner)) else panic("that's its owner")
-      may_edit(party, earlier, shipment, keeps_customer: saved.owner == stored.owner)
+    none_removed = shipments.all_changes(before.shipments, (_, _, row) => row is not none)
+    tx.guard_rule("nobody removes a shipment", none_removed)
+
+    staff_book = shipments.all_changes(before.shipments, (_, old_row, new_row) => {
+      (none, some(saved)) = (old_row, new_row) else return true
+      author is some(:admin | :sales) and open(saved).journey.milestones().is_empty()
     })
 
-    tx.guard_rule(
-      "staff book a shipment, its carriers report on it, and nobody removes it",
-      within_rights,
-    )
+    tx.guard_rule("only staff book a shipment, and it starts with no milestones", staff_book)
+
+    // Otherwise it could count for a lane that it doesn't travel.
+    follows_route = shipments.all_changes(before.shipments, (_, _, new_row) => {
+      shipment = open(new_row else return true)
+      routes.get(shipment.route) is some(route)
+        and route.origin == shipment.journey.origin
+        and route.destination == shipment.journey.destination
+    })
+
+    tx.guard_rule("a shipment goes from its route's origin to its destination", follows_route)
+
+    // Moving late shipments off a route would make it look faster than it is.
+    keeps_route = shipments.all_changes(before.shipments, (_, old_row, new_row) => {
+      (some(stored), some(saved)) = (old_row, new_row) else return true
+      open(stored).journey.actuals.is_empty() or open(saved).route == open(stored).route
+    })
+
+    tx.guard_rule("a shipment keeps the route that it set out on", keeps_route)
+
+    within_rights = shipments.all_changes(before.shipments, (_, old_row, new_row) => {
+      (some(stored), some(saved)) = (old_row, new_row) else return true
+      party = author else return false
+      may_edit(party, open(stored), open(saved), keeps_customer: saved.owner == stored.owner)
+    })
+
+    tx.guard_rule("staff amend a shipment, and its carriers report on it", within_rights)
   }
 }
 
+// This is only for the rules. The claim in main.stet keeps other code from calling it.
+fn open(stored: Private<Shipment>) -> read Shipment {
+  stored.read(private_rows.read_as(stored.owner)) else panic("that's its owner")
+}
+
 fn may_edit(party: Party, before: Shipment, after: Shipment, keeps_customer: Bool) -> Bool {
+  (was, now) = (before.journey, after.journey)
   match party {
-    :admin => true
-    :sales => after.journey.actuals == before.journey.actuals
+    :admin => adds_nothing(was.actuals, now.actuals) and adds_nothing(was.estimates, now.estimates)
+    :sales => now.actuals == was.actuals
+      and (now.estimates == was.estimates
+        or (after.route != before.route and now.estimates.is_empty()))
     :carrier(company) => before.carriers.has(company)
       and keeps_customer
-      and after == Shipment { ..before, journey: after.journey }
-      and after.journey.milestones().filter(milestone => milestone.carrier != company)
-        == before.journey.milestones().filter(milestone => milestone.carrier != company)
+      and after == Shipment { ..before, journey: now }
+      and of_others(now.actuals, company) == of_others(was.actuals, company)
+      and of_others(now.estimates, company) == of_others(was.estimates, company)
     :customer(_) => false
   }
+}
+
+fn adds_nothing(before: [Milestone], after: [Milestone]) -> Bool {
+  after == before or after.all(milestone => before.has(milestone))
+}
+
+fn of_others(milestones: [Milestone], company: Str) -> List<Milestone> {
+  milestones.filter(milestone => milestone.carrier != company)
 }

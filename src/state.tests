@@ -1,12 +1,19 @@
 // These tests break each rule in `State.rules` on purpose. The handlers never do, so nothing else
 // would notice if a rule were weakened.
 
-import ./journey { Milestone }
-import ./samples { actual, journey_of }
+import ./samples { actual, estimate, journey_of }
 
 const direct = Route { origin: "DOOR", destination: "SHOP" }
 
 const booked = Shipment { route: "direct", carriers: ["blue"], journey: Journey("DOOR", "SHOP") }
+
+// A shipment on the direct route that has these milestones.
+fn reported(milestones: [Milestone]) -> Shipment {
+  Shipment { ..booked, journey: journey_of(milestones) }
+}
+
+const plan = estimate(:delivered, "SHOP", 9)
+const loading = actual(:loaded, "DOOR", 1)
 
 fn sample_state() -> State {
   var state = State {}
@@ -14,13 +21,15 @@ fn sample_state() -> State {
   state.parties.insert("ann", :customer("acme"))
   for carrier in ["blue", "red"] { state.parties.insert(carrier, :carrier(carrier)) }
   state.routes.insert("direct", direct)
+  state.routes.insert("spare", direct)
   state.shipments.insert("S1", Private("acme", booked))
+  state.shipments.insert("planned", Private("acme", reported([plan])))
+  state.shipments.insert("underway", Private("acme", reported([plan, loading])))
   state
 }
 
 // Returns whether the rules let `user_id` make this edit to the sample.
-fn is_allowed(user_id: Str, make_edit: fn(edit State)) -> Bool {
-  before = sample_state()
+fn is_allowed(user_id: Str, make_edit: fn(edit State), before: State = sample_state()) -> Bool {
   role = if user_id == "admin" { admin_role } else { 0 }
   var after = copy before, tx = saved_state.fake_tx(user_id, Moment.epoch(), role)
   make_edit(edit after)
@@ -71,4 +80,57 @@ test "a carrier can't change a booking" {
   shared_out = Shipment { ..booked, carriers: ["blue", "red"] }
   expect not is_allowed("blue", state => state.save_shipment("S1", shared_out))
   expect not is_allowed("blue", state => state.save_shipment("S1", booked, customer: "other"))
+}
+
+test "a shipment keeps the route that it set out on, whoever asks" {
+  user = each("sam", "admin")
+  expect is_allowed(user, state => state.save_shipment("planned", Shipment {
+    ..booked,
+    route: "spare",
+  }))
+
+  moved = Shipment { ..reported([plan, loading]), route: "spare" }
+  expect not is_allowed(user, state => state.save_shipment("underway", moved))
+
+  // Nor can an admin withdraw its milestones and move it in one change.
+  expect not is_allowed(user, state => state.save_shipment("underway", Shipment {
+    ..booked,
+    route: "spare",
+  }))
+}
+
+test "a shipment's route exists, and has the same ends as its journey" {
+  wrong = each(
+    Shipment { ..booked, route: "nowhere" },
+    Shipment { ..booked, journey: Journey("PORT", "SHOP") },
+    Shipment { ..booked, journey: Journey("DOOR", "PORT") },
+  )
+  expect not is_allowed("sam", state => state.shipments.insert("S2", Private("acme", wrong)))
+  expect ["sam", "admin", "blue"].all(
+    user => not is_allowed(user, state => state.save_shipment("S1", wrong))
+  )
+}
+
+test "staff make up no milestone" {
+  (user, made_up) = (each("sam", "admin"), reported([each(plan, loading)]))
+  expect not is_allowed(user, state => state.save_shipment("S1", made_up))
+  expect not is_allowed(user, state => state.shipments.insert("S2", Private("acme", made_up)))
+  shorter = reported([plan, actual(:loaded, "DOOR", 2)])
+  expect not is_allowed(user, state => state.save_shipment("underway", shorter))
+}
+
+test "a milestone is only taken away by its sender or an admin" {
+  left = reported([each(plan, loading)])
+  for user in ["admin", "blue", "sam", "ann", "red"] {
+    expect is_allowed(user, state => state.save_shipment("underway", left))
+      == (user is "admin" | "blue")
+  }
+}
+
+test "a carrier leaves another's milestones alone on a shipment that they share" {
+  var before = sample_state()
+  theirs = Milestone { ..each(plan, loading), carrier: "red" }
+  before.save_shipment("S1", reported([theirs]))
+  expect is_allowed("blue", state => state.save_shipment("S1", reported([theirs, loading])), before)
+  expect not is_allowed("blue", state => state.save_shipment("S1", booked), before)
 }
