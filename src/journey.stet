@@ -81,6 +81,7 @@ pub fn Journey.record(edit self, new: Milestone, now: Moment) {
   claim succeeds == (old self).is_valid_next(new, now)
 
   claim @origin == old @origin and @destination == old @destination
+  claim @only_differs_for(old self, new.carrier)
   claim if new.estimated or fails { @actuals == old @actuals }
   claim if succeeds and not new.estimated { @actuals == old @actuals + [new] and new.at <= now }
   claim if not new.estimated or fails { @estimates == old @estimates }
@@ -90,6 +91,7 @@ pub fn Journey.record(edit self, new: Milestone, now: Moment) {
 
   if not (earliest <= new.at < end_of_calendar) { fail Refusal.bad_year }
   if new.kind is :delivered and new.place != @destination { fail Refusal.not_destination }
+  proof others_stay(@estimates, new.carrier, other => not is_revised_by(other, new))
   if new.estimated { @record_estimate(new) } else { @record_actual(new, now) }
 }
 
@@ -158,12 +160,15 @@ pub fn Journey.in_order(self, milestones: [Milestone]) -> List<Milestone> {
 }
 
 // Takes back a milestone that was sent by mistake.
-pub fn Journey.withdraw(edit self, id: Str) {
+pub fn Journey.withdraw(edit self, wrong: Milestone) {
   // That one is gone, and every other stays as it was.
-  claim @actuals == (old @actuals).filter(actual => actual.id != id)
-  claim @estimates == (old @estimates).filter(estimate => estimate.id != id)
+  claim @actuals == (old @actuals).filter(actual => actual != wrong)
+  claim @estimates == (old @estimates).filter(estimate => estimate != wrong)
   claim @origin == old @origin and @destination == old @destination
+  claim @only_differs_for(old self, wrong.carrier)
 
-  @actuals.retain(milestone => milestone.id != id)
-  @estimates.retain(milestone => milestone.id != id)
+  proof others_stay(@actuals, wrong.carrier, milestone => milestone != wrong)
+  proof others_stay(@estimates, wrong.carrier, milestone => milestone != wrong)
+  @actuals.retain(milestone => milestone != wrong)
+  @estimates.retain(milestone => milestone != wrong)
 }

@@ -39,7 +39,7 @@ test "a repeat is the same report from the same carrier" {
 test "withdrawing a wrong delivery lets the journey go on" {
   wrong = actual(:delivered, "SHOP", 2)
   var journey = journey_of([actual(:loaded, "DOOR", 1), wrong])
-  journey.withdraw(wrong.id)
+  journey.withdraw(wrong)
   journey.record(actual(:sailed, "PORT", 3), day(3))
   expect journey.actuals.map(milestone => milestone.kind) == [:loaded, :sailed]
 }

@@ -46,3 +46,18 @@ spec fn Journey.would_end_with_delivery(self, new: Milestone) -> Bool {
       and (new.kind is not :delivered or other.at <= new.at)
   }
 }
+
+// Whether all the other carriers' milestones are as they were.
+spec fn Journey.only_differs_for(self, before: Journey, carrier: Str) -> Bool {
+  @actuals.filter(other => other.carrier != carrier)
+      == before.actuals.filter(other => other.carrier != carrier)
+    and @estimates.filter(other => other.carrier != carrier)
+      == before.estimates.filter(other => other.carrier != carrier)
+}
+
+// Dropping some of one carrier's milestones leaves the other carriers' alone.
+proof fn others_stay(milestones: [Milestone], carrier: Str, is_kept: fn(Milestone) -> Bool) {
+  require every other in milestones { other.carrier == carrier or is_kept(other) }
+  claim milestones.filter(is_kept).filter(other => other.carrier != carrier)
+    == milestones.filter(other => other.carrier != carrier)
+}

@@ -60,6 +60,9 @@ pub State is store.Tables
 pub const database = saved_state.Database<State>.new()
 
 pub fn State.party_of(self, member_id: Str, role: Int) -> Party? {
+  // The rules and the handlers both call this, so no rule would notice a mistake in it.
+  claim result == if role >= 1 { some(Party.admin) } else { @parties.row(member_id) }
+
   if role >= admin_role { :admin } else { @parties.get(member_id) }
 }
 
@@ -121,11 +124,14 @@ pub State is saved_state.Stored {
 
     admin_manages_accounts =
       parties.all_changes(before.parties, (_, _, _) => author is some(:admin))
-    tx.guard_rule("only an admin manages accounts", admin_manages_accounts)
+    kept_admin_manages_accounts =
+      tx.keeps_rule("only an admin manages accounts", admin_manages_accounts)
+    proved require kept_admin_manages_accounts
 
     staff_plan_routes =
       routes.all_changes(before.routes, (_, _, _) => author is some(:admin | :sales))
-    tx.guard_rule("only staff plan routes", staff_plan_routes)
+    kept_staff_plan_routes = tx.keeps_rule("only staff plan routes", staff_plan_routes)
+    proved require kept_staff_plan_routes
 
     used_routes_are_fixed = routes.all_changes(before.routes, (code, _, _) => {
       before.shipments.count_by(it => it.route, code) == 0
@@ -134,14 +140,17 @@ pub State is saved_state.Stored {
     tx.guard_rule("a route that has shipments never changes", used_routes_are_fixed)
 
     none_removed = shipments.all_changes(before.shipments, (_, _, row) => row is not none)
-    tx.guard_rule("nobody removes a shipment", none_removed)
+    kept_none_removed = tx.keeps_rule("nobody removes a shipment", none_removed)
+    proved require kept_none_removed
 
     staff_book = shipments.all_changes(before.shipments, (_, old_row, new_row) => {
       (none, some(saved)) = (old_row, new_row) else return true
       author is some(:admin | :sales) and open(saved).journey.milestones().is_empty()
     })
 
-    tx.guard_rule("only staff book a shipment, and it starts with no milestones", staff_book)
+    kept_staff_book =
+      tx.keeps_rule("only staff book a shipment, and it starts with no milestones", staff_book)
+    proved require kept_staff_book
 
     // Otherwise it could count for a lane that it doesn't travel.
     follows_route = shipments.all_changes(before.shipments, (_, _, new_row) => {
@@ -159,7 +168,8 @@ pub State is saved_state.Stored {
       open(stored).journey.actuals.is_empty() or open(saved).route == open(stored).route
     })
 
-    tx.guard_rule("a shipment keeps the route that it set out on", keeps_route)
+    kept_keeps_route = tx.keeps_rule("a shipment keeps the route that it set out on", keeps_route)
+    proved require kept_keeps_route
 
     within_rights = shipments.all_changes(before.shipments, (_, old_row, new_row) => {
       (some(stored), some(saved)) = (old_row, new_row) else return true
@@ -167,9 +177,31 @@ pub State is saved_state.Stored {
       may_edit(party, open(stored), open(saved), keeps_customer: saved.owner == stored.owner)
     })
 
-    tx.guard_rule("staff amend a shipment, and its carriers report on it", within_rights)
+    kept_within_rights =
+      tx.keeps_rule("staff amend a shipment, and its carriers report on it", within_rights)
+    proved require kept_within_rights
+
+    // The two rules that use `guard_rule` are proved here, as they rest on the rows saved earlier.
+    if not tx.skips_proof {
+      proved require if before.is_valid() { after.is_valid() }
+      proved require if before.is_valid() { used_routes_are_fixed }
+      proved require if before.is_valid() { follows_route }
+    }
   }
 }
+
+// Every shipment's route exists, and has the same ends as its journey.
+spec fn State.is_valid(self) -> Bool {
+  every reference: Text {
+    if @booked(reference) is some(shipment) {
+      @routes.row(shipment.route) is some(route)
+        and route.origin == shipment.journey.origin
+        and route.destination == shipment.journey.destination
+    }
+  }
+}
+
+pub proof fn new_state_is_valid() { claim State {}.is_valid() }
 
 // This is only for the rules. The claim in main.stet keeps other code from calling it.
 fn open(stored: Private<Shipment>) -> read Shipment {

@@ -54,8 +54,9 @@ fn withdraw(caller: SignedIn<Text>, request: Request, reference: Str, id: Str) -
     viewer = access.writer_for(state, tx)
     var shipment = access.shipment(state, viewer, reference).shipment
     milestones = shipment.journey.milestones()
-    viewer.permit_withdrawing(error.found(milestones.first_where(milestone => milestone.id == id)))
-    shipment.journey.withdraw(id)
+    wrong = error.found(milestones.first_where(milestone => milestone.id == id))
+    viewer.permit_withdrawing(wrong)
+    shipment.journey.withdraw(wrong)
     state.save_shipment(reference, shipment)
     http.empty(204)
   })
