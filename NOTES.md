@@ -36,7 +36,10 @@
 - A carrier that repeats a milestone gets 200 and the first one. Its estimate replaces the last one
   that it sent for that kind and place. To correct an actual one, it withdraws it and posts another.
 - A leg runs from the last milestone in one place to the first in the next. It leaves out estimates
-  that actual milestones have overtaken, though they're still listed with the milestones.
+  that actual milestones have overtaken, though they're still listed with the milestones. Those are
+  the ones that are earlier than an actual milestone, have happened, or are for a place that the
+  shipment has left or sailed from. Once it's anywhere else it has left its origin, and once it's at
+  its destination no more legs are planned.
 - A carrier isn't told who a shipment's customer is. Someone else's shipment gets 404.
 - Codes have 1 to 64 letters, digits, hyphens or underscores, and their case matters. A place has no
   small letters. A company is just its code, so a shipment can be booked before it has an account.

@@ -19,7 +19,7 @@ pub fn assemble(journey: Journey) -> List<Leg> {
   is_delivered = journey.delivery() is not none
   var timeline = journey.in_order(journey.actuals)
   if not is_delivered {
-    ahead = journey.estimates.filter(estimate => is_ahead(estimate, timeline))
+    ahead = journey.estimates.filter(estimate => is_ahead(estimate, timeline, journey))
     timeline.append(journey.in_order(ahead))
   }
 
@@ -36,10 +36,16 @@ pub fn assemble(journey: Journey) -> List<Leg> {
 
 // Returns false if the actual milestones, which are in order, have overtaken the estimate. It would
 // then send the journey backward.
-fn is_ahead(estimate: Milestone, actuals: [Milestone]) -> Bool {
+fn is_ahead(estimate: Milestone, actuals: [Milestone], journey: Journey) -> Bool {
   latest = actuals.last() else return true
-  estimate.at >= latest.at and not actuals.any(actual => {
-    actual.is_same_event(estimate)
-      or (actual.place == estimate.place and actual.place != latest.place)
-  })
+  if estimate.at < latest.at or actuals.any(actual => actual.is_same_event(estimate)) {
+    return false
+  }
+
+  if estimate.place == latest.place { return latest.kind is not :sailed }
+
+  // The origin is behind it, even if nothing was reported from there.
+  is_behind =
+    estimate.place == journey.origin or actuals.any(actual => actual.place == estimate.place)
+  not is_behind and latest.place != journey.destination
 }

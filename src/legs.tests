@@ -1,3 +1,5 @@
+import ./journey { Kind }
+import ./routes { Place }
 import ./samples { actual, estimate, journey_of }
 
 fn outline(milestones: [Milestone]) -> Text {
@@ -44,6 +46,26 @@ test "an estimate that events have overtaken isn't part of a leg" {
   expect outline(ended) == "DOOR>PORT completed, PORT>SHOP completed"
 }
 
+test "a shipment that sailed early is underway, though its loading was only expected later" {
+  so_far: List<Milestone> = [actual(:sailed, "PORT", 5), estimate(:delivered, "SHOP", 20)]
+  late = estimate(:loaded, each("PORT", "DOOR"), 6)
+  expect outline(so_far + [late]) == "PORT>SHOP underway"
+}
+
+test "an estimate doesn't take a shipment away from its destination" {
+  so_far: List<Milestone> = [actual(:loaded, "DOOR", 1), actual(:discharged, "SHOP", 9)]
+  expect outline(so_far + [estimate(:transferred, "HUB", 10)]) == "DOOR>SHOP completed"
+}
+
+test "an estimate that events haven't overtaken is still part of a leg" {
+  waiting = [
+    actual(:discharged, "PORT", 5),
+    estimate(:sailed, "PORT", 6),
+    estimate(:sailed, "HUB", 8),
+  ]
+  expect outline(waiting) == "PORT>HUB planned, HUB>? planned"
+}
+
 test "milestones at the same moment don't send a journey back and forth" {
   milestones = [actual(:loaded, "PORT", 1), actual(:loaded, "DOOR", 1), actual(:sailed, "PORT", 1)]
   expect outline(milestones) == "DOOR>PORT completed, PORT>? underway"
@@ -55,4 +77,63 @@ test "milestones at the same moment don't send a journey back and forth" {
     actual(:sailed, "PORT", 1),
   ]
   expect outline(same_day) == "DOOR>PORT completed, PORT>? underway"
+}
+
+// There are few places and days, so that milestones tie, and estimates clash with actual ones.
+table Stop | code: Place {
+  door     | "DOOR"
+  port     | "PORT"
+  hub      | "HUB"
+  shop     | "SHOP"
+}
+
+type Day = Int where 1 <= it <= 6
+data Report { kind: Kind, stop: Stop, day: Day, estimated: Bool }
+
+// Records the reports in order, but for those that are refused.
+fn drawn_journey(reports: [Report]) -> Journey {
+  var journey = Journey("DOOR", "SHOP")
+  for Report { kind, stop, day, estimated } in reports {
+    milestone = if estimated {
+      estimate(kind, stop.code, day)
+    } else {
+      actual(kind, stop.code, day)
+    }
+
+    if journey.repeat_of(milestone) is none {
+      journey.record(milestone, samples.day(9)) catch _ {}
+    }
+  }
+
+  journey
+}
+
+test "the legs don't depend on the order in which actual milestones came" (reports: List<Report>) {
+  journey = drawn_journey(reports)
+  expect assemble(journey_of(journey.milestones().reversed())) == assemble(journey)
+}
+
+test "the completed legs visit each actual place, and estimates don't change them" (
+  reports: List<Report>,
+) {
+  journey = drawn_journey(reports)
+  completed = assemble(journey).filter(leg => leg.progress() is :completed)
+  expect completed == assemble(journey_of(journey.actuals)).filter(leg => leg.end is not none)
+
+  places = Set.of(journey.actuals.map(milestone => Text(milestone.place)))
+  visited = Set.of(completed.flat_map(leg => [leg.start.place, leg.end?.place else "NONE"]))
+  expect visited == if places.size > 1 { places } else { Set() }
+}
+
+test "an estimate never undoes what has actually happened" (reports: List<Report>) {
+  journey = drawn_journey(reports)
+  latest = journey.in_order(journey.actuals).last() else return
+  ahead = assemble(journey).filter(leg => leg.progress() is not :completed)
+
+  // A shipment that has sailed isn't shown as waiting to.
+  if latest.kind is :sailed { expect ahead.first()?.progress() != :planned }
+
+  // It isn't sent away from its destination, or back to its origin.
+  if latest.place == "SHOP" { expect ahead.is_empty() }
+  if latest.place != "DOOR" { expect ahead.all(leg => leg.end?.place != "DOOR") }
 }
