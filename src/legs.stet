@@ -9,13 +9,24 @@ pub type Progress = planned | underway | completed
 pub Progress is Json
 
 pub fn Leg.progress(self) -> Progress {
-  claim if result is :completed { @end is some(end) and not end.estimated }
+  claim (result is :completed) == (not @start.estimated and @end is some(end) and not end.estimated)
+  claim (result is :planned) == @start.estimated
 
   if @start.estimated { return :planned }
   if @end is some(end) and not end.estimated { :completed } else { :underway }
 }
 
 pub fn assemble(journey: Journey) -> List<Leg> {
+  // Each leg goes somewhere, and the next starts where it ended.
+  claim every leg in result { leg.end?.place != leg.start.place }
+  claim every at in 1..result.size { result[at - 1].end?.place == result[at].start.place }
+
+  // Both its ends were reported.
+  claim every leg in result {
+    journey.milestones().has(leg.start)
+      and if leg.end is some(end) { journey.milestones().has(end) } else { true }
+  }
+
   is_delivered = journey.delivery() is not none
   var timeline = journey.in_order(journey.actuals)
   if not is_delivered {
@@ -26,6 +37,8 @@ pub fn assemble(journey: Journey) -> List<Leg> {
   last = timeline.last() else return []
   var legs = List<Leg>()
   for at in 1..timeline.size {
+    invariant if legs.last() is some(leg) { leg.end?.place == timeline[at - 1].place }
+
     (start, end) = (timeline[at - 1], timeline[at])
     if start.place != end.place { legs.push(Leg { start, end }) }
   }
