@@ -4,6 +4,7 @@ import tasks
 import server/access_test { Customer }
 import server/request_search
 import server/scenarios { Reply, TestClient, anonymous, as_user, kill, start, wait }
+import ./histories { Cast, History }
 
 with scenarios
 
@@ -85,6 +86,16 @@ test "a new password or a removal ends an account's sessions" {
     expect admin.delete("/accounts/{id}").status() == 204
     expect renewed.get("/routes").status() == 401
     expect admin.get("/accounts").int_at("items.size") == 0
+  })
+}
+
+test "a token lasts 30 days" {
+  with_server(() => {
+    sam = new_account("sam", "sales")
+    wait(30 * 24h - 1h)
+    expect sam.get("/routes").status() == 200
+    wait(2h)
+    expect sam.get("/routes").status() == 401
   })
 }
 
@@ -365,6 +376,28 @@ test "a customer's remaining time allows for how long their shipment has been un
     expect done.text_at("status") == "delivered" and done.int_at("percentiles.size") == 0
     expect new_account("bo", "customer", "other").get("/shipments/S1/remaining").status() == 404
     expect blue.get("/shipments/S1/remaining").status() == 403
+  })
+}
+
+test "the server agrees with a plain model after each step of a history" (history: History) {
+  set_time_limit(5m)
+  with_server(() => {
+    sam = new_account("sam", "sales")
+    for code in ["direct", "hub"] { _ = sam.post("/routes", direct.replace("direct", code)) }
+    blue = new_account("cal", "carrier", "blue")
+    _ = new_account("di", "carrier", "green")
+    _ = new_account("ann", "customer", "acme")
+
+    // This one is on another lane, so it mustn't count.
+    _ = sam.post("/routes", direct.replace("direct", "north").replace("NLRTM", "DEHAM"))
+    expect book(sam, "X1", "other", route: "north").status() == 201
+    expect report(blue, "X1", "loaded", "CNSHA", days_ago(2)).status() == 201
+
+    history.play(() => Cast {
+      sales: log_in("sam"),
+      carriers: [log_in("cal"), log_in("di")],
+      customer: log_in("ann"),
+    })
   })
 }
 

@@ -1,0 +1,159 @@
+// Plays drawn histories on the server and on the model, and compares all that they answer.
+import json
+import server/scenarios { Reply, TestClient, kill, start, wait }
+import ./journey { Kind }
+import ./model { Event, Model, Point, Remaining, Times }
+
+// There are few of each, so that times tie and steps meet on one shipment.
+type Number = Int where 0 <= it <= 5
+type Quarters = Int where 0 <= it <= 12  // of a day
+type Line = blue | green
+type Way = direct | hub
+
+table Stop    | code: Str {
+  origin      | "CNSHA"
+  port        | "SGSIN"
+  destination | "NLRTM"
+}
+
+// `age` is counted back from six hours after the history begins, so 0 is at first in the future.
+data Report { shipment: Number, line: Line, kind: Kind, stop: Stop, age: Quarters, estimated: Bool }
+
+type Step =
+  | post(Report)
+  | repeat(u8)
+  | revise(u8, Line, Quarters)
+  | withdraw(u8, Line)
+  | reroute(Number, Way)
+  | wait(Quarters)
+  | crash
+
+// How a shipment starts out. Drawn reports alone would seldom make a whole journey.
+data Opening { way: Way, first: First, age: Quarters, took: Quarters? }
+type First = loading | sailing | plan
+
+pub data History { openings: [Opening; 6], steps: [Step; 24] }
+
+// `carriers` are blue and green, and `customer` is acme.
+pub data Cast { sales: TestClient, carriers: List<TestClient>, customer: TestClient }
+
+type Run { cast: Cast, began: Moment, model: Model = Model {}, sent: List<Report> = [] }
+
+// The routes "direct" and "hub" have to exist, with no shipments.
+pub fn History.play(self, log_in: fn() -> Cast) {
+  var run = Run { cast: log_in(), began: Clock.now() }
+  for number, opening in @openings { run.open(number, opening) }
+  run.compare()
+  for step in @steps {
+    run.take_step(step)
+    if step is :wait(_) { run.cast = log_in() }  // A history can outlast a session.
+    run.compare()
+  }
+}
+
+fn Run.open(edit self, shipment: Number, opening: Opening) {
+  booking = json.object()
+    .put("reference", "S{shipment}")
+    .put("customer", "acme")
+    .put("route", opening.way.name)
+    .put("carriers", ["blue", "green"])
+  expect @cast.sales.post("/shipments", booking.finish()).status() == 201
+  @model.routes["S{shipment}"] = opening.way.name
+
+  (age, estimated) = (opening.age, opening.first is :plan)
+  kind: Kind = if opening.first is :sailing { :sailed } else { :loaded }
+  first = Report { shipment, line: :blue, kind, stop: :origin, age, estimated }
+  @post(first)
+  if opening.took is some(took) and took <= age {
+    @post(Report { ..first, line: :green, kind: :delivered, stop: :destination, age: age - took })
+  }
+}
+
+fn Run.take_step(edit self, step: Step) {
+  match step {
+    :post(report) => @post(report)
+    :repeat(choice) => if not @sent.is_empty() { @post(@sent[Int(choice) % @sent.size]) }
+    :revise(choice, line, age) => if not @sent.is_empty() {
+      @post(Report { ..@sent[Int(choice) % @sent.size], line, age })
+    }
+    :withdraw(choice, line) => if not @model.events.is_empty() {
+      @withdraw(Int(choice) % @model.events.size, line)
+    }
+    :reroute(shipment, way) => {
+      reply =
+        @cast.sales.patch("/shipments/S{shipment}", json.object().put("route", way.name).finish())
+      expect reply.status() == @model.reroute("S{shipment}", way.name)
+    }
+    :wait(quarters) => wait(quarters * 6h)
+    :crash => {
+      kill()
+      start([])
+    }
+  }
+}
+
+fn Run.post(edit self, report: Report) {
+  @sent.push(report)
+  (kind, place, at) = (report.kind.name, report.stop.code, @began + (1 - report.age) * 6h)
+  body = json.object()
+    .put("kind", kind)
+    .put("place", place)
+    .put("at", "{at}")
+    .put("estimated", report.estimated)
+  reply =
+    @cast.carriers[Int(report.line)].post("/shipments/S{report.shipment}/milestones", body.finish())
+  event = Event {
+    id: if reply.status() == 201 { reply.text_at("id") } else { "" },
+    shipment: "S{report.shipment}",
+    carrier: report.line.name,
+    kind,
+    place,
+    at,
+    estimated: report.estimated,
+  }
+
+  match @model.post(event, Clock.now()) {
+    :saved => expect reply.status() == 201
+    :repeat(id) => expect reply.status() == 200 and reply.text_at("id") == id
+    :refused(status) => expect reply.status() == status
+  }
+}
+
+fn Run.withdraw(edit self, position: Int, line: Line) {
+  event = @model.events[position]
+  reply = @cast.carriers[Int(line)].delete("/shipments/{event.shipment}/milestones/{event.id}")
+  expect reply.status() == if event.carrier == line.name { 204 } else { 403 }
+  if event.carrier == line.name { @model.events.remove(position) }
+}
+
+// Asks for times, and returns the reply with the moment that it's as of.
+fn ask(client: TestClient, path: Str) -> (Reply, Moment) {
+  asked = Clock.now()
+  reply = client.get("{path}?{model.percents.map(percent => "percentile={percent}").join("&")}")
+  as_of = json.decode<Moment>(reply.json_at("as_of"))
+  expect asked <= as_of <= Clock.now()
+  (reply, as_of)
+}
+
+fn Run.compare(self) {
+  (lane, lane_time) = ask(@cast.sales, "/lanes/CNSHA/NLRTM")
+  expect json.decode<Times>(lane.body) == @model.times(["direct", "hub"], lane_time)
+  for at, way in Way.all {
+    expect lane.text_at("routes.{at}.route") == way.name
+    expect json.decode<Times>(lane.json_at("routes.{at}")) == @model.times([way.name], lane_time)
+
+    (reply, now) = ask(@cast.sales, "/routes/{way.name}/curve")
+    expect json.decode<Times>(reply.body) == @model.times([way.name], now)
+    expect json.decode<List<Point>>(reply.json_at("curve")) == @model.curve(way.name, now)
+  }
+
+  listed = @cast.customer.get("/shipments")
+  for at, shipment in @model.routes.keys() {
+    (reply, now) = ask(@cast.customer, "/shipments/{shipment}/remaining")
+    expect json.decode<Remaining>(reply.body) == @model.remaining(shipment, now)
+
+    shown = json.decode<List<Event>>(listed.json_at("items.{at}.milestones"))
+    expect shown.map(event => Event { ..event, shipment }).sorted_by(event => event.id[..])
+      == @model.events.filter(event => event.shipment == shipment).sorted_by(event => event.id[..])
+  }
+}

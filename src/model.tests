@@ -1,0 +1,176 @@
+// A slow, plain model of the service, written from SPEC.md and NOTES.md. It imports none of the
+// code that it checks. main.tests compares it with the server.
+import json { Json }
+
+pub data Event {
+  id: Text,
+  shipment: Text = "",
+  carrier: Text,
+  kind: Text,
+  place: Text,
+  at: Moment,
+  estimated: Bool,
+}
+
+pub Event is Json
+
+// `routes` has each shipment's route, by its reference. Every route goes from CNSHA to NLRTM.
+pub data Model { routes: Map<Text, Text> = Map(), events: List<Event> = [] }
+
+fn Model.actuals(self, shipment: Str) -> List<Event> {
+  @events.filter(event => event.shipment == shipment and not event.estimated)
+}
+
+pub type Answer = saved | repeat(Text) | refused(Int)
+
+pub fn Model.post(edit self, new: Event, now: Moment) -> Answer {
+  if @events.first_where(event => event == Event { ..new, id: event.id }) is some(first) {
+    return :repeat(first.id)
+  }
+
+  if new.kind == "delivered" and new.place != "NLRTM" { return :refused(400) }
+  if new.estimated {
+    @events.retain(event => event != Event { ..new, id: event.id, at: event.at })
+  } else {
+    if new.at > now { return :refused(400) }
+    history = @actuals(new.shipment) + [new]
+    if history.any(end => end.kind == "delivered" and history.any(event => event.at > end.at)) {
+      return :refused(409)
+    }
+  }
+
+  @events.push(new)
+  :saved
+}
+
+// Returns the status of the reply.
+pub fn Model.reroute(edit self, shipment: Str, route: Str) -> Int {
+  if @routes[shipment] == route { return 200 }
+  if not @actuals(shipment).is_empty() { return 409 }
+  @routes[shipment] = route
+  @events.retain(event => event.shipment != shipment)
+  200
+}
+
+type Progress = not_started | missing_start | unfinished(Duration) | arrived(Duration)
+
+fn Model.progress(self, shipment: Str, now: Moment) -> Progress {
+  actuals = @actuals(shipment)
+  start = actuals.map(event => event.at).min() else return :not_started
+  delivery =
+    actuals.first_where(event => event.kind == "delivered") else return :unfinished(now - start)
+  is_loaded = actuals.any(event => event.kind == "loaded" and event.place == "CNSHA")
+  if is_loaded { :arrived(delivery.at - start) } else { :missing_start }
+}
+
+fn Model.shipments_on(self, routes: [Str], now: Moment) -> List<Progress> {
+  @routes.keys()
+    .filter(shipment => routes.has(@routes[shipment]))
+    .map(shipment => @progress(shipment, now))
+}
+
+fn Progress.time(self) -> Duration? {
+  match self {
+    :unfinished(time) | :arrived(time) => time
+    :not_started | :missing_start => none
+  }
+}
+
+// The textbook's chance of arrival by `end`, as a fraction. With `survived`, it's the chance for a
+// shipment that was still underway then, which leaves the earlier factors out of the product.
+fn chance_by(shipments: [Progress], end: Duration, survived: Duration?) -> (Int, Int) {
+  var surviving = 1, total = 1, done = List<Duration>()
+  for shipment in shipments {
+    :arrived(time) = shipment else continue
+    if time > end or done.has(time) or (survived is some(start) and time <= start) { continue }
+    done.push(time)
+    at_risk = shipments.count(other => other.time() is some(observed) and observed >= time)
+    surviving *= at_risk - shipments.count(other => other == shipment)
+    total *= at_risk
+  }
+
+  (total - surviving, total)
+}
+
+// No drawn history is longer than this many days.
+const horizon = 80
+
+pub const percents: List<Int> = [1, 25, 34, 50, 67, 75, 100]
+
+pub data Percentile { percentile: Int, status: Text, days: Int? }
+
+fn percentiles(shipments: [Progress], survived: Duration? = none) -> List<Percentile> {
+  chances =
+    List.filled_by(horizon, day => chance_by(shipments, (survived else 0s) + day * 24h, survived))
+  percents.map(percentile => {
+    days = chances.find_where(((part, whole)) => part * 100 >= whole * percentile)
+    Percentile {
+      percentile,
+      status: if days is none { "not_yet_estimable" } else { "estimated" },
+      days,
+    }
+  })
+}
+
+pub data Counts { arrived: Int, unfinished: Int, not_started: Int, missing_start: Int }
+pub data Times { shipments: Counts, percentiles: List<Percentile> }
+pub Times is Json
+
+pub fn Model.times(self, routes: [Str], now: Moment) -> Times {
+  shipments = @shipments_on(routes, now)
+  counts = Counts {
+    arrived: shipments.count(each => each is :arrived(_)),
+    unfinished: shipments.count(each => each is :unfinished(_)),
+    not_started: shipments.count(each => each is :not_started),
+    missing_start: shipments.count(each => each is :missing_start),
+  }
+
+  Times { shipments: counts, percentiles: percentiles(shipments) }
+}
+
+pub type Chance = Decimal(4)
+pub data Point { day: Int, chance: Chance, arrived: Int, at_risk: Int }
+pub Point is Json
+
+pub fn Model.curve(self, route: Str, now: Moment) -> List<Point> {
+  shipments = @shipments_on([route], now)
+  times = shipments.filter_map(shipment => shipment.time())
+  var points = List<Point>()
+  for day in 0..horizon {
+    if not times.any(time => time > (day - 1) * 24h) { break }
+    (part, whole) = chance_by(shipments, day * 24h, survived: none)
+    points.push(Point {
+      day,
+      chance: Chance.units(part * 10_000 / whole),
+      arrived: shipments.count(each => each is :arrived(time) and time <= day * 24h),
+      at_risk: times.count(time => time > day * 24h),
+    })
+  }
+
+  points
+}
+
+pub type Days = Decimal(2)
+pub data Remaining { status: Text, days_underway: Days?, percentiles: List<Percentile> }
+pub Remaining is Json
+
+pub fn Model.remaining(self, shipment: Str, now: Moment) -> Remaining {
+  peers = @shipments_on([@routes[shipment]], now)
+  match @progress(shipment, now) {
+    :not_started => Remaining {
+      status: "booked",
+      days_underway: none,
+      percentiles: percentiles(peers),
+    }
+    :unfinished(time) => Remaining {
+      status: "underway",
+      days_underway: Days.units(time.seconds() * 100 / 86_400),
+      percentiles: percentiles(peers, survived: time),
+    }
+    :arrived(_) | :missing_start => Remaining {
+      status: "delivered",
+      days_underway: none,
+      percentiles: [],
+    }
+  }
+}
