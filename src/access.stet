@@ -1,5 +1,7 @@
 // Who may do what. Handlers look inside shipments only through these functions, and don't test the
 // caller themselves.
+part access_privacy
+
 import error
 import server/http
 import server/private_rows { Private }
@@ -7,7 +9,7 @@ import server/saved_state { Tx }
 import ./journey { Milestone }
 import ./routes { Code }
 import ./paging { Page, Paging }
-import ./state { Party, Shipment, State }
+import ./state { contents, Party, Shipment, State }
 import ./transit { Standing }
 
 // Who is asking. The field is private, so that handlers can't test a role themselves.
@@ -21,6 +23,8 @@ pub fn viewer_for(state: State, caller: http.SignedIn<Text>) -> Viewer {
 pub fn writer_for(state: State, tx: Tx) -> Viewer { viewer_of(state, tx.user_id, tx.role) }
 
 fn viewer_of(state: State, id: Str, role: Int) -> Viewer {
+  claim if succeeds { state.party_of(id, role) == result.party }
+
   Viewer { party: state.party_of(id, role) else fail error.forbidden(code: "not_allowed") }
 }
 
@@ -38,6 +42,8 @@ pub fn Viewer.permit(self, action: Action) {
 
 // The company in whose name the viewer posts milestones.
 pub fn Viewer.as_carrier(self) -> Code {
+  claim if succeeds { @party == :carrier(result) }
+
   :carrier(company) = @party else fail error.forbidden(code: "not_allowed")
   company
 }
@@ -52,12 +58,30 @@ pub fn Viewer.permit_withdrawing(self, milestone: Milestone) {
 // A shipment as one viewer sees it. A carrier isn't told who the customer is.
 pub data Seen { reference: Text, customer: Text?, shipment: Shipment }
 
+spec fn may_see(party: Party, stored: Private<Shipment>) -> Bool {
+  match party {
+    :admin | :sales => true
+    :customer(company) => stored.owner == company
+    :carrier(company) => contents(stored) is some(shipment) and shipment.carriers.has(company)
+  }
+}
+
+spec fn Seen.is_view_of(self, party: Party, reference: Str, stored: Private<Shipment>) -> Bool {
+  @reference == reference
+    and identical(contents(stored), some(@shipment))
+    and if party is :carrier(_) { @customer is none } else { @customer == stored.owner }
+}
+
+spec fn Seen.is_visible_in(self, state: State, party: Party) -> Bool {
+  state.shipments.row(@reference) is some(stored)
+    and may_see(party, stored)
+    and @is_view_of(party, @reference, stored)
+}
+
 // Returns none if the viewer may not see this shipment.
 pub fn read_shipment(viewer: Viewer, reference: Str, stored: Private<Shipment>) -> Seen? {
-  claim if viewer.party is :customer(company) { (result is not none) == (stored.owner == company) }
-  claim if viewer.party is :carrier(company) and result is some(seen) {
-    seen.shipment.carriers.has(company) and seen.customer is none
-  }
+  claim (result is not none) == may_see(viewer.party, stored)
+  claim if result is some(seen) { seen.is_view_of(viewer.party, reference, stored) }
 
   shipment = stored.read(private_rows.read_as(stored.owner)) else panic("that's its owner")
   match viewer.party {
@@ -78,10 +102,20 @@ pub fn read_shipment(viewer: Viewer, reference: Str, stored: Private<Shipment>) 
 
 // Someone else's shipment gets 404, as if it didn't exist.
 pub fn shipment(state: State, viewer: Viewer, reference: Str) -> Seen {
+  claim succeeds
+    == (state.shipments.row(reference) is some(stored) and may_see(viewer.party, stored))
+  claim if succeeds {
+    result.is_visible_in(state, viewer.party) and result.reference == reference
+  }
+
   error.found(read_shipment(viewer, reference, error.found(state.shipments.get(reference))))
 }
 
 pub fn shipments(state: State, viewer: Viewer, paging: Paging) -> Page<Seen> {
+  claim if succeeds {
+    every seen in result.items { seen.is_visible_in(state, viewer.party) }
+  }
+
   Paging { from, limit } = paging
   page = match viewer.party {
     :admin | :sales =>

@@ -4,6 +4,7 @@ import tasks
 import server/access_test { Customer }
 import server/request_search
 import server/scenarios { Reply, TestClient, anonymous, as_user, kill, start, wait }
+import server/two_worlds
 import ./histories { Cast, History }
 
 with scenarios
@@ -450,6 +451,78 @@ fn set_up_customer(name: Str) -> Customer {
 test "each route keeps customers apart" {
   set_time_limit(5m)
   access_test.run(with_office, set_up_customer)
+}
+
+// Bo's own shipment is B1, on the direct route. Its carrier is red.
+fn outsiders_with_b1() -> List<TestClient> {
+  (bo, red) = (new_account("bo", "customer", "other"), new_account("ed", "carrier", "red"))
+  booking = `{"reference":"B1","customer":"other","route":"direct","carriers":["red"]}`
+  expect log_in("sam").post("/shipments", booking).status() == 201
+  expect report(red, "B1", "loaded", "CNSHA", days_ago(3)).status() == 201
+  [bo, red, anonymous()]
+}
+
+// two_worlds can't make these up. Being told that a route is in use would give a shipment away.
+fn try_removals(outsiders: [TestClient]) {
+  account = log_in("admin").get("/accounts").text_at("items.0.id")
+  for outsider in outsiders {
+    for path in ["/routes/spare", "/accounts/{account}"] { _ = outsider.delete(path) }
+  }
+}
+
+test "outsiders can't tell that acme has a shipment on a route that they don't use" {
+  set_time_limit(5m)
+  two_worlds.run(with_office, worlds => {
+    (ann, blue) = (new_account("ann", "customer", "acme"), new_account("cal", "carrier", "blue"))
+    (sam, outsiders) = (log_in("sam"), outsiders_with_b1())
+    _ = worlds.secretly(owner: ann, outsiders, () => {
+      ship(sam, blue, "A1", "spare", age: 30, took: 20)
+      sam.get("/shipments/A1")
+    })
+
+    try_removals(outsiders)
+    worlds.also_get(["/shipments?limit=1", "/shipments/A1", "/shipments/A1/remaining"])
+  })
+}
+
+// On a route that they share, its time goes into Bo's estimate. Nothing else about it may.
+test "outsiders on the same route can't tell whose a shipment is, or when and how it went" {
+  set_time_limit(5m)
+  two_worlds.run(with_office, worlds => {
+    (ann, blue) = (new_account("ann", "customer", "acme"), new_account("cal", "carrier", "blue"))
+    (sam, outsiders) = (log_in("sam"), outsiders_with_b1())
+    _ = worlds.secretly_either(
+      owner: ann,
+      outsiders,
+      () => {
+        ship(sam, blue, "A1", "direct", age: 30, took: 20)
+        report(blue, "A1", "transferred", "SGSIN", days_ago(25))
+      },
+      () => {
+        ship(sam, blue, "Z1", "direct", age: 50, took: 20)
+        sam.patch("/shipments/Z1", `{"customer":"zeta"}`)
+      },
+    )
+
+    try_removals(outsiders)
+    worlds.also_get(["/shipments?limit=1", "/shipments/B1/remaining"])
+  })
+}
+
+test "a shipment's carrier can't tell who its customer is" {
+  set_time_limit(5m)
+  two_worlds.run(with_office, worlds => {
+    (ann, blue) = (new_account("ann", "customer", "acme"), new_account("cal", "carrier", "blue"))
+    sam = log_in("sam")
+    _ = worlds.secretly_either(
+      owner: ann,
+      outsiders: [blue],
+      () => book(sam, "S1", "acme"),
+      () => book(sam, "S1", "zeta"),
+    )
+    expect report(blue, "S1", "loaded", "CNSHA", days_ago(3)).status() == 201
+    try_removals([blue])
+  })
 }
 
 // This fails if a generated request breaks a rule in state.stet, causes a panic or gets a 500.

@@ -109,6 +109,12 @@ pub fn State.save_shipment(
   take shipment: Shipment,
   customer: Str? = none,
 ) {
+  claim @shipments.differs_only_at(old @shipments, reference)
+  claim (old @shipments).row(reference) is some(earlier)
+    and @shipments.row(reference) is some(saved)
+    and identical(contents(saved), some(old shipment))
+    and saved.owner == (customer else earlier.owner)
+
   stored = @shipments.get(reference) else panic("the shipment was read in this change")
   @shipments.put(reference, Private(customer else stored.owner, shipment))
 }
@@ -205,6 +211,8 @@ pub proof fn new_state_is_valid() { claim State {}.is_valid() }
 
 // This is only for the rules. The claim in main.stet keeps other code from calling it.
 fn open(stored: Private<Shipment>) -> read Shipment {
+  claim identical(contents(stored), some(result))
+
   stored.read(private_rows.read_as(stored.owner)) else panic("that's its owner")
 }
 
@@ -229,5 +237,7 @@ fn adds_nothing(before: [Milestone], after: [Milestone]) -> Bool {
 }
 
 fn of_others(milestones: [Milestone], company: Str) -> List<Milestone> {
+  claim result == milestones.filter(other => other.carrier != company)
+
   milestones.filter(milestone => milestone.carrier != company)
 }
