@@ -37,6 +37,9 @@ table may(party: Party, action: Action) -> Bool {
 }
 
 pub fn Viewer.permit(self, action: Action) {
+  // A route's curve has counts, so it's only for staff.
+  claim succeeds == (@party is :admin | :sales or (@party is :customer(_) and action is :forecast))
+
   if not may(@party, action) { fail error.forbidden(code: "not_allowed") }
 }
 

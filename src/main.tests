@@ -226,6 +226,44 @@ test "of two carriers who contradict each other at once, only one is believed" {
   })
 }
 
+test "a shipment that's moved just as it sets out keeps its milestone, and counts on one route" {
+  with_server(() => {
+    (sam, blue) = (open_office(), new_account("cal", "carrier", "blue"))
+    _ = sam.post("/routes", direct.replace("direct", "spare"))
+    [posted, moved] = simulate(only: [], () => tasks.map_index(2, i => {
+      if i == 0 {
+        return report(blue, "S1", "loaded", "CNSHA", days_ago(3)).status()
+      }
+
+      sam.patch("/shipments/S1", `{"route":"spare"}`).status()
+    })) else panic("there are two")
+
+    expect posted == 201 and moved is 200 | 409
+    unfinished = ["direct", "spare"].map(
+      route => sam.get("/routes/{route}/curve").int_at("shipments.unfinished")
+    )
+    expect unfinished == if moved == 200 { [0, 1] } else { [1, 0] }
+  })
+}
+
+test "whatever fails, an acknowledged withdrawal stays, and takes no other milestone with it" {
+  with_server(() => {
+    (sam, blue) = (open_office(), new_account("cal", "carrier", "blue"))
+    [kept, wrong] = ["P1", "P2"].map(
+      place => report(blue, "S1", "sailed", place, days_ago(2)).text_at("id")
+    ) else panic("there are two")
+    replies = simulate(() => tasks.map_index(2, i => {
+      if i == 0 { return blue.delete("/shipments/S1/milestones/{wrong}") }
+      report(blue, "S1", "sailed", "P3", days_ago(1))
+    }))
+
+    saved = sam.get("/shipments/S1")
+    expect saved.contains(kept)
+    if replies[0].end is :status(204) { expect not saved.contains(wrong) }
+    if replies[1].end is :status(201) { expect saved.contains(replies[1].text_at("id")) }
+  })
+}
+
 test "a milestone is saved once, if it's sent three times at once or again after a restart" {
   with_server(() => {
     (sam, blue) = (open_office(), new_account("cal", "carrier", "blue"))
@@ -542,5 +580,22 @@ test "times at the ends of the calendar are handled" {
     expect blue.post(path, oldest).status() == 201
     expect sam.get("/shipments/S1").text_at("legs.0.end.at") == "9999-12-31T23:59:59.000Z"
     expect sam.get("/routes/direct/curve").int_at("curve.size") == 9923
+  })
+}
+
+test "each limit in NOTES.md can be reached, and not passed" {
+  with_server(() => {
+    (sam, over) = (open_office(), each(0, 1))
+    names = List.filled_by(20 + over, number => "P{number}")
+    route =
+      json.object().put("code", "long").put("origin", "A").put("destination", "B").put("via", names)
+    statuses = [
+      sam.post("/routes", route.finish()).status(),
+      book(sam, "S".repeat(64 + over)).status(),
+      sam.patch("/shipments/S1", json.object().put("carriers", names).finish()).status(),
+      sam.get("/routes/direct/curve?{List.filled(100 + over, "percentile=5").join("&")}").status(),
+    ]
+
+    expect statuses == if over == 0 { [201, 201, 200, 200] } else { [400, 400, 400, 400] }
   })
 }
