@@ -11,7 +11,8 @@
   counting as one that hasn't arrived. If it shouldn't count, an admin can withdraw its milestones.
 - **Should a small sample be refused?** The spec gives no minimum, so there is none, and sales staff
   see the counts. On a quiet route, a customer's estimate may rest on one other shipment, and so
-  show about how long that one took, though not whose it was.
+  show about how long that one took, though not whose it was. By asking for many percentiles, they
+  can also tell roughly how many shipments a quiet route has had.
 
 ## Rules that must always hold
 1. An estimated milestone never counts as an actual arrival, and never moves a transit time.
@@ -21,6 +22,8 @@
 4. The chance of arrival that I quote is the Kaplan-Meier estimate, and is never rounded up.
 5. No other customer sees my shipments, and only their own carriers report on them.
 6. A milestone that was acknowledged isn't lost, and sending it again doesn't count it twice.
+7. No shipment is removed, or moved to another route while it has an actual milestone. Staff can't
+   make up a milestone, and sales can't take an actual one away.
 
 ## Other rules
 - A day is 24 hours from a shipment's own start. Percentiles are rounded up to whole days.

@@ -65,24 +65,54 @@ default is 50, 80 and 95. One that the data doesn't reach has `"status":"not_yet
 
 ## How sure it is
 
-**Proved,** for the calls that return:
-- Recording an estimate leaves the actual milestones alone, and estimates make no difference to
-  what a shipment contributes. Only an actual delivery at the destination counts as an arrival.
+The proofs cover the calls that return, and take the store's word for its tables and indexes.
+
+**Proved of the times,** from the saved shipments to the values in a reply:
+- Estimates make no difference to what a shipment contributes. It counts as an arrival just when it
+  has an actual loading at the origin and an actual delivery at the destination.
 - A shipment that has set out and isn't delivered contributes exactly the time from its first actual
   milestone until now, and is counted as at risk for just that long.
-- Given the shipments' times, each day's chance is the exact Kaplan-Meier estimate, rounded down to
-  four places.
+- Each shipment counts once for its route and once for its lane, and for no other. The counts of
+  shipments are exact, as are each day's `arrived` and `at_risk`.
+- Each day's chance is the exact Kaplan-Meier estimate, rounded down to four places. It's 0 until
+  something has arrived.
 - A percentile is the curve's first day that reaches it, and is `not_yet_estimable` just when none does.
-- The function through which handlers read a shipment gives a customer only their own, and a carrier
-  only those that name it.
+- A remaining time is read off the curve of what's left of the route's longer times. It's never 0
+  days for a shipment that's underway.
 
-**Checked at every change:** only an admin manages accounts, only staff book, a carrier changes only
-its own milestones on its own shipments, sales can't change an actual milestone, and no shipment is
-removed.
+These stop at the handlers. That they pass on the right route and time, and the JSON and messages that
+they send, are only tested.
 
-**Only tested:** gathering a route's shipments, narrowing them for a remaining time, the counts, the
-order of legs, the JSON, sign-in, who may call each route, and that an acknowledged milestone survives
-crashes and disk faults and isn't saved twice. The curve is also compared with a published one.
+**Proved of milestones and legs:**
+- A milestone that isn't a repeat is recorded just when NOTES.md allows it, and a refused one changes
+  nothing. A repeat is recognized, and is never recorded.
+- Recording one loses no other, except the estimate that it revises. Withdrawing takes just that one.
+- Each leg joins reported milestones in different places, and starts where the last one ended. It's
+  completed just when both ends are actual. The order of the legs, that none is missing, and which
+  estimates they leave out are only tested.
+
+**Proved of every route that writes,** and also checked at every change:
+- Only an admin gives or takes away a role, and only staff plan routes and book or amend shipments.
+- No shipment is removed. It has its route's origin and destination, and keeps its route while it has
+  an actual milestone. A route that has shipments never changes.
+- Only a shipment's carriers add milestones, each in its own name. Only the sender or an admin
+  removes one, except that a change of route discards the estimates.
+
+These say what can't be saved. That the server accepts a valid request is only tested.
+
+**Proved of who sees what,** in the functions through which handlers read shipments:
+- A customer gets only their own, and a carrier only those that name it, without the customer.
+- Asking for someone else's shipment gets just what asking for one that doesn't exist does.
+
+That a list leaves none out and that its cursor gives nothing away are only tested, as is each
+handler's use of these functions. A customer's remaining time does depend on how long the route's
+other shipments took (see NOTES.md).
+
+**Also only tested:** sign-in, who may call each route, the limits on a request, and that an
+acknowledged milestone or withdrawal survives crashes and disk faults. Drawn histories of milestones,
+repeats and withdrawals are played on the server and on a plain model (src/model.tests), and every
+curve, lane and remaining time has to agree. Scenes are played with and without a secret, and an
+outsider has to get the same replies. The curve is also compared with a published one.
 
 Curves are worked out on each request. That took 0.2 s for a route with 100,000 shipments, half of
 them unfinished, and the server used 110 MB. With 400,000, and 16 requests at once, some timed out.
