@@ -22,8 +22,8 @@
 4. The chance of arrival that I quote is the Kaplan-Meier estimate, and is never rounded up.
 5. No other customer sees my shipments, and only their own carriers report on them.
 6. A milestone that was acknowledged isn't lost, and sending it again doesn't count it twice.
-7. No shipment is removed, or moved to another route while it has an actual milestone. Staff can't
-   make up a milestone, and sales can't take an actual one away.
+7. No shipment is removed, or moved to another route while it has an actual milestone. Only a
+   carrier's account can add a milestone, and sales can't take an actual one away.
 
 ## Other rules
 - A day is 24 hours from a shipment's own start. Percentiles are rounded up to whole days.
