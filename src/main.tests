@@ -3,7 +3,7 @@ import json
 import tasks
 import server/access_test { Customer }
 import server/request_search
-import server/scenarios { Reply, TestClient, anonymous, as_user, kill, start, wait }
+import server/scenarios { Reply, TestClient, anonymous, as_user, kill, move_clock, start, wait }
 import server/two_worlds
 import ./histories { Cast, History }
 
@@ -362,6 +362,28 @@ test "shipments still underway slow a route down, whatever their estimates say" 
     kill()
     start([])
     expect sam.get(path).json_at("curve.22") == `{"day":22,"chance":0.3333,"arrived":2,"at_risk":4}`
+  })
+}
+
+// A reply is also as of an earlier time if the delivery is saved just after the clock was read.
+test "a delivery that's later than a reply's time doesn't outweigh the rest of its ship" {
+  with_server(() => {
+    (sam, blue) = (open_office(), new_account("cal", "carrier", "blue"))
+    loaded = days_ago(20)
+    for number in 0..4 {
+      _ = book(sam, "K{number}")
+      _ = report(blue, "K{number}", "loaded", "CNSHA", loaded)
+    }
+
+    wait(1h)
+    expect report(blue, "K0", "delivered", "NLRTM", Clock.now() - 1s).status() == 201
+    move_clock(-5s)
+    reply = sam.get("/routes/direct/curve")
+    expect reply.json_at("curve.21") == `{"day":21,"chance":0.0000,"arrived":0,"at_risk":0}`
+    expect reply.text_at("percentiles.0.status") == "not_yet_estimable"
+
+    wait(5s)
+    expect sam.get("/routes/direct/curve").json_at("curve.21.chance") == "0.2500"
   })
 }
 
