@@ -7,6 +7,12 @@ import ./journey { Journey }
 pub type Standing = not_started | missing_start | observed(Observation)
 
 pub fn standing(journey: Journey, now: Moment) -> Standing {
+  // Nothing is observed past `now`. An arrival after that would outweigh all the unfinished
+  // shipments that set out with it.
+  claim if result is :observed(seen) {
+    any actual in journey.actuals { seen.time <= now - actual.at }
+  }
+
   // These four cases cover every journey. An arrival takes an actual loading at the origin and an
   // actual delivery at the destination, and is timed from the first actual milestone.
   claim (result is :observed(seen) and seen.arrived)
