@@ -28,6 +28,7 @@
 ## Other rules
 - A day is 24 hours from a shipment's own start. Percentiles are rounded up to whole days.
 - A shipment that's still underway at the very time when another arrives is at risk then.
+- A curve is as of its reply's `as_of`. A shipment that was delivered after that counts as underway.
 - A curve ends on the day that its longest observation reaches. That day may be only partly observed.
 - A shipment counts for the route that it was booked on, wherever its milestones say it went. The
   route can be changed until it has an actual milestone, which discards its estimates.

@@ -69,7 +69,8 @@ The proofs cover the calls that return, and take the store's word for its tables
 
 **Proved of the times,** from the saved shipments to the values in a reply:
 - Estimates make no difference to what a shipment contributes. It counts as an arrival just when it
-  has an actual loading at the origin and an actual delivery at the destination.
+  has an actual loading at the origin and, by the reply's `as_of`, an actual delivery at the
+  destination. No shipment is observed past that time.
 - A shipment that has set out and isn't delivered contributes exactly the time from its first actual
   milestone until now, and is counted as at risk for just that long.
 - Each shipment counts once for its route and once for its lane, and for no other. The counts of

@@ -270,13 +270,14 @@ fn time_left(
 ) -> Remaining {
   spec on_route = transit.observations(access.standings_on(state, shipment.route, now))
   claim result.status == shipment.journey.status()
-  claim match transit.standing(shipment.journey, now) {
-    :not_started => result.days_underway is none
-      and result.percentiles == wanted.read_off(curve.estimate(on_route))
-    :observed(so_far) if not so_far.arrived => result.days_underway is some(days)
+  claim if result.status is :delivered {
+    result.days_underway is none and result.percentiles.is_empty()
+  } else if transit.standing(shipment.journey, now) is :observed(so_far) {
+    result.days_underway is some(days)
       and days.units == so_far.time.micros() * 100 / 24h.micros()
       and result.percentiles == wanted.read_off(curve.estimate(curve.beyond(on_route, so_far.time)))
-    :observed(_) | :missing_start => result.days_underway is none and result.percentiles.is_empty()
+  } else {
+    result.days_underway is none and result.percentiles == wanted.read_off(curve.estimate(on_route))
   }
 
   // A shipment that's underway is never said to be due in no time at all.

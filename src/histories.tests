@@ -1,6 +1,6 @@
 // Plays drawn histories on the server and on the model, and compares all that they answer.
 import json
-import server/scenarios { Reply, TestClient, kill, start, wait }
+import server/scenarios { Reply, TestClient, kill, move_clock, start, wait }
 import ./journey { Kind }
 import ./model { Event, Model, Point, Remaining, Times }
 
@@ -26,6 +26,7 @@ type Step =
   | withdraw(u8, Line)
   | reroute(Number, Way)
   | wait(Quarters)
+  | set_clock_back(Quarters)
   | crash
 
 // How a shipment starts out. Drawn reports alone would seldom make a whole journey.
@@ -85,6 +86,7 @@ fn Run.take_step(edit self, step: Step) {
       expect reply.status() == @model.reroute("S{shipment}", way.name)
     }
     :wait(quarters) => wait(quarters * 6h)
+    :set_clock_back(quarters) => move_clock(-quarters * 6h)
     :crash => {
       kill()
       start([])

@@ -55,7 +55,7 @@ pub fn Model.reroute(edit self, shipment: Str, route: Str) -> Int {
 type Progress = not_started | missing_start | unfinished(Duration) | arrived(Duration)
 
 fn Model.progress(self, shipment: Str, now: Moment) -> Progress {
-  actuals = @actuals(shipment)
+  actuals = @actuals(shipment).filter(event => event.at <= now)
   start = actuals.map(event => event.at).min() else return :not_started
   delivery =
     actuals.first_where(event => event.kind == "delivered") else return :unfinished(now - start)
@@ -155,22 +155,15 @@ pub data Remaining { status: Text, days_underway: Days?, percentiles: List<Perce
 pub Remaining is Json
 
 pub fn Model.remaining(self, shipment: Str, now: Moment) -> Remaining {
-  peers = @shipments_on([@routes[shipment]], now)
-  match @progress(shipment, now) {
-    :not_started => Remaining {
-      status: "booked",
-      days_underway: none,
-      percentiles: percentiles(peers),
-    }
-    :unfinished(time) => Remaining {
-      status: "underway",
-      days_underway: Days.units(time.seconds() * 100 / 86_400),
-      percentiles: percentiles(peers, survived: time),
-    }
-    :arrived(_) | :missing_start => Remaining {
-      status: "delivered",
-      days_underway: none,
-      percentiles: [],
-    }
+  actuals = @actuals(shipment)
+  if actuals.any(event => event.kind == "delivered") {
+    return Remaining { status: "delivered", days_underway: none, percentiles: [] }
+  }
+
+  so_far = @progress(shipment, now).time()
+  Remaining {
+    status: if actuals.is_empty() { "booked" } else { "underway" },
+    days_underway: so_far.map(time => Days.units(time.seconds() * 100 / 86_400)),
+    percentiles: percentiles(@shipments_on([@routes[shipment]], now), survived: so_far),
   }
 }

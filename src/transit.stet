@@ -6,6 +6,8 @@ import ./journey { Journey }
 // later milestone would make the route look faster than it is.
 pub type Standing = not_started | missing_start | observed(Observation)
 
+// Says where the journey stood at `now`. An actual milestone can be later than that, if it was
+// saved after the clock was read, or if the clock has been set back.
 pub fn standing(journey: Journey, now: Moment) -> Standing {
   // Nothing is observed past `now`. An arrival after that would outweigh all the unfinished
   // shipments that set out with it.
@@ -16,7 +18,7 @@ pub fn standing(journey: Journey, now: Moment) -> Standing {
   // These four cases cover every journey. An arrival takes an actual loading at the origin and an
   // actual delivery at the destination, and is timed from the first actual milestone.
   claim (result is :observed(seen) and seen.arrived)
-    == (is_delivered(journey) and is_loaded(journey))
+    == (is_delivered(journey, now) and is_loaded(journey))
   claim if result is :observed(seen) and seen.arrived {
     any delivery in journey.actuals {
       delivery.kind is :delivered
@@ -30,9 +32,9 @@ pub fn standing(journey: Journey, now: Moment) -> Standing {
   claim (result is :observed(seen) and not seen.arrived) == is_underway(journey, now)
   claim if result is :observed(seen) and not seen.arrived { is_start(journey, now - seen.time) }
 
-  claim (result is :missing_start) == (is_delivered(journey) and not is_loaded(journey))
+  claim (result is :missing_start) == (is_delivered(journey, now) and not is_loaded(journey))
   claim (result is :not_started)
-    == (not is_delivered(journey) and journey.actuals.all(actual => actual.at > now))
+    == (not is_delivered(journey, now) and journey.actuals.all(actual => actual.at > now))
 
   claim every time: Duration {
     if time >= 0s {
@@ -41,19 +43,21 @@ pub fn standing(journey: Journey, now: Moment) -> Standing {
   }
 
   start = journey.actuals.min_by(actual => actual.at)?.at else return :not_started
-  if journey.delivery() is some(end) {
+  if journey.delivery() is some(end) and end <= now {
     if not has_loading(journey) { return :missing_start }
     return :observed(Observation { time: end - start, arrived: true })
   }
 
-  if now < start { return :not_started }  // The machine's clock has been set back.
+  if now < start { return :not_started }
   :observed(Observation { time: now - start, arrived: false })
 }
 
 // The claims have their own terms, so that a slip in `delivery` or `has_loading` can't change both
 // sides.
-spec fn is_delivered(journey: Journey) -> Bool {
-  any actual in journey.actuals { actual.kind is :delivered and not actual.estimated }
+spec fn is_delivered(journey: Journey, now: Moment) -> Bool {
+  any actual in journey.actuals {
+    actual.kind is :delivered and not actual.estimated and actual.at <= now
+  }
 }
 
 spec fn is_loaded(journey: Journey) -> Bool {
@@ -63,7 +67,7 @@ spec fn is_loaded(journey: Journey) -> Bool {
 }
 
 spec fn is_underway(journey: Journey, now: Moment) -> Bool {
-  not is_delivered(journey) and any actual in journey.actuals { actual.at <= now }
+  not is_delivered(journey, now) and any actual in journey.actuals { actual.at <= now }
 }
 
 spec fn is_start(journey: Journey, moment: Moment) -> Bool {
@@ -74,7 +78,7 @@ spec fn is_start(journey: Journey, moment: Moment) -> Bool {
 // Whether the journey has been observed for longer than `time`, up to its delivery or else until
 // now.
 pub spec fn outlasts(journey: Journey, time: Duration, now: Moment) -> Bool {
-  if not is_delivered(journey) {
+  if not is_delivered(journey, now) {
     return any actual in journey.actuals { now - actual.at > time }
   }
 
