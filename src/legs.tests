@@ -79,6 +79,17 @@ test "milestones at the same moment don't send a journey back and forth" {
   expect outline(same_day) == "DOOR>PORT completed, PORT>? underway"
 }
 
+test "a crossing that's made within one day is one leg, in the right direction" {
+  crossing: List<Milestone> = [
+    actual(:loaded, "DOOR", 1),
+    actual(:sailed, "PORT", 5),
+    actual(:discharged, "HUB", 5),
+  ]
+  legs = "DOOR>PORT completed, PORT>HUB completed, HUB>? underway"
+  expect outline(crossing + [actual(:discharged, "PORT", 3), actual(:sailed, "HUB", 7)]) == legs
+  expect outline(crossing) == legs
+}
+
 // There are few places and days, so that milestones tie, and estimates clash with actual ones.
 table Stop | code: Place {
   door     | "DOOR"
