@@ -148,3 +148,56 @@ test "an estimate never undoes what has actually happened" (reports: List<Report
   if latest.place == "SHOP" { expect ahead.is_empty() }
   if latest.place != "DOOR" { expect ahead.all(leg => leg.end?.place != "DOOR") }
 }
+
+// How many days it takes to reach a port, and how many the shipment stays there.
+type Days = Int where 0 <= it <= 1
+data Call { crossing: Days, stay: Days }
+
+// What really happens to a shipment, in order.
+fn voyage(ports: [Place], calls: [Call]) -> List<Milestone> {
+  var events: List<Milestone> = [actual(:loaded, "DOOR", 1)], day = 1
+  for at, call in calls {
+    day += call.crossing
+    events.push(actual(:discharged, ports[at], day))
+    day += call.stay
+    events.extend([actual(:loaded, ports[at], day), actual(:sailed, ports[at], day)])
+  }
+
+  events + [actual(:delivered, "SHOP", day)]
+}
+
+// The places that the legs go through.
+fn path_of(journey: Journey) -> List<Place> {
+  legs = assemble(journey)
+  legs.first_items(1).map(leg => leg.start.place) + legs.filter_map(leg => leg.end?.place)
+}
+
+test "the legs retrace a voyage, whichever of its milestones share a date" (calls: [Call; 3]) {
+  ports: List<Place> = each(["A", "B", "C"], ["C", "B", "A"], ["B", "C", "A"])
+  events = voyage(ports, calls)
+  for known in 1..=events.size {
+    stays = events[..known].chunks_by(event => event.place)
+    truth = stays.map(stay => stay[0].place)
+    path = path_of(journey_of(events[..known].reversed()))
+    expect path.sorted() == truth.sorted()
+
+    // Nothing says which came first of two ports that it reached and sailed from on one date.
+    brief = stays.filter(stay => stay.size == 3 and stay[0].at == stay[2].at)
+    if Set.of(brief.map(stay => stay[0].at)).size == brief.size { expect path == truth }
+  }
+}
+
+test "the legs visit each place once, whichever of a voyage's milestones go unreported" (
+  calls: [Call; 3],
+  is_reported: [Bool; 11],
+) {
+  var reported = List<Milestone>()
+  for at, event in voyage(["B", "C", "A"], calls) {
+    if is_reported[at] { reported.push(event) }
+  }
+
+  // There's no leg if nothing but the delivery is known.
+  places = Set.of(reported.map(event => event.place)).keys()
+  expect path_of(journey_of(reported)).sorted()
+    == if places == ["SHOP"] { [] } else { places.sorted() }
+}
