@@ -44,6 +44,8 @@
   the ones that are earlier than an actual milestone, have happened, or are for a place that the
   shipment has left or sailed from. Once it's anywhere else it has left its origin, and once it's at
   its destination no more legs are planned.
+- Milestones at the same moment are ordered so that the journey doesn't double back. Where they
+  don't show which of two places came first, the order is alphabetical.
 - A carrier isn't told who a shipment's customer is. Someone else's shipment gets 404.
 - Codes have 1 to 64 letters, digits, hyphens or underscores, and their case matters. A place has no
   small letters. A company is just its code, so a shipment can be booked before it has an account.

@@ -150,13 +150,43 @@ pub fn Journey.status(self) -> Status {
   if @actuals.is_empty() { :booked } else { :underway }
 }
 
-// Sorts by time. Of milestones at the same moment, the origin's are first and the destination's
-// last.
+// Sorts by time. Feeds that only have dates give many ties, and those are put in the order that
+// keeps the journey from doubling back.
 pub fn Journey.in_order(self, milestones: [Milestone]) -> List<Milestone> {
-  milestones.sorted_by(milestone => {
-    stage = Int(milestone.place == @destination) - Int(milestone.place == @origin)
-    (milestone.at, stage, Int(milestone.kind), milestone.place[..])
-  })
+  claim every milestone in result { milestones.has(milestone) }
+
+  by_time = milestones.sorted_by(milestone => (milestone.at, Int(milestone.kind)))
+  moments = by_time.chunks_by(milestone => milestone.at)
+  var ordered = List<Milestone>()
+  for at, tied in moments {
+    previous = ordered.last()?.place
+    upcoming = Set.of((moments.get(at + 1) else []).map(milestone => milestone.place))
+    by_place = tied.group_by(milestone => milestone.place)
+    in_turn = tied.sorted_by(milestone => {
+      place = milestone.place
+      turn =
+        turn_of(place == @destination, place == previous, place == @origin, upcoming.has(place))
+
+      // Failing that, it went from the place where it got furthest, as by sailing.
+      furthest = by_place[place].last() else panic("no group is empty")
+      (Int(turn), -Int(furthest.kind), milestone.place[..])
+    })
+
+    ordered.append(in_turn)
+  }
+
+  ordered
+}
+
+// The order of the places that are reported for one moment.
+type Turn = already_there | origin | passing | staying_on | destination
+
+table turn_of(is_destination: Bool, is_previous: Bool, is_origin: Bool, is_upcoming: Bool) -> Turn {
+  true | _    | _    | _    => :destination
+  _    | true | _    | _    => :already_there
+  _    | _    | true | _    => :origin
+  _    | _    | _    | true => :staying_on
+  _    | _    | _    | _    => :passing
 }
 
 // Takes back a milestone that was sent by mistake.
