@@ -66,6 +66,17 @@ test "an estimate that events haven't overtaken is still part of a leg" {
   expect outline(waiting) == "PORT>HUB planned, HUB>? planned"
 }
 
+test "an estimate that slips past the others doesn't plan a journey backward" {
+  plan: List<Milestone> = [
+    actual(:loaded, "DOOR", 1),
+    estimate(:sailed, "DOOR", 2),
+    estimate(:transferred, "HUB", 9),
+    estimate(:delivered, "SHOP", 20),
+  ]
+  expect outline(plan + [estimate(:sailed, "DOOR", 12)]) == "DOOR>SHOP planned"
+  expect outline(plan + [estimate(:transferred, "HUB", 25)]) == "DOOR>HUB underway, HUB>? planned"
+}
+
 test "milestones at the same moment don't send a journey back and forth" {
   milestones = [actual(:loaded, "PORT", 1), actual(:loaded, "DOOR", 1), actual(:sailed, "PORT", 1)]
   expect outline(milestones) == "DOOR>PORT completed, PORT>? underway"
