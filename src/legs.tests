@@ -160,6 +160,23 @@ test "an estimate never undoes what has actually happened" (reports: List<Report
   if latest.place != "DOOR" { expect ahead.all(leg => leg.end?.place != "DOOR") }
 }
 
+test "whatever the estimates say, the legs that they plan only go forward" (
+  reports: List<Report>,
+  actuals: Day,
+) {
+  // Most are estimates, or the actual milestones would overtake them all.
+  drawn = List.filled_by(reports.size, at => Report { ..reports[at], estimated: at + 1 >= actuals })
+  var behind: List<Place> = ["DOOR"]
+  for leg in assemble(drawn_journey(drawn)) {
+    behind.push(leg.start.place)
+    end = leg.end else continue
+    expect leg.start.at <= end.at
+    if end.estimated {
+      expect leg.start.place != "SHOP" and not behind.has(end.place)
+    }
+  }
+}
+
 // How many days it takes to reach a port, and how many the shipment stays there.
 type Days = Int where 0 <= it <= 1
 data Call { crossing: Days, stay: Days }
@@ -211,4 +228,12 @@ test "the legs visit each place once, whichever of a voyage's milestones go unre
   places = Set.of(reported.map(event => event.place)).keys()
   expect path_of(journey_of(reported)).sorted()
     == if places == ["SHOP"] { [] } else { places.sorted() }
+}
+
+test "estimates that agree with each other plan all the rest of a voyage" (calls: [Call; 3]) {
+  events = voyage(["A", "B", "C"], calls)
+  for known in 0..events.size {
+    plan = events[known..].map(event => Milestone { ..event, estimated: true })
+    expect path_of(journey_of(events[..known] + plan)) == ["DOOR", "A", "B", "C", "SHOP"]
+  }
 }
