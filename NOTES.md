@@ -44,6 +44,9 @@
   the ones that are earlier than an actual milestone, have happened, or are for a place that the
   shipment has left or sailed from. Once it's anywhere else it has left its origin, and once it's at
   its destination no more legs are planned.
+- Planned legs start where the shipment is, and visit each place once, in the order of its first
+  estimate, with the destination last. They leave out an estimate that's earlier than one for a
+  place before it.
 - Milestones at the same moment are ordered so that the journey doesn't double back. Where they
   don't show which of two places came first, the order is alphabetical.
 - A carrier isn't told who a shipment's customer is. Someone else's shipment gets 404.

@@ -29,10 +29,7 @@ pub fn assemble(journey: Journey) -> List<Leg> {
 
   is_delivered = journey.delivery() is not none
   var timeline = journey.in_order(journey.actuals)
-  if not is_delivered {
-    ahead = journey.estimates.filter(estimate => is_ahead(estimate, timeline, journey))
-    timeline.append(journey.in_order(ahead))
-  }
+  if not is_delivered { timeline.append(plan_after(timeline, journey)) }
 
   last = timeline.last() else return []
   var legs = List<Leg>()
@@ -45,6 +42,28 @@ pub fn assemble(journey: Journey) -> List<Leg> {
 
   if last.place != journey.destination { legs.push(Leg { start: last, end: none }) }
   legs
+}
+
+// Returns the estimates that take the journey on from its actual milestones, which are in order.
+// Carriers revise them one at a time, so their times alone could send it back and forth.
+fn plan_after(actuals: [Milestone], journey: Journey) -> List<Milestone> {
+  claim every estimate in result { journey.estimates.has(estimate) }
+
+  here = actuals.last()?.place else journey.origin
+  ahead = journey.estimates.filter(estimate => is_ahead(estimate, actuals, journey))
+  visits = journey.in_order(ahead)
+    .group_by(estimate => estimate.place)
+    .values()
+    .sorted_by(visit => (visit[0].place != here, visit[0].place == journey.destination))
+
+  var plan = List<Milestone>()
+  for visit in visits {
+    // An estimate is out of date if the shipment won't have left the place before by then.
+    earliest = (plan.last() else visit[0]).at
+    plan.append(visit.filter(estimate => estimate.at >= earliest))
+  }
+
+  plan
 }
 
 // Returns false if the actual milestones, which are in order, have overtaken the estimate. It would

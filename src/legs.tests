@@ -74,7 +74,7 @@ test "an estimate that slips past the others doesn't plan a journey backward" {
     estimate(:delivered, "SHOP", 20),
   ]
   expect outline(plan + [estimate(:sailed, "DOOR", 12)]) == "DOOR>SHOP planned"
-  expect outline(plan + [estimate(:transferred, "HUB", 25)]) == "DOOR>HUB underway, HUB>? planned"
+  expect outline(plan + [estimate(:transferred, "HUB", 25)]) == "DOOR>HUB planned, HUB>? planned"
 }
 
 test "milestones at the same moment don't send a journey back and forth" {
