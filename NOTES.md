@@ -6,9 +6,23 @@
   there would hide the very delays that this service is for.
 - **What if the loading at the origin is never reported?** While the shipment is underway it counts
   from its first actual milestone. Once it's delivered, its door-to-door time is unknown, so it's
-  left out of the curves and counted as `missing_start` until the loading is posted.
+  left out of the curves and counted as `missing_start` until the loading is posted. That can
+  flatter a route. With one arrival after 20 days and three such deliveries after 60, it's quoted as
+  95% within 20 days, and customers aren't shown the count. It could count as "at least 60 days"
+  instead, which errs on the slow side. Its own remaining time is also too long, as if it had only
+  set out at its first milestone.
 - **What about a shipment that's lost or sent back?** Nothing ends its observation, so it goes on
   counting as one that hasn't arrived. If it shouldn't count, an admin can withdraw its milestones.
+  Until then, one lost in ten keeps the 95th percentile from being estimated. It counts again if its
+  carrier sends one of them again. A way to close a shipment would settle that.
+- **Should an implausible time be refused?** A delivery at the moment of loading counts as 0 days,
+  and a loading with the wrong year adds a year, until they're withdrawn.
+- **Should a route's `via` order the legs?** Only the carriers' times do. So if the estimate for one
+  port slips past all the milestones for the next, those two ports are shown the wrong way round.
+- **Should a carrier's estimates go when it's taken off a shipment?** They stay and still plan legs,
+  and only an admin can withdraw them.
+- **How is an admin removed?** No request lists or removes one, so an admin who leaves keeps their
+  access. Starting the server with a new `ADMIN_NAME` only adds another.
 - **Should a small sample be refused?** The spec gives no minimum, so there is none, and sales staff
   see the counts. On a quiet route, a customer's estimate may rest on one other shipment, and so
   show about how long that one took, though not whose it was. By asking for many percentiles, they
@@ -26,7 +40,8 @@
    carrier's account can add a milestone, and sales can't take an actual one away.
 
 ## Other rules
-- A day is 24 hours from a shipment's own start. Percentiles are rounded up to whole days.
+- A shipment starts at its first actual milestone, and a day is 24 hours from then. Percentiles are
+  rounded up to whole days.
 - A shipment that's still underway at the very time when another arrives is at risk then.
 - A curve is as of its reply's `as_of`. A shipment that was delivered after that counts as underway.
 - A curve ends on the day that its longest observation reaches. That day may be only partly observed.

@@ -93,7 +93,8 @@ they send, are only tested.
   estimates they leave out are only tested.
 
 **Proved of every route that writes,** and also checked at every change:
-- Only an admin gives or takes away a role, and only staff plan routes and book or amend shipments.
+- Only an admin gives or takes away a sales, carrier or customer role.
+- Only staff plan routes, and book or amend shipments.
 - No shipment is removed. It has its route's origin and destination, and keeps its route while it has
   an actual milestone. A route that has shipments never changes.
 - Only a shipment's carriers add milestones, each in its own name. Only the sender or an admin
@@ -111,9 +112,11 @@ other shipments took (see NOTES.md).
 
 **Also only tested:** sign-in, who may call each route, the limits on a request, and that an
 acknowledged milestone or withdrawal survives crashes and disk faults. Drawn histories of milestones,
-repeats and withdrawals are played on the server and on a plain model (src/model.tests), and every
-curve, lane and remaining time has to agree. Scenes are played with and without a secret, and an
-outsider has to get the same replies. The curve is also compared with a published one.
+repeats, withdrawals and changes of the clock are played on the server and on a plain model
+(src/model.tests), and every curve, lane and remaining time has to agree. The legs have to retrace
+drawn voyages. Scenes are played with and without a secret, and an outsider has to get the same
+replies. The curve is also compared with a published one.
 
 Curves are worked out on each request. That took 0.2 s for a route with 100,000 shipments, half of
-them unfinished, and the server used 110 MB. With 400,000, and 16 requests at once, some timed out.
+them unfinished, and the server used 110 MB. With 400,000 it took up to 2.5 s, so many requests at
+once can time out or be refused. The server used over 900 MB after a hundred of them.
