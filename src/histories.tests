@@ -47,7 +47,9 @@ pub fn History.play(self, log_in: fn() -> Cast) {
   run.compare()
   for step in @steps {
     run.take_step(step)
-    if step is :wait(_) { run.cast = log_in() }  // A history can outlast a session.
+
+    // A history can move the clock further, either way, than a session lasts.
+    if step is :wait(_) | :set_clock_back(_) { run.cast = log_in() }
     run.compare()
   }
 }
