@@ -440,6 +440,91 @@ test "a customer's remaining time allows for how long their shipment has been un
   })
 }
 
+// The start of a day in 2026, which is given as "09-21".
+fn date(month_and_day: Str) -> Moment { json.decode<Moment>("\"2026-{month_and_day}T00:00:00Z\"") }
+
+// Books a shipment on the direct route, whose first milestone is at CNSHA on 1 September.
+fn deliver(sam: TestClient, blue: TestClient, reference: Str, first_kind: Str, delivered: Moment) {
+  expect book(sam, reference).status() == 201
+  expect report(blue, reference, first_kind, "CNSHA", date("09-01")).status() == 201
+  expect report(blue, reference, "delivered", "NLRTM", delivered).status() == 201
+}
+
+// A arrives after 20 days. B, C and D have no loading, and are delivered 60 days after they sail.
+fn deliver_one_fast_and_three_slow(sam: TestClient, blue: TestClient) {
+  deliver(sam, blue, "A", "loaded", date("09-21"))
+  for reference in ["B", "C", "D"] { deliver(sam, blue, reference, "sailed", date("10-31")) }
+}
+
+// The days of each percentile in a reply, as JSON.
+fn days_in(reply: Reply) -> List<Text> {
+  List.filled_by(reply.int_at("percentiles.size"), at => reply.json_at("percentiles.{at}.days"))
+}
+
+test "a delivery with no loading took at least as long as it was seen to, until that's posted" {
+  with_server(() => {
+    (sam, blue) = (open_office(), new_account("cal", "carrier", "blue"))
+    deliver_one_fast_and_three_slow(sam, blue)
+    query = "percentile=25&percentile=50&percentile=80&percentile=95"
+    path = "/routes/direct/curve?{query}"
+    (route, lane) = (sam.get(path), sam.get("/lanes/CNSHA/NLRTM?{query}"))
+    expect days_in(route) == ["20", "null", "null", "null"]
+    expect route.json_at("shipments")
+      == `{"arrived":1,"unfinished":0,"not_started":1,"missing_start":3}`
+    expect route.int_at("curve.size") == 61
+    for day in 0..=60 {
+      at_risk = if day < 20 { 4 } else if day < 60 { 3 } else { 0 }
+      expect route.int_at("curve.{day}.at_risk") == at_risk
+      expect route.json_at("curve.{day}.chance") == if day < 20 { "0.0000" } else { "0.2500" }
+    }
+
+    for field in ["shipments", "percentiles"] {
+      expect lane.json_at(field) == route.json_at(field)
+      expect lane.json_at("routes.0.{field}") == route.json_at(field)
+    }
+
+    loading = report(blue, "B", "loaded", "CNSHA", date("08-30")).text_at("id")
+    loaded = sam.get(path)
+    expect days_in(loaded) == ["20", "62", "62", "62"]
+    expect loaded.int_at("shipments.arrived") == 2 and loaded.int_at("shipments.missing_start") == 2
+
+    // It's all as it was, and their times haven't grown.
+    expect blue.delete("/shipments/B/milestones/{loading}").status() == 204
+    wait(48h)
+    for field in ["shipments", "percentiles", "curve"] {
+      expect sam.get(path).json_at(field) == route.json_at(field)
+    }
+  })
+}
+
+test "a delivery with no loading goes into others' remaining times, and has none of its own" {
+  with_server(() => {
+    (sam, blue) = (open_office(), new_account("cal", "carrier", "blue"))
+    ann = new_account("ann", "customer", "acme")
+    deliver_one_fast_and_three_slow(sam, blue)
+    _ = book(sam, "E")
+    _ = report(blue, "E", "loaded", "CNSHA", days_ago(10) - 12h)
+    expect days_in(ann.get("/shipments/E/remaining?percentile=25&percentile=50")) == ["10", "null"]
+
+    own = ann.get("/shipments/B/remaining")
+    expect own.text_at("status") == "delivered" and days_in(own).is_empty()
+  })
+}
+
+test "a delivery with no loading is still at risk when another arrives after just as long" {
+  with_server(() => {
+    (sam, blue) = (open_office(), new_account("cal", "carrier", "blue"))
+    deliver(sam, blue, "F", "loaded", date("09-21"))
+    deliver(sam, blue, "G", "sailed", date("09-21"))
+    _ = book(sam, "H")
+    _ = report(blue, "H", "delivered", "NLRTM", date("09-21"))
+
+    reply = sam.get("/routes/direct/curve")
+    expect reply.int_at("shipments.missing_start") == 2 and reply.int_at("curve.0.at_risk") == 2
+    expect reply.int_at("curve.size") == 21 and reply.json_at("curve.20.chance") == "0.5000"
+  })
+}
+
 test "the server agrees with a plain model after each step of a history" (history: History) {
   set_time_limit(5m)
   with_server(() => {
