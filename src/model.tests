@@ -52,7 +52,7 @@ pub fn Model.reroute(edit self, shipment: Str, route: Str) -> Int {
   200
 }
 
-type Progress = not_started | missing_start | unfinished(Duration) | arrived(Duration)
+type Progress = not_started | missing_start(Duration) | unfinished(Duration) | arrived(Duration)
 
 fn Model.progress(self, shipment: Str, now: Moment) -> Progress {
   actuals = @actuals(shipment).filter(event => event.at <= now)
@@ -60,7 +60,7 @@ fn Model.progress(self, shipment: Str, now: Moment) -> Progress {
   delivery =
     actuals.first_where(event => event.kind == "delivered") else return :unfinished(now - start)
   is_loaded = actuals.any(event => event.kind == "loaded" and event.place == "CNSHA")
-  if is_loaded { :arrived(delivery.at - start) } else { :missing_start }
+  if is_loaded { :arrived(delivery.at - start) } else { :missing_start(delivery.at - start) }
 }
 
 fn Model.shipments_on(self, routes: [Str], now: Moment) -> List<Progress> {
@@ -71,8 +71,8 @@ fn Model.shipments_on(self, routes: [Str], now: Moment) -> List<Progress> {
 
 fn Progress.time(self) -> Duration? {
   match self {
-    :unfinished(time) | :arrived(time) => time
-    :not_started | :missing_start => none
+    :unfinished(time) | :arrived(time) | :missing_start(time) => time
+    :not_started => none
   }
 }
 
@@ -122,7 +122,7 @@ pub fn Model.times(self, routes: [Str], now: Moment) -> Times {
     arrived: shipments.count(each => each is :arrived(_)),
     unfinished: shipments.count(each => each is :unfinished(_)),
     not_started: shipments.count(each => each is :not_started),
-    missing_start: shipments.count(each => each is :missing_start),
+    missing_start: shipments.count(each => each is :missing_start(_)),
   }
 
   Times { shipments: counts, percentiles: percentiles(shipments) }

@@ -76,13 +76,13 @@ spec fn is_start(journey: Journey, moment: Moment) -> Bool {
 }
 
 // Whether the journey has been observed for longer than `time`, up to its delivery or else until
-// now.
+// now. That doesn't depend on which milestones were reported on the way.
 pub spec fn outlasts(journey: Journey, time: Duration, now: Moment) -> Bool {
   if not is_delivered(journey, now) {
     return any actual in journey.actuals { now - actual.at > time }
   }
 
-  is_loaded(journey) and any delivery in journey.actuals {
+  any delivery in journey.actuals {
     delivery.kind is :delivered and any actual in journey.actuals { delivery.at - actual.at > time }
   }
 }
