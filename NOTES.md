@@ -4,13 +4,6 @@
 - **Until when has an unfinished shipment "been observed"?** We take it to be until now, and not
   until its last milestone. A container that's stuck sends no milestones, so stopping its clock
   there would hide the very delays that this service is for.
-- **What if the loading at the origin is never reported?** While the shipment is underway it counts
-  from its first actual milestone. Once it's delivered, its door-to-door time is unknown, so it's
-  left out of the curves and counted as `missing_start` until the loading is posted. That can
-  flatter a route. With one arrival after 20 days and three such deliveries after 60, it's quoted as
-  95% within 20 days, and customers aren't shown the count. It could count as "at least 60 days"
-  instead, which errs on the slow side. Its own remaining time is also too long, as if it had only
-  set out at its first milestone.
 - **What about a shipment that's lost or sent back?** Nothing ends its observation, so it goes on
   counting as one that hasn't arrived. If it shouldn't count, an admin can withdraw its milestones.
   Until then, one lost in ten keeps the 95th percentile from being estimated. It counts again if its
@@ -38,11 +31,14 @@
 6. A milestone that was acknowledged isn't lost, and sending it again doesn't count it twice.
 7. No shipment is removed, or moved to another route while it has an actual milestone. Only a
    carrier's account can add a milestone, and sales can't take an actual one away.
+8. No shipment that has set out is left out of its route's curve, and none counts for longer than it
+   was observed.
 
 ## Other rules
 - A shipment starts at its first actual milestone, and a day is 24 hours from then. Percentiles are
   rounded up to whole days.
-- A shipment that's still underway at the very time when another arrives is at risk then.
+- A shipment that's still underway at the very time when another arrives is at risk then. So is one
+  with no loading that's delivered at that time.
 - A curve is as of its reply's `as_of`. A shipment that was delivered after that counts as underway.
 - A curve ends on the day that its longest observation reaches. That day may be only partly observed.
 - A shipment counts for the route that it was booked on, wherever its milestones say it went. The

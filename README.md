@@ -63,6 +63,13 @@ The three that give percentiles take `?percentile=`, from 1 to 100, once or seve
 default is 50, 80 and 95. One that the data doesn't reach has `"status":"not_yet_estimable"` and
 `"days":null`. Lists take `?limit=` (up to 200), and `?from=` with the last page's `next`.
 
+## Reading the times
+
+- A delivered shipment with no actual loading at its origin is counted under `missing_start`. It
+  took *at least* the time from its first actual milestone to its delivery, so it's at risk for just
+  that long, and isn't an arrival until its loading is posted. This errs on the slow side: counting
+  it can only make a percentile later, or keep it from being estimated.
+
 ## How sure it is
 
 The proofs cover the calls that return, and take the store's word for its tables and indexes.
@@ -73,6 +80,8 @@ The proofs cover the calls that return, and take the store's word for its tables
   destination. No shipment is observed past that time.
 - A shipment that has set out and isn't delivered contributes exactly the time from its first actual
   milestone until now, and is counted as at risk for just that long.
+- A delivered one contributes exactly the time from that milestone to its delivery, with or without
+  a loading. So no shipment that has set out is left out of its route's curve.
 - Each shipment counts once for its route and once for its lane, and for no other. The counts of
   shipments are exact, as are each day's `arrived` and `at_risk`.
 - Each day's chance is the exact Kaplan-Meier estimate, rounded down to four places. It's 0 until

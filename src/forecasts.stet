@@ -63,21 +63,22 @@ fn read_percentile(points: [Point], percent: Percent) -> Percentile {
   }
 }
 
-// Every shipment is in just one of these. The curve is made from the first two.
+// Every shipment is in just one of these. The curve is made from all but `not_started`.
 data Counts is Json { arrived: Int, unfinished: Int, not_started: Int, missing_start: Int }
 
 fn count(standings: [Standing]) -> Counts {
   claim result.arrived + result.unfinished + result.not_started + result.missing_start
     == standings.size
   claim result.arrived == transit.observations(standings).count(seen => seen.arrived)
-  claim result.unfinished == transit.observations(standings).count(seen => not seen.arrived)
-  claim result.missing_start == standings.count_of(:missing_start)
+  claim result.unfinished + result.missing_start
+    == transit.observations(standings).count(seen => not seen.arrived)
+  claim result.missing_start == standings.count(each => each is :missing_start(_))
 
   Counts {
-    arrived: standings.count(standing => standing is :observed(seen) and seen.arrived),
-    unfinished: standings.count(standing => standing is :observed(seen) and not seen.arrived),
+    arrived: standings.count(standing => standing is :arrived(_)),
+    unfinished: standings.count(standing => standing is :unfinished(_)),
     not_started: standings.count(standing => standing is :not_started),
-    missing_start: standings.count(standing => standing is :missing_start),
+    missing_start: standings.count(standing => standing is :missing_start(_)),
   }
 }
 
@@ -144,10 +145,10 @@ proof fn one_standing_each(
   require standings.size == references.size
   require every at, reference in references {
     (state.booked(reference) is some(shipment) and transit.outlasts(shipment.journey, time, now))
-      == (standings[at] is :observed(seen) and seen.time > time)
+      == (standings[at].observation() is some(seen) and seen.time > time)
   }
 
-  claim standings.count(each => each is :observed(seen) and seen.time > time)
+  claim standings.count(each => each.observation() is some(seen) and seen.time > time)
     == references.count(reference => {
       state.booked(reference) is some(shipment) and transit.outlasts(shipment.journey, time, now)
     })
@@ -272,10 +273,10 @@ fn time_left(
   claim result.status == shipment.journey.status()
   claim if result.status is :delivered {
     result.days_underway is none and result.percentiles.is_empty()
-  } else if transit.standing(shipment.journey, now) is :observed(so_far) {
+  } else if transit.standing(shipment.journey, now) is :unfinished(so_far) {
     result.days_underway is some(days)
-      and days.units == so_far.time.micros() * 100 / 24h.micros()
-      and result.percentiles == wanted.read_off(curve.estimate(curve.beyond(on_route, so_far.time)))
+      and days.units == so_far.micros() * 100 / 24h.micros()
+      and result.percentiles == wanted.read_off(curve.estimate(curve.beyond(on_route, so_far)))
   } else {
     result.days_underway is none and result.percentiles == wanted.read_off(curve.estimate(on_route))
   }
@@ -288,9 +289,9 @@ fn time_left(
   if status is :delivered { return reply }
 
   var peers = transit.observations(access.standings_on(state, shipment.route, now))
-  if transit.standing(shipment.journey, now) is :observed(so_far) {
-    peers = curve.beyond(peers, so_far.time)
-    reply.days_underway = Days.units(so_far.time / (24h / 100))
+  if transit.standing(shipment.journey, now) is :unfinished(so_far) {
+    peers = curve.beyond(peers, so_far)
+    reply.days_underway = Days.units(so_far / (24h / 100))
   }
 
   points = curve.estimate(peers)

@@ -2,54 +2,63 @@
 import ./curve { Observation }
 import ./journey { Journey }
 
-// `missing_start` is a delivery whose loading at the origin hasn't been reported. Timing it from a
-// later milestone would make the route look faster than it is.
-pub type Standing = not_started | missing_start | observed(Observation)
+pub type Elapsed = Duration where it >= 0s
+
+// `missing_start` is a delivery whose loading at the origin hasn't been reported, so it took at
+// least that long. Counting it as an arrival would make the route look faster than it is.
+pub type Standing = not_started | unfinished(Elapsed) | arrived(Elapsed) | missing_start(Elapsed)
+
+pub fn Standing.observation(self) -> Observation? {
+  claim (result is none) == (self is :not_started)
+  claim (result is some(seen) and seen.arrived) == (self is :arrived(_))
+
+  match self {
+    :not_started => none
+    :arrived(time) => Observation { time, arrived: true }
+    :unfinished(time) | :missing_start(time) => Observation { time, arrived: false }
+  }
+}
 
 // Says where the journey stood at `now`. An actual milestone can be later than that, if it was
 // saved after the clock was read, or if the clock has been set back.
 pub fn standing(journey: Journey, now: Moment) -> Standing {
   // Nothing is observed past `now`. An arrival after that would outweigh all the unfinished
   // shipments that set out with it.
-  claim if result is :observed(seen) {
+  claim if result.observation() is some(seen) {
     any actual in journey.actuals { seen.time <= now - actual.at }
   }
 
   // These four cases cover every journey. An arrival takes an actual loading at the origin and an
-  // actual delivery at the destination, and is timed from the first actual milestone.
-  claim (result is :observed(seen) and seen.arrived)
-    == (is_delivered(journey, now) and is_loaded(journey))
-  claim if result is :observed(seen) and seen.arrived {
+  // actual delivery at the destination. Any delivery is timed from the first actual milestone.
+  claim (result is :arrived(_)) == (is_delivered(journey, now) and is_loaded(journey))
+  claim (result is :missing_start(_)) == (is_delivered(journey, now) and not is_loaded(journey))
+  claim if result is :arrived(time) | :missing_start(time) {
     any delivery in journey.actuals {
       delivery.kind is :delivered
         and not delivery.estimated
         and delivery.place == journey.destination
-        and is_start(journey, delivery.at - seen.time)
+        and is_start(journey, delivery.at - time)
     }
   }
 
-  // An unfinished shipment is never left out, and counts for just the time since it started.
-  claim (result is :observed(seen) and not seen.arrived) == is_underway(journey, now)
-  claim if result is :observed(seen) and not seen.arrived { is_start(journey, now - seen.time) }
+  // An unfinished shipment counts for just the time since it started.
+  claim (result is :unfinished(_)) == is_underway(journey, now)
+  claim if result is :unfinished(time) { is_start(journey, now - time) }
 
-  claim (result is :missing_start) == (is_delivered(journey, now) and not is_loaded(journey))
-  claim (result is :not_started)
-    == (not is_delivered(journey, now) and journey.actuals.all(actual => actual.at > now))
-
+  // No shipment that has set out is left out, and each counts for as long as it was observed.
+  claim (result is :not_started) == journey.actuals.all(actual => actual.at > now)
   claim every time: Duration {
     if time >= 0s {
-      outlasts(journey, time, now) == (result is :observed(seen) and seen.time > time)
+      outlasts(journey, time, now) == (result.observation() is some(seen) and seen.time > time)
     }
   }
 
   start = journey.actuals.min_by(actual => actual.at)?.at else return :not_started
   if journey.delivery() is some(end) and end <= now {
-    if not has_loading(journey) { return :missing_start }
-    return :observed(Observation { time: end - start, arrived: true })
+    return if has_loading(journey) { :arrived(end - start) } else { :missing_start(end - start) }
   }
 
-  if now < start { return :not_started }
-  :observed(Observation { time: now - start, arrived: false })
+  if now < start { :not_started } else { :unfinished(now - start) }
 }
 
 // The claims have their own terms, so that a slip in `delivery` or `has_loading` can't change both
@@ -93,21 +102,22 @@ fn has_loading(journey: Journey) -> Bool {
 
 pub fn observations(standings: [Standing]) -> List<Observation> {
   // No time is lost, changed or repeated.
-  claim result.map(seen => Standing.observed(seen))
-    == standings.filter(each => each is :observed(_))
-  claim result.size == standings.count(each => each is :observed(_))
-  claim every each in standings {
-    if each is :observed(seen) { result.has(seen) }
+  claim every seen: Observation {
+    result.count_of(seen) == standings.count(each => each.observation() == seen)
   }
 
-  standings.filter_map(each => if each is :observed(seen) { seen } else { none })
+  claim result.size == standings.count(each => each is not :not_started)
+  claim every each in standings {
+    if each.observation() is some(seen) { result.has(seen) }
+  }
+
+  standings.filter_map(each => each.observation())
 }
 
 pub proof fn counts_carry_over(standings: [Standing], times: [Observation], time: Duration) {
-  require times.map(seen => Standing.observed(seen))
-    == standings.filter(each => each is :observed(_))
+  require times == standings.filter_map(each => each.observation())
   claim times.count(seen => seen.time > time)
-    == standings.count(each => each is :observed(seen) and seen.time > time)
+    == standings.count(each => each.observation() is some(seen) and seen.time > time)
 }
 
 pub proof fn estimates_change_nothing(a: Journey, b: Journey, now: Moment) {

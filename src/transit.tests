@@ -1,20 +1,18 @@
 import ./journey { Milestone }
 import ./samples { actual, day, estimate, journey_of }
 
-fn observed(time: Duration, arrived: Bool) -> Standing { :observed(Observation { time, arrived }) }
-
 test "a delivered shipment counts from door to door, however long ago that was" {
   journey = journey_of([
     actual(:delivered, "SHOP", 31),
     actual(:sailed, "PORT", 4),
     actual(:loaded, "DOOR", 1),
   ])
-  expect standing(journey, day(each(31, 9000))) == observed(30 * 24h, arrived: true)
+  expect standing(journey, day(each(31, 9000))) == :arrived(30 * 24h)
 }
 
 test "an unfinished shipment counts until now, and not until its last milestone" {
   journey = journey_of([actual(:loaded, "DOOR", 1), actual(:sailed, "PORT", 4)])
-  expect standing(journey, day(41) + 90m) == observed(40 * 24h + 90m, arrived: false)
+  expect standing(journey, day(41) + 90m) == :unfinished(40 * 24h + 90m)
   expect standing(journey, day(0)) is :not_started
 }
 
@@ -22,20 +20,19 @@ test "estimates neither start a journey nor end it, even once they're past" {
   plan = [estimate(:loaded, "DOOR", 1), estimate(:delivered, "SHOP", 9)]
   expect standing(journey_of(plan), day(50)) is :not_started
   expect standing(journey_of(plan[..] + [actual(:loaded, "DOOR", 2)]), day(50))
-    == observed(48 * 24h, arrived: false)
+    == :unfinished(48 * 24h)
 }
 
-test "without its loading, a journey counts while it's underway but gives no transit time" {
+test "without its loading, a journey counts from its first milestone but is never an arrival" {
   so_far: List<Milestone> = [estimate(:loaded, "DOOR", 1), actual(:loaded, "PORT", 4)]
   delivery = actual(:delivered, "SHOP", 20)
-  expect standing(journey_of(so_far), day(10)) == observed(6 * 24h, arrived: false)
-  expect standing(journey_of(so_far + [delivery]), day(30)) is :missing_start
-  expect standing(journey_of([delivery]), day(30)) is :missing_start
+  expect standing(journey_of(so_far), day(10)) == :unfinished(6 * 24h)
+  expect standing(journey_of(so_far + [delivery]), day(each(30, 9000))) == :missing_start(16 * 24h)
+  expect standing(journey_of([delivery]), day(30)) == :missing_start(0s)
 }
 
 test "only a loading at the origin gives a transit time, and it's timed from the first milestone" {
   so_far: List<Milestone> = [actual(:sailed, "DOOR", 1), actual(:delivered, "SHOP", 20)]
-  expect standing(journey_of(so_far), day(30)) is :missing_start
-  expect standing(journey_of(so_far + [actual(:loaded, "DOOR", 3)]), day(30))
-    == observed(19 * 24h, arrived: true)
+  expect standing(journey_of(so_far), day(30)) == :missing_start(19 * 24h)
+  expect standing(journey_of(so_far + [actual(:loaded, "DOOR", 3)]), day(30)) == :arrived(19 * 24h)
 }
