@@ -525,6 +525,41 @@ test "a delivery with no loading is still at risk when another arrives after jus
   })
 }
 
+test "a carrier's estimates plan no legs while it's off the shipment" {
+  with_server(() => {
+    (sam, ann) = (open_office(), new_account("ann", "customer", "acme"))
+    (blue, red) = (new_account("cal", "carrier", "blue"), new_account("ed", "carrier", "red"))
+    _ = sam.patch("/shipments/S1", `{"carriers":["blue","red"]}`)
+    loading = report(red, "S1", "loaded", "CNSHA", date("12-01"))
+    _ = report(red, "S1", "discharged", "LKCMB", date("12-09"), estimated: true)
+    _ = report(red, "S1", "delivered", "NLRTM", date("12-24"), estimated: true)
+    due = report(blue, "S1", "delivered", "NLRTM", date("12-24") + 20 * 24h, estimated: true)
+    with_red = ann.get("/shipments/S1")
+    expect with_red.text_at("legs.0.to") == "LKCMB"
+
+    amended = sam.patch("/shipments/S1", `{"carriers":["blue"]}`)
+    shown = ann.get("/shipments/S1")
+    expect shown.int_at("legs.size") == 1 and shown.text_at("legs.0.progress") == "underway"
+    expect shown.text_at("legs.0.from") == "CNSHA" and shown.text_at("legs.0.to") == "NLRTM"
+    expect shown.json_at("legs.0.start") == loading.body and shown.json_at("legs.0.end") == due.body
+    expect shown.int_at("milestones.size") == 4
+    expect amended.body == shown.body and ann.get("/shipments").json_at("items.0") == shown.body
+
+    _ = sam.patch("/shipments/S1", `{"carriers":["blue","red"]}`)
+    expect ann.get("/shipments/S1").body == with_red.body
+  })
+}
+
+test "a carrier's actual milestones still count once it's off the shipment" {
+  with_server(() => {
+    (sam, blue) = (open_office(), new_account("cal", "carrier", "blue"))
+    ship(sam, blue, "D1", "direct", age: 60, took: 25)
+    expect sam.patch("/shipments/D1", `{"carriers":["red"]}`).text_at("legs.0.progress")
+      == "completed"
+    expect days_in(sam.get("/routes/direct/curve")) == ["25", "25", "25"]
+  })
+}
+
 test "the server agrees with a plain model after each step of a history" (history: History) {
   set_time_limit(5m)
   with_server(() => {
