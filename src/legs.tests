@@ -1,6 +1,6 @@
 import ./journey { Kind }
 import ./routes { Place }
-import ./samples { actual, estimate, journey_of }
+import ./samples { Day, Report, actual, estimate, journey_of }
 
 fn outline(milestones: [Milestone]) -> Text {
   legs = assemble(journey_of(milestones))
@@ -101,33 +101,8 @@ test "a crossing that's made within one day is one leg, in the right direction" 
   expect outline(crossing) == legs
 }
 
-// There are few places and days, so that milestones tie, and estimates clash with actual ones.
-table Stop | code: Place {
-  door     | "DOOR"
-  port     | "PORT"
-  hub      | "HUB"
-  shop     | "SHOP"
-}
-
-type Day = Int where 1 <= it <= 6
-data Report { kind: Kind, stop: Stop, day: Day, estimated: Bool }
-
-// Records the reports in order, but for those that are refused.
 fn drawn_journey(reports: [Report]) -> Journey {
-  var journey = Journey("DOOR", "SHOP")
-  for Report { kind, stop, day, estimated } in reports {
-    milestone = if estimated {
-      estimate(kind, stop.code, day)
-    } else {
-      actual(kind, stop.code, day)
-    }
-
-    if journey.repeat_of(milestone) is none {
-      journey.record(milestone, samples.day(9)) catch _ {}
-    }
-  }
-
-  journey
+  samples.journey_accepting(reports.map(report => report.milestone()))
 }
 
 test "the legs don't depend on the order in which actual milestones came" (reports: List<Report>) {

@@ -20,3 +20,30 @@ pub fn journey_of(milestones: [Milestone]) -> Journey {
   for milestone in milestones { journey.record(milestone, now: day(100)) }
   journey
 }
+
+// Records the milestones in order, but for repeats and those that are refused.
+pub fn journey_accepting(milestones: [Milestone]) -> Journey {
+  var journey = Journey("DOOR", "SHOP")
+  for milestone in milestones {
+    if journey.repeat_of(milestone) is none {
+      journey.record(milestone, day(9)) catch _ {}
+    }
+  }
+
+  journey
+}
+
+// There are few places and days, so that milestones tie, and estimates clash with actual ones.
+pub table Stop | code: Place {
+  door         | "DOOR"
+  port         | "PORT"
+  hub          | "HUB"
+  shop         | "SHOP"
+}
+
+pub type Day = Int where 1 <= it <= 6
+pub data Report { kind: Kind, stop: Stop, day: Day, estimated: Bool }
+
+pub fn Report.milestone(self) -> Milestone {
+  if @estimated { estimate(@kind, @stop.code, @day) } else { actual(@kind, @stop.code, @day) }
+}

@@ -3,6 +3,7 @@ import json { Json }
 import ./access { Seen }
 import ./journey { Kind, Milestone, Status }
 import ./legs { Leg, Progress }
+import ./routes { Code }
 
 pub data MilestoneView {
   id: Text,
@@ -56,6 +57,12 @@ pub data ShipmentView {
 pub ShipmentView is Json { writes_null = true }
 
 pub fn shipment(seen: Seen) -> ShipmentView {
+  // No leg starts or ends with an estimate from a carrier that's been taken off the shipment.
+  claim every leg in result.legs {
+    still_counts(leg.start, seen.shipment.carriers)
+      and if leg.end is some(end) { still_counts(end, seen.shipment.carriers) } else { true }
+  }
+
   journey = seen.shipment.journey
   ShipmentView {
     reference: seen.reference,
@@ -69,4 +76,8 @@ pub fn shipment(seen: Seen) -> ShipmentView {
     legs: legs.assemble(journey).map(leg => leg_view(leg)),
     milestones: journey.in_order(journey.milestones()).map(saved => milestone(saved)),
   }
+}
+
+spec fn still_counts(shown: MilestoneView, carriers: [Code]) -> Bool {
+  not shown.estimated or carriers.any(carrier => carrier == shown.carrier)
 }
