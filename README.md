@@ -63,6 +63,9 @@ The three that give percentiles take `?percentile=`, from 1 to 100, once or seve
 default is 50, 80 and 95. One that the data doesn't reach has `"status":"not_yet_estimable"` and
 `"days":null`. Lists take `?limit=` (up to 200), and `?from=` with the last page's `next`.
 
+Only the estimates of a shipment's present carriers plan its legs. A former carrier's are still listed
+with the milestones, and plan legs again if it's put back. Its actual milestones go on counting.
+
 ## Reading the times
 
 - A delivered shipment with no actual loading at its origin is counted under `missing_start`. It
@@ -99,7 +102,9 @@ they send, are only tested.
 - Recording one loses no other, except the estimate that it revises. Withdrawing takes just that one.
 - Each leg joins reported milestones in different places, and starts where the last one ended. It's
   completed just when both ends are actual. The order of the legs, that none is missing, and which
-  estimates they leave out are only tested.
+  overtaken estimates they leave out are only tested.
+- No leg starts or ends with a former carrier's estimate. That such an estimate has no other effect
+  on the legs is only tested.
 
 **Proved of every route that writes,** and also checked at every change:
 - Only an admin gives or takes away a sales, carrier or customer role.

@@ -1,6 +1,7 @@
 // Assembles a journey's milestones into legs, each from one place to the next.
 import json { Json }
 import ./journey { Journey, Milestone }
+import ./routes { Code }
 
 // `start` is the last milestone in one place, and `end` is the first in the next, if one is known.
 pub data Leg { start: Milestone, end: Milestone? }
@@ -16,7 +17,8 @@ pub fn Leg.progress(self) -> Progress {
   if @end is some(end) and not end.estimated { :completed } else { :underway }
 }
 
-pub fn assemble(journey: Journey) -> List<Leg> {
+// `carriers` are the shipment's present ones, and only their estimates plan legs.
+pub fn assemble(journey: Journey, carriers: [Code]) -> List<Leg> {
   // Each leg goes somewhere, and the next starts where it ended.
   claim every leg in result { leg.end?.place != leg.start.place }
   claim every at in 1..result.size { result[at - 1].end?.place == result[at].start.place }
@@ -27,9 +29,15 @@ pub fn assemble(journey: Journey) -> List<Leg> {
       and if leg.end is some(end) { journey.milestones().has(end) } else { true }
   }
 
+  // Neither is a former carrier's estimate.
+  claim every leg in result {
+    (not leg.start.estimated or carriers.has(leg.start.carrier))
+      and if leg.end is some(end) { not end.estimated or carriers.has(end.carrier) } else { true }
+  }
+
   is_delivered = journey.delivery() is not none
   var timeline = journey.in_order(journey.actuals)
-  if not is_delivered { timeline.append(plan_after(timeline, journey)) }
+  if not is_delivered { timeline.append(plan_after(timeline, journey, carriers)) }
 
   last = timeline.last() else return []
   var legs = List<Leg>()
@@ -46,11 +54,15 @@ pub fn assemble(journey: Journey) -> List<Leg> {
 
 // Returns the estimates that take the journey on from its actual milestones, which are in order.
 // Carriers revise them one at a time, so their times alone could send it back and forth.
-fn plan_after(actuals: [Milestone], journey: Journey) -> List<Milestone> {
-  claim every estimate in result { journey.estimates.has(estimate) }
+fn plan_after(actuals: [Milestone], journey: Journey, carriers: [Code]) -> List<Milestone> {
+  claim every estimate in result {
+    journey.estimates.has(estimate) and carriers.has(estimate.carrier)
+  }
 
   here = actuals.last()?.place else journey.origin
-  ahead = journey.estimates.filter(estimate => is_ahead(estimate, actuals, journey))
+  ahead = journey.estimates.filter(
+    estimate => carriers.has(estimate.carrier) and is_ahead(estimate, actuals, journey)
+  )
   visits = journey.in_order(ahead)
     .group_by(estimate => estimate.place)
     .values()

@@ -2,8 +2,11 @@ import ./journey { Kind }
 import ./routes { Place }
 import ./samples { Day, Report, actual, estimate, journey_of }
 
+// All the sample milestones are blue's.
+fn legs_of(journey: Journey) -> List<Leg> { assemble(journey, ["blue"]) }
+
 fn outline(milestones: [Milestone]) -> Text {
-  legs = assemble(journey_of(milestones))
+  legs = legs_of(journey_of(milestones))
   legs.map(leg => "{leg.start.place}>{leg.end?.place else "?"} {leg.progress().name}").join(", ")
 }
 
@@ -16,8 +19,8 @@ test "legs follow the times of the milestones, and not the order that they came 
     actual(:delivered, "SHOP", 20),
   ]
   expect outline(milestones) == "DOOR>PORT completed, PORT>HUB completed, HUB>SHOP completed"
-  expect assemble(journey_of(milestones.reversed())) == assemble(journey_of(milestones))
-  expect assemble(journey_of(milestones))[1] == Leg { start: milestones[2], end: milestones[3] }
+  expect legs_of(journey_of(milestones.reversed())) == legs_of(journey_of(milestones))
+  expect legs_of(journey_of(milestones))[1] == Leg { start: milestones[2], end: milestones[3] }
 }
 
 test "an estimate plans a leg, and never completes one" {
@@ -39,7 +42,7 @@ test "an estimate that events have overtaken isn't part of a leg" {
     estimate(:sailed, "PORT", 6),
     estimate(:sailed, "DOOR", 6),
   ] {
-    expect assemble(journey_of(so_far + [stale])) == assemble(journey_of(so_far))
+    expect legs_of(journey_of(so_far + [stale])) == legs_of(journey_of(so_far))
   }
 
   ended = so_far + [estimate(:transferred, "HUB", 30), actual(:delivered, "SHOP", 20)]
@@ -107,15 +110,15 @@ fn drawn_journey(reports: [Report]) -> Journey {
 
 test "the legs don't depend on the order in which actual milestones came" (reports: List<Report>) {
   journey = drawn_journey(reports)
-  expect assemble(journey_of(journey.milestones().reversed())) == assemble(journey)
+  expect legs_of(journey_of(journey.milestones().reversed())) == legs_of(journey)
 }
 
 test "the completed legs visit each actual place, and estimates don't change them" (
   reports: List<Report>,
 ) {
   journey = drawn_journey(reports)
-  completed = assemble(journey).filter(leg => leg.progress() is :completed)
-  expect completed == assemble(journey_of(journey.actuals)).filter(leg => leg.end is not none)
+  completed = legs_of(journey).filter(leg => leg.progress() is :completed)
+  expect completed == legs_of(journey_of(journey.actuals)).filter(leg => leg.end is not none)
 
   places = Set.of(journey.actuals.map(milestone => Text(milestone.place)))
   visited = Set.of(completed.flat_map(leg => [leg.start.place, leg.end?.place else "NONE"]))
@@ -125,7 +128,7 @@ test "the completed legs visit each actual place, and estimates don't change the
 test "an estimate never undoes what has actually happened" (reports: List<Report>) {
   journey = drawn_journey(reports)
   latest = journey.in_order(journey.actuals).last() else return
-  ahead = assemble(journey).filter(leg => leg.progress() is not :completed)
+  ahead = legs_of(journey).filter(leg => leg.progress() is not :completed)
 
   // A shipment that has sailed isn't shown as waiting to.
   if latest.kind is :sailed { expect ahead.first()?.progress() != :planned }
@@ -142,7 +145,7 @@ test "whatever the estimates say, the legs that they plan only go forward" (
   // Most are estimates, or the actual milestones would overtake them all.
   drawn = List.filled_by(reports.size, at => Report { ..reports[at], estimated: at + 1 >= actuals })
   var behind: List<Place> = ["DOOR"]
-  for leg in assemble(drawn_journey(drawn)) {
+  for leg in legs_of(drawn_journey(drawn)) {
     behind.push(leg.start.place)
     end = leg.end else continue
     expect leg.start.at <= end.at
@@ -171,7 +174,7 @@ fn voyage(ports: [Place], calls: [Call]) -> List<Milestone> {
 
 // The places that the legs go through.
 fn path_of(journey: Journey) -> List<Place> {
-  legs = assemble(journey)
+  legs = legs_of(journey)
   legs.first_items(1).map(leg => leg.start.place) + legs.filter_map(leg => leg.end?.place)
 }
 

@@ -73,7 +73,7 @@ pub fn shipment(seen: Seen) -> ShipmentView {
     carriers: seen.shipment.carriers.map(carrier => Text(carrier)),
     status: journey.status(),
     delivered_at: journey.delivery(),
-    legs: legs.assemble(journey).map(leg => leg_view(leg)),
+    legs: legs.assemble(journey, seen.shipment.carriers).map(leg => leg_view(leg)),
     milestones: journey.in_order(journey.milestones()).map(saved => milestone(saved)),
   }
 }
