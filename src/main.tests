@@ -13,10 +13,11 @@ fn with_server(scene: fn()) {
   scenarios.run(main, settings: ["ADMIN_NAME=admin", "ADMIN_PASSWORD=admin password"], scene)
 }
 
-fn log_in(name: Str) -> TestClient {
-  as_user(name)
-    .with_login(anonymous().post("/login", "name={name}&password={name}+password", :form))
+fn try_login(name: Str) -> Reply {
+  anonymous().post("/login", "name={name}&password={name}+password", :form)
 }
+
+fn log_in(name: Str) -> TestClient { as_user(name).with_login(try_login(name)) }
 
 // Has the admin make an account, and logs in to it.
 fn new_account(name: Str, role: Str, company: Str? = none) -> TestClient {
@@ -87,6 +88,43 @@ test "a new password or a removal ends an account's sessions" {
     expect admin.delete("/accounts/{id}").status() == 204
     expect renewed.get("/routes").status() == 401
     expect admin.get("/accounts").int_at("items.size") == 0
+  })
+}
+
+fn restart_with_admin(name: Str) {
+  start(["ADMIN_NAME={name}", "ADMIN_PASSWORD={name} password"])
+}
+
+// `path` is that of their account.
+data Admin { name: Text, path: Text, client: TestClient }
+
+fn add_admin(name: Str) -> Admin {
+  restart_with_admin(name)
+  login = try_login(name)
+  Admin { name, path: "/accounts/{login.text_at("id")}", client: as_user(name).with_login(login) }
+}
+
+// The name, role and company of each account on a page.
+fn accounts_in(page: Reply) -> List<Text> {
+  List.filled_by(page.int_at("items.size"), at => {
+    account = json.parse(page.json_at("items.{at}"))
+    ["name", "role", "company"].filter_map(field => account.at(field).opt_text()).join(" ")
+  })
+}
+
+test "an admin is removed for good by one who was added later" {
+  scenarios.run(main, autostart: false, () => {
+    (first, second) = (add_admin("first"), add_admin("second"))
+    expect first.client.delete(second.path).status() == 403
+    expect [first, second].all(admin => admin.client.delete(admin.path).status() == 403)
+    expect accounts_in(first.client.get("/accounts")) == ["first admin", "second admin"]
+
+    expect second.client.delete(first.path).status() == 204
+    expect first.client.get("/routes").status() == 401 and try_login("first").status() == 401
+
+    restart_with_admin("first")
+    expect first.client.get("/routes").status() == 401 and try_login("first").status() == 401
+    expect accounts_in(second.client.get("/accounts")) == ["second admin"]
   })
 }
 
