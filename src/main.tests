@@ -128,6 +128,59 @@ test "an admin is removed for good by one who was added later" {
   })
 }
 
+// There are few names, so that the server is often started with one that it has had before. A
+// removal picks its two from all who were ever added.
+type AdminName = al | bea | cy | dot
+type AdminStep = start(AdminName) | remove(u8, u8) | set_clock_back
+
+test "in any history, an admin removes just those added earlier, who then have no way in" (
+  steps: [AdminStep; 16],
+) {
+  set_time_limit(5m)
+  with_server(() => {
+    var added: List<Admin> = [add_admin("admin")], removed = Set<Text>()
+    for step in steps {
+      match step {
+        :start(who) if added.any(admin => admin.name == who.name) => restart_with_admin(who.name)
+        :start(who) => added.push(add_admin(who.name))
+        :remove(one, other) => {
+          (caller, target) = (Int(one) % added.size, Int(other) % added.size)
+          status = removal_status(
+            removed.has(added[caller].name),
+            removed.has(added[target].name),
+            target < caller,
+          )
+          expect added[caller].client.delete(added[target].path).status() == status
+          if status == 204 { removed.add(added[target].name) }
+        }
+        :set_clock_back => move_clock(-1h)
+      }
+
+      left = added.filter(admin => not removed.has(admin.name))
+      expect not left.is_empty()
+      for admin in added {
+        listed = admin.client.get("/accounts")
+        if removed.has(admin.name) {
+          expect listed.status() == 401
+        } else {
+          expect accounts_in(listed).sorted() == left.map(other => "{other.name} admin").sorted()
+        }
+      }
+    }
+
+    for admin in added {
+      expect try_login(admin.name).status() == if removed.has(admin.name) { 401 } else { 200 }
+    }
+  })
+}
+
+table removal_status(is_caller_gone: Bool, is_target_gone: Bool, is_target_earlier: Bool) -> Int {
+  true | _    | _    => 401
+  _    | true | _    => 404
+  _    | _    | true => 204
+  _    | _    | _    => 403
+}
+
 test "a token lasts 30 days" {
   with_server(() => {
     sam = new_account("sam", "sales")
