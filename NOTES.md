@@ -12,8 +12,6 @@
   and a loading with the wrong year adds a year, until they're withdrawn.
 - **Should a route's `via` order the legs?** Only the carriers' times do. So if the estimate for one
   port slips past all the milestones for the next, those two ports are shown the wrong way round.
-- **How is an admin removed?** No request lists or removes one, so an admin who leaves keeps their
-  access. Starting the server with a new `ADMIN_NAME` only adds another.
 - **Should a small sample be refused?** The spec gives no minimum, so there is none, and sales staff
   see the counts. On a quiet route, a customer's estimate may rest on one other shipment, and so
   show about how long that one took, though not whose it was. By asking for many percentiles, they
@@ -32,6 +30,7 @@
 8. No shipment that has set out is left out of its route's curve, and none counts for longer than it
    was observed.
 9. A shipment's legs are just what they would be if its former carriers had sent no estimates.
+10. A removed admin can do nothing, and no request removes the last admin.
 
 ## Other rules
 - A shipment starts at its first actual milestone, and a day is 24 hours from then. Percentiles are

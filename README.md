@@ -46,7 +46,8 @@ and sales. Bodies are JSON, and an error is `{"error": code, "message": …}`.
 | `POST /login` | anyone | `name` and `password`. Returns a bearer `token`, which lasts 30 days |
 | `POST /logout`, `POST /password` | signed in | The second takes `old_password` and `new_password` |
 | `POST /accounts` | admin | `name`, `password`, and a `role` of `sales`, `carrier` or `customer`. The last two need a `company` |
-| `GET /accounts`, `DELETE /accounts/:id` | admin | |
+| `GET /accounts` | admin | Every account, including those with the role `admin` |
+| `DELETE /accounts/:id` | admin | Gives 403 for an admin, unless they were added before the caller |
 | `POST /routes` | staff | `code`, `origin`, `destination`, and optionally `via` |
 | `GET /routes`, `DELETE /routes/:code` | staff | Only a route with no shipments can be deleted |
 | `POST /shipments` | staff | `reference`, `customer`, `route`, and the `carriers` that may report on it |
@@ -65,6 +66,17 @@ default is 50, 80 and 95. One that the data doesn't reach has `"status":"not_yet
 
 Only the estimates of a shipment's present carriers plan its legs. A former carrier's are still listed
 with the milestones, and plan legs again if it's put back. Its actual milestones go on counting.
+
+## Admins
+
+An admin is only added by starting the server with `ADMIN_NAME` and `ADMIN_PASSWORD`. Use a name that
+no account has and no admin has ever had, or nobody is added. The new admin can remove all the earlier
+ones, whose tokens and passwords then stop working at once and for good.
+
+- The accounts that a removed admin made stay. They chose those passwords, so look through
+  `GET /accounts`, and remove any that they could still log in to.
+- Admins who were added by a version that couldn't remove them count as added together. It takes a
+  new admin to remove one.
 
 ## Reading the times
 

@@ -7,7 +7,7 @@ import server/members
 import server/verbs { Verbs }
 import ./paging { Page, Paging }
 import ./routes { Code }
-import ./state { database, Party }
+import ./state { admin_role, database, Party }
 
 pub fn add_routes(edit router: http.Router<Text>) {
   router.write("POST /logout", log_out)
@@ -20,6 +20,17 @@ pub fn add_routes(edit router: http.Router<Text>) {
     group.write("POST /password", change_password)
     group.write("POST /accounts", create)
   })
+}
+
+// Adds the admin who's named in the environment, unless that name has been an admin's before. Their
+// role is higher than everyone else's, which is what lets them remove the earlier admins.
+pub fn add_admin_from_env() {
+  role = match database.members().list().items.map(member => member.role).max() {
+    some(highest) if highest >= admin_role => highest + 1
+    else => admin_role
+  }
+
+  members.add_admin_from_env("ADMIN_NAME", "ADMIN_PASSWORD", database, role)
 }
 
 // server/members limits the attempts itself.
@@ -83,18 +94,23 @@ fn create(caller: Staff<Text>, request: Request, new: NewAccount) -> Response {
 
 fn list(_: Staff<Text>, paging: Paging) -> Page<AccountReply> {
   (state, everyone) = (database.state(), database.members())
-  page = state.parties.all().page(paging.from, paging.limit, (id, party) => {
-    member = try everyone.get(id)  // It's gone if it was removed between those two reads.
-    account_reply(id, member.name, party)
+  page = everyone.list(paging.from, paging.limit)
+  items = page.items.filter_map(member => {
+    // An account has no party here if it was made between those two reads.
+    party = try state.party_of(member.id, member.role)
+    account_reply(member.id, member.name, party)
   })
 
-  Page { items: page.items, next: page.next }
+  Page { items, next: page.next }
 }
 
 // Shipments and milestones belong to a company, so they outlast its accounts.
 fn remove(caller: Staff<Text>, request: Request, id: Str) -> Response {
   database.write(request, caller, (state, tx) => {
-    if not state.parties.has(id) { fail error.not_found() }
+    if tx.members.get(id) is none { fail error.not_found() }
+
+    // `as_staff` gives 403 unless the account's role is lower than the caller's. So the caller
+    // stays, and there's always an admin left.
     members.remove_account(edit tx, id, members.as_staff(caller), database)
     state.parties.remove(id)
     http.empty(204)

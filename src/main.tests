@@ -84,10 +84,10 @@ test "a new password or a removal ends an account's sessions" {
     renewed = as_user("sam").with_login(sam.post("/password", change))
     expect sam.get("/routes").status() == 401 and renewed.get("/routes").status() == 200
 
-    id = admin.get("/accounts").text_at("items.0.id")
+    id = admin.get("/accounts").text_at("items.1.id")
     expect admin.delete("/accounts/{id}").status() == 204
     expect renewed.get("/routes").status() == 401
-    expect admin.get("/accounts").int_at("items.size") == 0
+    expect accounts_in(admin.get("/accounts")) == ["admin admin"]
   })
 }
 
@@ -735,9 +735,12 @@ fn outsiders_with_b1() -> List<TestClient> {
 
 // two_worlds can't make these up. Being told that a route is in use would give a shipment away.
 fn try_removals(outsiders: [TestClient]) {
-  account = log_in("admin").get("/accounts").text_at("items.0.id")
+  listed = log_in("admin").get("/accounts")
+  (admin, sales) = (listed.text_at("items.0.id"), listed.text_at("items.1.id"))
   for outsider in outsiders {
-    for path in ["/routes/spare", "/accounts/{account}"] { _ = outsider.delete(path) }
+    for path in ["/routes/spare", "/accounts/{admin}", "/accounts/{sales}"] {
+      _ = outsider.delete(path)
+    }
   }
 }
 

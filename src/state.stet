@@ -8,7 +8,7 @@ import ./routes { Code, Route }
 // Who an account acts for. A carrier or a customer is a company, which may have many accounts.
 pub type Party = admin | sales | carrier(Code) | customer(Code)
 
-// The role that server/members gives to the admins who are named in the environment.
+// The first admin's role in server/members. Each later admin has a higher one.
 pub const admin_role = 1
 
 pub data RouteIndexes { lane: store.Index<(Text, Text)> }
