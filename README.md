@@ -143,6 +143,10 @@ repeats, withdrawals and changes of the clock are played on the server and on a 
 drawn voyages. Scenes are played with and without a secret, and an outsider has to get the same
 replies. The curve is also compared with a published one.
 
+Which admin can remove which, that one is always left, and that a removed one can do nothing are only
+tested, with drawn histories, races and crashes. The server library enforces them, and package.stet
+forbids its other ways to remove an account or change its rank.
+
 Curves are worked out on each request. That took 0.2 s for a route with 100,000 shipments, half of
 them unfinished, and the server used 110 MB. With 400,000 it took up to 2.5 s, so many requests at
 once can time out or be refused. The server used over 900 MB after a hundred of them.

@@ -181,6 +181,62 @@ table removal_status(is_caller_gone: Bool, is_target_gone: Bool, is_target_earli
   _    | _    | _    => 403
 }
 
+test "when all the admins try to remove each other at once, just the newest is left" {
+  with_server(() => {
+    admins = ["admin", "second", "third"].map(name => add_admin(name))
+    statuses = simulate(only: [], () => tasks.map_index(9, i => {
+      admins[i / 3].client.delete(admins[i % 3].path).status()
+    }))
+
+    expect statuses.count(status => status == 204) == 2
+    expect accounts_in(admins[2].client.get("/accounts")) == ["third admin"]
+  })
+}
+
+test "a request that an admin began before their removal saves nothing" {
+  with_server(() => {
+    (first, second) = (add_admin("admin"), add_admin("second"))
+    way_back = `{"name":"x","password":"x password","role":"sales"}`
+
+    // A short request is refused as it saves. The server cuts a long one off before that.
+    (sending, refusal) = each((200ms, 401), (4s, 503))
+    statuses = tasks.map_index(2, i => {
+      if i == 0 {
+        return first.client.with_slow_body(sending).post("/accounts", way_back).status()
+      }
+
+      wait(sending / 4)
+      second.client.delete(first.path).status()
+    })
+
+    expect statuses == [refusal, 204]
+    expect accounts_in(second.client.get("/accounts")) == ["second admin"]
+    expect second.client.with_slow_body(sending).post("/accounts", way_back).status() == 201
+  })
+}
+
+test "whatever fails, an admin whose removal was acknowledged stays out" {
+  with_server(() => {
+    (first, second) = (add_admin("admin"), add_admin("second"))
+    restart_with_admin("admin")  // So each start after a crash names them too.
+    if simulate(() => second.client.delete(first.path)).end is :status(204) {
+      expect first.client.get("/routes").status() == 401 and try_login("admin").status() == 401
+    }
+  })
+}
+
+test "admins and other accounts are listed together in pages" {
+  with_server(() => {
+    _ = new_account("cal", "carrier", "blue")
+    admin = add_admin("second").client
+    _ = new_account("sam", "sales")
+    page = admin.get("/accounts?limit=2")
+    last = admin.get("/accounts?limit=2&from={page.text_at("next")}")
+    expect accounts_in(page) == ["admin admin", "cal carrier blue"]
+    expect accounts_in(last) == ["second admin", "sam sales"] and last.json_at("next") == "null"
+  })
+}
+
 test "a token lasts 30 days" {
   with_server(() => {
     sam = new_account("sam", "sales")
