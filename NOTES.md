@@ -1,21 +1,7 @@
 # Notes
 
 ## Open questions for the owner
-- **Until when has an unfinished shipment "been observed"?** We take it to be until now, and not
-  until its last milestone. A container that's stuck sends no milestones, so stopping its clock
-  there would hide the very delays that this service is for.
-- **What about a shipment that's lost or sent back?** Nothing ends its observation, so it goes on
-  counting as one that hasn't arrived. If it shouldn't count, an admin can withdraw its milestones.
-  Until then, one lost in ten keeps the 95th percentile from being estimated. It counts again if its
-  carrier sends one of them again. A way to close a shipment would settle that.
-- **Should an implausible time be refused?** A delivery at the moment of loading counts as 0 days,
-  and a loading with the wrong year adds a year, until they're withdrawn.
-- **Should a route's `via` order the legs?** Only the carriers' times do. So if the estimate for one
-  port slips past all the milestones for the next, those two ports are shown the wrong way round.
-- **Should a small sample be refused?** The spec gives no minimum, so there is none, and sales staff
-  see the counts. On a quiet route, a customer's estimate may rest on one other shipment, and so
-  show about how long that one took, though not whose it was. By asking for many percentiles, they
-  can also tell roughly how many shipments a quiet route has had.
+None.
 
 ## Rules that must always hold
 1. An estimated milestone never counts as an actual arrival, and never moves a transit time.

@@ -67,6 +67,9 @@ default is 50, 80 and 95. One that the data doesn't reach has `"status":"not_yet
 Only the estimates of a shipment's present carriers plan its legs. A former carrier's are still listed
 with the milestones, and plan legs again if it's put back. Its actual milestones go on counting.
 
+A route's `via` doesn't order the legs. Only the carriers' times do, so if the estimate for one port
+slips past all the milestones for the next, those two ports are shown the wrong way round.
+
 ## Admins
 
 An admin is only added by starting the server with `ADMIN_NAME` and `ADMIN_PASSWORD`. Use a name that
@@ -80,10 +83,19 @@ ones, whose tokens and passwords then stop working at once and for good.
 
 ## Reading the times
 
+- An unfinished shipment is observed until now, and not just until its last milestone. So is one
+  that's lost or sent back, and one lost in ten keeps the 95th percentile from being estimated. An
+  admin can withdraw its milestones, but it counts again if its carrier sends another actual one.
+- While it's underway, a shipment with no loading counts from its first actual milestone. Its own
+  remaining time is worked out as if it had only set out then.
 - A delivered shipment with no actual loading at its origin is counted under `missing_start`. It
   took *at least* the time from its first actual milestone to its delivery, so it's at risk for just
   that long, and isn't an arrival until its loading is posted. This errs on the slow side: counting
   it can only make a percentile later, or keep it from being estimated.
+- Carriers' times are taken as given. A delivery at the moment of loading counts as 0 days, and a
+  loading dated a year early adds a year, until it's withdrawn.
+- There's no minimum sample, so check the counts. On a quiet route, a customer may learn how long
+  another shipment took, and roughly how many there have been, but never whose they were.
 
 ## How sure it is
 
@@ -134,7 +146,7 @@ These say what can't be saved. That the server accepts a valid request is only t
 
 That a list leaves none out and that its cursor gives nothing away are only tested, as is each
 handler's use of these functions. A customer's remaining time does depend on how long the route's
-other shipments took (see NOTES.md).
+other shipments took (see "Reading the times").
 
 **Also only tested:** sign-in, who may call each route, the limits on a request, and that an
 acknowledged milestone or withdrawal survives crashes and disk faults. Drawn histories of milestones,
