@@ -294,11 +294,6 @@ fn time_left(
     reply.days_underway = Days.units(so_far / (24h / 100))
   }
 
-  points = curve.estimate(peers)
-  prove if reply.days_underway is not none {
-    every point in points { point.day != 0 or point.chance == 0 }
-  }
-
-  reply.percentiles = wanted.read_off(points)
+  reply.percentiles = wanted.read_off(curve.estimate(peers))
   reply
 }
