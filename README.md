@@ -162,3 +162,5 @@ forbids its other ways to remove an account or change its rank.
 Curves are worked out on each request. That took 0.2 s for a route with 100,000 shipments, half of
 them unfinished, and the server used 110 MB. With 400,000 it took up to 2.5 s, so many requests at
 once can time out or be refused. The server used over 900 MB after a hundred of them.
+A delivery with no loading costs as much as an unfinished shipment. With 50,000 of them spread evenly
+among 50,000 arrivals, the route's curve took 0.35 s and its lane 0.65 s.
