@@ -1,7 +1,11 @@
 # Notes
 
 ## Open questions for the owner
-None.
+1. Is a wait of 10.5 days overdue where the 80th percentile is 10? I took "in whole days" to describe
+   the percentile and not the wait, so it is.
+2. A later milestone of the same kind and place can change the order that the legs give to two places
+   at one moment. Should stays follow the legs there, or ignore it? They follow the legs, though it
+   never starts or ends a stay itself.
 
 ## Rules that must always hold
 1. An estimated milestone never counts as an actual arrival, and never moves a transit time.
@@ -17,6 +21,9 @@ None.
    was observed.
 9. A shipment's legs are just what they would be if its former carriers had sent no estimates.
 10. A removed admin can do nothing, and no request removes the last admin.
+11. A shipment's stays add up to exactly the time that it has been observed. One that's underway is
+    waiting in exactly one stage, and any other in none.
+12. No estimate changes a stay or an outlook.
 
 ## Other rules
 - A shipment starts at its first actual milestone, and a day is 24 hours from then. Percentiles are
@@ -30,6 +37,15 @@ None.
 - The remaining time goes by the route's shipments that were underway for longer than this one has
   been. It doesn't use the shipment's position or the carriers' estimates. Before a shipment starts
   it's the whole transit time, and after its delivery there are no percentiles.
+- An outlook's `status` is as of its `as_of`, like the rest of it, so it agrees with the route's
+  stages. If the clock is set back past a delivery, the outlook is that of a shipment that's underway
+  or booked, while the remaining time still says that it's delivered.
+- For a shipment that isn't underway, an outlook has a null `stage`, `days_waited` and `overdue`, and
+  the percentiles of its remaining time. `days_waited` is rounded down to two places.
+- A route's stages go by place: the origin, `via` in order, other places alphabetically, then the
+  destination. A place that `via` repeats goes by its first mention, and `via` doesn't move the origin
+  or the destination. Within a place they go discharged, transferred, loaded, sailed.
+- `overdue` has the longest wait first. Ties go by reference, with capitals before small letters.
 - Milestones may come in any order, from the years 2000 to 9999. An actual one can't be in the
   future, or later than the actual delivery. Any delivery has to be at the route's destination.
 - A carrier that repeats a milestone gets 200 and the first one. Its estimate replaces the last one
