@@ -1,0 +1,76 @@
+import ./legs
+import ./samples { Day, Report, actual, day, estimate, journey_of }
+import ./transit
+
+// Each stay's stage and days, with a + if it's waiting.
+fn outline(milestones: [Milestone], today: Int) -> Text {
+  of("S1", journey_of(milestones), day(today))
+    .map(stay => {
+      mark = if stay.is_waiting() { "+" } else { "" }
+      "{stay.stage.kind.name} {stay.stage.place} {stay.here.time / 24h}{mark}"
+    })
+    .join(", ")
+}
+
+test "a stay ends at the next stage or the delivery, and nothing later than now counts" {
+  voyage = [
+    actual(:delivered, "SHOP", 20),
+    actual(:discharged, "HUB", 9),
+    actual(:loaded, "DOOR", 1),
+  ]
+  expect outline(voyage, today: 0) == ""
+  expect outline(voyage, today: 5) == "loaded DOOR 4+"
+  expect outline(voyage, today: 9) == "loaded DOOR 8, discharged HUB 0+"
+  expect outline(voyage, today: each(20, 9000)) == "loaded DOOR 8, discharged HUB 11"
+}
+
+test "neither a delivery nor an estimate is a stage" {
+  expect outline([estimate(:loaded, "DOOR", 1), actual(:delivered, "SHOP", 20)], today: 30) == ""
+  expect outline([actual(:sailed, "HUB", 1), estimate(:delivered, "SHOP", 20)], today: 30)
+    == "sailed HUB 29+"
+}
+
+test "a shipment enters a stage only once, even if it comes back" {
+  rolled = [actual(:loaded, "PORT", 7), actual(:discharged, "PORT", 3), actual(:loaded, "PORT", 1)]
+  expect outline(rolled, today: 10) == "loaded PORT 2, discharged PORT 7+"
+}
+
+test "stages at one moment come in the order of the legs, as those stood at the time" {
+  tied: List<Milestone> = [actual(:loaded, "PORT", 1), actual(:loaded, "HUB", 1)]
+  expect outline(tied, today: 9) == "loaded HUB 0, loaded PORT 8+"
+
+  still_at_hub = tied + [actual(:loaded, "HUB", 5)]
+  expect outline(still_at_hub, today: 9) == "loaded PORT 0, loaded HUB 8+"
+  expect outline(still_at_hub, today: 4) == outline(tied, today: 4)
+}
+
+fn drawn_journey(reports: [Report]) -> Journey {
+  samples.journey_accepting(reports.map(report => report.milestone()))
+}
+
+test "stays add up to the time observed, whatever the estimates, and one waits while it's underway" (
+  reports: List<Report>,
+  today: Day,
+) {
+  journey = drawn_journey(reports)
+  (stays, standing) = (of("S1", journey, day(today)), transit.standing(journey, day(today)))
+  expect stays.sum(stay => stay.here.time.micros())
+    == (standing.observation()?.time else 0s).micros()
+  expect stays.count(stay => stay.is_waiting()) == if standing is :unfinished(_) { 1 } else { 0 }
+  expect stays == of("S1", journey_of(journey.actuals), day(today))
+}
+
+test "where no stage is reported twice, the stays go from place to place as the legs do" (
+  reports: List<Report>,
+) {
+  once_each = reports.group_by(report => (report.kind, report.stop)).map((_, same) => same[0])
+  journey = drawn_journey(once_each.filter(report => report.kind is not :delivered))
+  visits = of("S1", journey, day(9)).map(stay => stay.stage)
+  places = visits.chunks_by(stage => stage.place)
+  completed = legs.assemble(journey, ["blue"]).filter(leg => leg.progress() is :completed)
+  expect completed.size == max(places.size - 1, 0)
+  for at, leg in completed {
+    expect places[at].last() == stage_of(leg.start)
+    expect leg.end.map(end => stage_of(end)) == places[at + 1][0]
+  }
+}
