@@ -10,6 +10,7 @@ import ./journey { Milestone }
 import ./routes { Code }
 import ./paging { Page, Paging }
 import ./state { contents, Party, Shipment, State }
+import ./stays { Stay }
 import ./transit { Standing }
 
 // Who is asking. The field is private, so that handlers can't test a role themselves.
@@ -150,5 +151,17 @@ pub fn standings_on(state: State, route: Str, now: Moment) -> List<Standing> {
     })
 
     standing else panic("the index has just found it")
+  })
+}
+
+// This reads every customer's shipments on the route, so only staff may be shown the references.
+pub fn stays_on(state: State, route: Str, now: Moment) -> List<Stay> {
+  state.references_on(route).flat_map(reference => {
+    found = state.shipments.read(reference, stored => {
+      shipment = stored.read(private_rows.read_as(stored.owner)) else panic("that's its owner")
+      stays.of(reference, shipment.journey, now)
+    })
+
+    found else panic("the index has just found it")
   })
 }

@@ -1,16 +1,22 @@
 // The handlers that give transit times.
+part forecasts_stages
+
 import error
 import json { Json }
 import server/http { Request, SignedIn }
 import server/verbs { Verbs }
 import ./access
 import ./curve { Percent, Point }
-import ./journey { Status }
+import ./journey { Kind, Status }
+import ./routes { Route }
+import ./stages
 import ./state { database, Shipment, State }
+import ./stays { Stage, Stay }
 import ./transit { Standing }
 
 pub fn add_routes(edit router: http.Router<Text>) {
   router.read("GET /routes/:code/curve", route_curve)
+  router.read("GET /routes/:code/stages", route_stages)
   router.read("GET /lanes/:origin/:destination", compare_routes)
   router.read("GET /shipments/:reference/remaining", remaining)
 }
@@ -26,13 +32,13 @@ type Certainty = estimated | not_yet_estimable
 data Percentile { percentile: Int, status: Certainty, days: Int?, message: Text }
 Percentile is Json { writes_null = true }
 
-fn Wanted.read_off(self, points: [Point]) -> List<Percentile> {
+fn Wanted.read_off(self, points: [Point], verb: Str = "arrive") -> List<Percentile> {
   claim result.map(each => each.percentile)
     == if @percentile.is_empty() { [50, 80, 95] } else { @percentile }
   claim are_read_off(result, points)
 
   percents = if @percentile.is_empty() { usual_percents } else { @percentile }
-  percents.map(percent => read_percentile(points, percent))
+  percents.map(percent => read_percentile(points, percent, verb))
 }
 
 spec fn are_read_off(percentiles: [Percentile], points: [Point]) -> Bool {
@@ -43,7 +49,7 @@ spec fn are_read_off(percentiles: [Percentile], points: [Point]) -> Bool {
   }
 }
 
-fn read_percentile(points: [Point], percent: Percent) -> Percentile {
+fn read_percentile(points: [Point], percent: Percent, verb: Str) -> Percentile {
   claim result.percentile == percent and result.days == curve.percentile(points, percent)
   claim (result.status is :not_yet_estimable) == (result.days is none)
 
@@ -52,7 +58,7 @@ fn read_percentile(points: [Point], percent: Percent) -> Percentile {
       percentile: percent,
       status: :estimated,
       days,
-      message: "{percent}% arrive within {days.with_noun("day", "days")}.",
+      message: "{percent}% {verb} within {days.with_noun("day", "days")}.",
     }
     none => Percentile {
       percentile: percent,

@@ -22,6 +22,7 @@ import ./state { admin_role, database, State }
 claim never uses private_rows.read_as except [
   access.read_shipment,
   access.standings_on,
+  access.stays_on,
   State.rules,
 ]
 

@@ -604,8 +604,8 @@ fn deliver_one_fast_and_three_slow(sam: TestClient, blue: TestClient) {
 }
 
 // The days of each percentile in a reply, as JSON.
-fn days_in(reply: Reply) -> List<Text> {
-  List.filled_by(reply.int_at("percentiles.size"), at => reply.json_at("percentiles.{at}.days"))
+fn days_in(reply: Reply, field: Str = "percentiles") -> List<Text> {
+  List.filled_by(reply.int_at("{field}.size"), at => reply.json_at("{field}.{at}.days"))
 }
 
 test "a delivery with no loading took at least as long as it was seen to, until that's posted" {
@@ -704,6 +704,157 @@ test "a carrier's actual milestones still count once it's off the shipment" {
     expect sam.patch("/shipments/D1", `{"carriers":["red"]}`).text_at("legs.0.progress")
       == "completed"
     expect days_in(sam.get("/routes/direct/curve")) == ["25", "25", "25"]
+  })
+}
+
+// Books a shipment for acme on the hub route. Each milestone has its kind, its place and its age.
+fn travel(sam: TestClient, blue: TestClient, reference: Str, milestones: [(Str, Str, Duration)]) {
+  now = Clock.now()
+  expect book(sam, reference, route: "hub").status() == 201
+  for (kind, place, age) in milestones {
+    expect report(blue, reference, kind, place, now - age).status() == 201
+  }
+}
+
+// The milestones of a shipment that was discharged 8 days after its loading, and has been there for
+// `days` and a half.
+fn stuck_at(place: Str, days: Int) -> List<(Str, Str, Duration)> {
+  waited = days * 24h + 12h
+  [("loaded", "CNSHA", waited + 8 * 24h), ("discharged", place, waited)]
+}
+
+// A to D have been delivered through SGSIN, where E has waited for a day and a half. The scene gets
+// a member of sales and the carrier blue.
+fn with_hub(scene: fn(TestClient, TestClient)) {
+  with_server(() => {
+    (sam, blue) = (open_office(), new_account("cal", "carrier", "blue"))
+    _ = sam.post("/routes", `{"code":"hub","origin":"CNSHA","via":["SGSIN"],"destination":"NLRTM"}`)
+    for (reference, sailed, delivered) in [
+      ("A", 90, 70),
+      ("B", 89, 68),
+      ("C", 88, 66),
+      ("D", 82, 59),
+    ] {
+      travel(sam, blue, reference, [
+        ("loaded", "CNSHA", 100 * 24h),
+        ("discharged", "SGSIN", 92 * 24h),
+        ("sailed", "SGSIN", sailed * 24h),
+        ("delivered", "NLRTM", delivered * 24h),
+      ])
+    }
+
+    travel(sam, blue, "E", stuck_at("SGSIN", 1))
+    scene(sam, blue)
+  })
+}
+
+// A line for each of the hub route's stages: how many ended and are waiting, the percentiles, and
+// who's overdue.
+fn hub_stages(staff: TestClient, query: Str = "") -> List<Text> {
+  reply = staff.get("/routes/hub/stages{query}")
+  List.filled_by(reply.int_at("stages.size"), at => {
+    name = ["kind", "place"].map(field => reply.text_at("stages.{at}.{field}")).join(" ")
+    counts = ["ended", "waiting"].map(field => reply.json_at("stages.{at}.{field}")).join("+")
+    days = days_in(reply, "stages.{at}.percentiles").join(" ")
+    "{name}: {counts}, {days}, {reply.json_at("stages.{at}.overdue")}"
+  })
+}
+
+const usual_stages: List<Text> = [
+  "loaded CNSHA: 5+0, 8 8 8, []",
+  "discharged SGSIN: 4+1, 3 10 10, []",
+  "sailed SGSIN: 4+0, 21 23 23, []",
+]
+
+test "each stage is timed by itself, whatever the estimates say" {
+  with_hub((sam, blue) => {
+    if each(false, true) {
+      expect report(blue, "E", "sailed", "SGSIN", days_ago(1), estimated: true).status() == 201
+      expect report(blue, "E", "delivered", "NLRTM", days_ago(-1), estimated: true).status() == 201
+    }
+
+    expect hub_stages(sam) == usual_stages
+    reply = sam.get("/routes/hub/stages")
+    expect reply.text_at("route") == "hub"
+    expect reply.text_at("stages.1.percentiles.0.message") == "50% move on within 3 days."
+  })
+}
+
+test "a shipment that has waited longer than most isn't yet overdue" {
+  with_hub((sam, blue) => {
+    travel(sam, blue, "F", stuck_at("SGSIN", 5))
+    expect hub_stages(sam)[1] == "discharged SGSIN: 4+2, 4 10 10, []"
+  })
+}
+
+test "a shipment that's stuck is overdue, whichever percentiles are asked for" {
+  with_hub((sam, blue) => {
+    travel(sam, blue, "G", stuck_at("SGSIN", 40))
+    expect hub_stages(sam)[1] == `discharged SGSIN: 4+2, 4 10 null, ["G"]`
+    expect hub_stages(sam, "?percentile=50")[1] == `discharged SGSIN: 4+2, 4, ["G"]`
+  })
+}
+
+test "a shipment with no loading counts in full at the stages that it has" {
+  with_hub((sam, blue) => {
+    travel(sam, blue, "H", [
+      ("discharged", "SGSIN", 92 * 24h),
+      ("sailed", "SGSIN", 80 * 24h),
+      ("delivered", "NLRTM", 50 * 24h),
+    ])
+    expect hub_stages(sam) == [
+      "loaded CNSHA: 5+0, 8 8 8, []",
+      "discharged SGSIN: 5+1, 4 10 12, []",
+      "sailed SGSIN: 5+0, 22 23 30, []",
+    ]
+  })
+}
+
+test "a second report of a stage changes nothing, and a stay can last no time" {
+  with_hub((sam, blue) => {
+    green = new_account("di", "carrier", "green")
+    expect report(green, "E", "discharged", "SGSIN", days_ago(1)).status() == 201
+    expect hub_stages(sam) == usual_stages
+
+    discharged = json.decode<Moment>(sam.get("/shipments/E").json_at("milestones.1.at"))
+    sailing = report(blue, "E", "sailed", "SGSIN", discharged)
+    expect hub_stages(sam)[1..]
+      == ["discharged SGSIN: 5+0, 3 4 10, []", "sailed SGSIN: 4+1, 21 23 23, []"]
+
+    expect blue.delete("/shipments/E/milestones/{sailing.text_at("id")}").status() == 204
+    expect hub_stages(sam) == usual_stages
+  })
+}
+
+test "nothing can be estimated where only a diverted shipment has been" {
+  with_hub((sam, blue) => {
+    travel(sam, blue, "J", stuck_at("LKCMB", 1))
+    expect hub_stages(sam)[3] == "discharged LKCMB: 0+1, null null null, null"
+  })
+}
+
+test "a route where nothing has set out has no stages" {
+  with_hub((sam, blue) => {
+    expect report(blue, "S1", "loaded", "CNSHA", days_ago(1), estimated: true).status() == 201
+    expect sam.get("/routes/direct/stages").json_at("stages") == "[]"
+  })
+}
+
+test "a route's stages are refused just as its curve is" {
+  with_hub((sam, blue) => {
+    ann = new_account("ann", "customer", "acme")
+    for (client, path, status) in [
+      (ann, "/routes/hub/stages", 403),
+      (ann, "/routes/nowhere/stages", 403),
+      (blue, "/routes/hub/stages", 403),
+      (sam, "/routes/nowhere/stages", 404),
+      (anonymous(), "/routes/hub/stages", 401),
+      (sam, "/routes/hub/stages?percentile=0", 400),
+    ] {
+      reply = client.get(path)
+      expect reply.status() == status
+      expect reply.body == client.get(path.replace("stages", "curve")).body
+    }
   })
 }
 
