@@ -1,5 +1,5 @@
 // The handlers that give transit times.
-part forecasts_stages
+part forecasts_outlook, forecasts_stages
 
 import error
 import json { Json }
@@ -19,6 +19,7 @@ pub fn add_routes(edit router: http.Router<Text>) {
   router.read("GET /routes/:code/stages", route_stages)
   router.read("GET /lanes/:origin/:destination", compare_routes)
   router.read("GET /shipments/:reference/remaining", remaining)
+  router.read("GET /shipments/:reference/outlook", outlook)
 }
 
 type Percents = List<Percent> where it.size <= 100, "can be asked for at most 100 times"
@@ -242,6 +243,9 @@ fn percentiles_of(standings: [Standing], wanted: Wanted) -> List<Percentile> {
 
 type Days = Decimal(2)
 
+// Rounds down.
+fn in_days(time: Duration) -> Days { Days.units(time / (24h / 100)) }
+
 // This has no counts, which would tell a customer how much the others ship.
 data Remaining {
   reference: Text,
@@ -297,7 +301,7 @@ fn time_left(
   var peers = transit.observations(access.standings_on(state, shipment.route, now))
   if transit.standing(shipment.journey, now) is :unfinished(so_far) {
     peers = curve.beyond(peers, so_far)
-    reply.days_underway = Days.units(so_far / (24h / 100))
+    reply.days_underway = in_days(so_far)
   }
 
   reply.percentiles = wanted.read_off(curve.estimate(peers))

@@ -760,6 +760,20 @@ fn hub_stages(staff: TestClient, query: Str = "") -> List<Text> {
   })
 }
 
+// A shipment's status, stage, days waited, whether it's overdue, and the percentiles.
+fn outlook_of(client: TestClient, reference: Str) -> Text {
+  reply = client.get("/shipments/{reference}/outlook")
+  var stage = reply.json_at("stage")
+  if stage != "null" {
+    stage = "{reply.text_at("stage.kind")} {reply.text_at("stage.place")}"
+  }
+
+  waiting = "{stage}, {reply.json_at("days_waited")}, {reply.json_at("overdue")}"
+  "{reply.text_at("status")}: {waiting}, {days_in(reply).join(" ")}"
+}
+
+const usual_outlook = "underway: discharged SGSIN, 1.50, false, 23 32 32"
+
 const usual_stages: List<Text> = [
   "loaded CNSHA: 5+0, 8 8 8, []",
   "discharged SGSIN: 4+1, 3 10 10, []",
@@ -777,6 +791,7 @@ test "each stage is timed by itself, whatever the estimates say" {
     reply = sam.get("/routes/hub/stages")
     expect reply.text_at("route") == "hub"
     expect reply.text_at("stages.1.percentiles.0.message") == "50% move on within 3 days."
+    expect outlook_of(sam, "E") == usual_outlook
   })
 }
 
@@ -784,6 +799,8 @@ test "a shipment that has waited longer than most isn't yet overdue" {
   with_hub((sam, blue) => {
     travel(sam, blue, "F", stuck_at("SGSIN", 5))
     expect hub_stages(sam)[1] == "discharged SGSIN: 4+2, 4 10 10, []"
+    expect outlook_of(sam, "F") == "underway: discharged SGSIN, 5.50, false, 28 28 28"
+    expect days_in(sam.get("/shipments/F/remaining")) == ["19", "28", "28"]
   })
 }
 
@@ -792,6 +809,9 @@ test "a shipment that's stuck is overdue, whichever percentiles are asked for" {
     travel(sam, blue, "G", stuck_at("SGSIN", 40))
     expect hub_stages(sam)[1] == `discharged SGSIN: 4+2, 4 10 null, ["G"]`
     expect hub_stages(sam, "?percentile=50")[1] == `discharged SGSIN: 4+2, 4, ["G"]`
+    expect outlook_of(sam, "G") == "underway: discharged SGSIN, 40.50, true, null null null"
+    expect sam.get("/shipments/G/outlook?percentile=50").json_at("overdue") == "true"
+    expect outlook_of(sam, "E") == "underway: discharged SGSIN, 1.50, false, 25 32 null"
   })
 }
 
@@ -807,6 +827,8 @@ test "a shipment with no loading counts in full at the stages that it has" {
       "discharged SGSIN: 5+1, 4 10 12, []",
       "sailed SGSIN: 5+0, 22 23 30, []",
     ]
+    expect outlook_of(sam, "E") == "underway: discharged SGSIN, 1.50, false, 25 32 41"
+    expect days_in(sam.get("/shipments/E/remaining")) == ["25", "32", "null"]
   })
 }
 
@@ -814,15 +836,16 @@ test "a second report of a stage changes nothing, and a stay can last no time" {
   with_hub((sam, blue) => {
     green = new_account("di", "carrier", "green")
     expect report(green, "E", "discharged", "SGSIN", days_ago(1)).status() == 201
-    expect hub_stages(sam) == usual_stages
+    expect hub_stages(sam) == usual_stages and outlook_of(sam, "E") == usual_outlook
 
     discharged = json.decode<Moment>(sam.get("/shipments/E").json_at("milestones.1.at"))
     sailing = report(blue, "E", "sailed", "SGSIN", discharged)
     expect hub_stages(sam)[1..]
       == ["discharged SGSIN: 5+0, 3 4 10, []", "sailed SGSIN: 4+1, 21 23 23, []"]
+    expect outlook_of(sam, "E") == "underway: sailed SGSIN, 1.50, false, 20 22 22"
 
     expect blue.delete("/shipments/E/milestones/{sailing.text_at("id")}").status() == 204
-    expect hub_stages(sam) == usual_stages
+    expect hub_stages(sam) == usual_stages and outlook_of(sam, "E") == usual_outlook
   })
 }
 
@@ -830,6 +853,8 @@ test "nothing can be estimated where only a diverted shipment has been" {
   with_hub((sam, blue) => {
     travel(sam, blue, "J", stuck_at("LKCMB", 1))
     expect hub_stages(sam)[3] == "discharged LKCMB: 0+1, null null null, null"
+    expect outlook_of(sam, "J") == "underway: discharged LKCMB, 1.50, null, null null null"
+    expect days_in(sam.get("/shipments/J/remaining")) == ["23", "32", "32"]
   })
 }
 
@@ -855,6 +880,59 @@ test "a route's stages are refused just as its curve is" {
       expect reply.status() == status
       expect reply.body == client.get(path.replace("stages", "curve")).body
     }
+  })
+}
+
+test "a shipment that isn't underway has no stage, and the percentiles of its remaining time" {
+  with_hub((sam, blue) => {
+    travel(sam, blue, "K", [])
+    expect report(blue, "K", "loaded", "CNSHA", days_ago(1), estimated: true).status() == 201
+    expect outlook_of(sam, "K") == "booked: null, null, null, 32 41 41"
+    expect outlook_of(sam, "A") == "delivered: null, null, null, "
+  })
+}
+
+test "an outlook agrees with the stages when a delivery is later than the reply's time" {
+  with_hub((sam, blue) => {
+    travel(sam, blue, "G", stuck_at("SGSIN", 40))
+    wait(1m)
+    expect report(blue, "G", "delivered", "NLRTM", Clock.now() - 1s).status() == 201
+    move_clock(-5s)
+    expect hub_stages(sam)[1].ends_with(`["G"]`)
+    expect outlook_of(sam, "G") == "underway: discharged SGSIN, 40.50, true, null null null"
+
+    wait(5s)
+    expect hub_stages(sam)[1].ends_with("[]") and outlook_of(sam, "G").starts_with("delivered")
+  })
+}
+
+test "a customer's outlook has no counts, and names no other shipment" {
+  with_hub((sam, _) => {
+    reply = new_account("ann", "customer", "acme").get("/shipments/E/outlook?percentile=50")
+    since = sam.get("/shipments/E").json_at("milestones.1.at")
+    expect reply.body.replace(reply.json_at("as_of"), "NOW").replace(since, "THEN")
+      == `{"reference":"E","as_of":NOW,"status":"underway",`
+        + `"stage":{"kind":"discharged","place":"SGSIN","since":THEN},`
+        + `"days_waited":1.50,"overdue":false,"percentiles":[{"percentile":50,`
+        + `"status":"estimated","days":23,"message":"50% arrive within 23 days."}]}`
+  })
+}
+
+test "an outlook is refused just as a remaining time is" {
+  with_hub((sam, blue) => {
+    bo = new_account("bo", "customer", "other")
+    for (client, path, status) in [
+      (blue, "/shipments/E/outlook", 403),
+      (bo, "/shipments/E/outlook", 404),
+      (anonymous(), "/shipments/E/outlook", 401),
+      (sam, "/shipments/E/outlook?percentile=0", 400),
+    ] {
+      reply = client.get(path)
+      expect reply.status() == status
+      expect reply.body == client.get(path.replace("outlook", "remaining")).body
+    }
+
+    expect bo.get("/shipments/E/outlook").body == bo.get("/shipments/unknown/outlook").body
   })
 }
 
@@ -962,11 +1040,14 @@ test "outsiders can't tell that acme has a shipment on a route that they don't u
     })
 
     try_removals(outsiders)
-    worlds.also_get(["/shipments?limit=1", "/shipments/A1", "/shipments/A1/remaining"])
+    worlds.also_get([
+      "/shipments?limit=1", "/shipments/A1", "/shipments/A1/remaining", "/shipments/A1/outlook",
+    ])
   })
 }
 
-// On a route that they share, its time goes into Bo's estimate. Nothing else about it may.
+// On a route that they share, its time goes into Bo's estimates, and so does whether it stayed
+// longer at the stage where Bo's is waiting. Here it did in both worlds. Nothing else may show.
 test "outsiders on the same route can't tell whose a shipment is, or when and how it went" {
   set_time_limit(5m)
   two_worlds.run(with_office, worlds => {
@@ -986,7 +1067,7 @@ test "outsiders on the same route can't tell whose a shipment is, or when and ho
     )
 
     try_removals(outsiders)
-    worlds.also_get(["/shipments?limit=1", "/shipments/B1/remaining"])
+    worlds.also_get(["/shipments?limit=1", "/shipments/B1/remaining", "/shipments/B1/outlook"])
   })
 }
 

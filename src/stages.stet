@@ -1,5 +1,5 @@
 // What a route's stays say about its stages.
-import ./curve { Point }
+import ./curve { Observation, Point }
 import ./routes { Route }
 import ./stays { Stage, Stay }
 
@@ -11,12 +11,22 @@ pub fn longest_usual_wait(points: [Point]) -> Duration? {
   curve.percentile(points, 80).map(days => days * 24h)
 }
 
+pub fn is_overdue(stay: Stay, limit: Duration) -> Bool {
+  stay.is_waiting() and stay.here.time > limit
+}
+
 // Returns the shipments that are still waiting after more than `limit`, longest first.
 pub fn overdue(stays: [Stay], limit: Duration) -> List<Text> {
   stays
-    .filter(stay => stay.is_waiting() and stay.here.time > limit)
+    .filter(stay => is_overdue(stay, limit))
     .sorted_by(stay => (-stay.here.time, stay.reference[..]))
     .map(stay => stay.reference)
+}
+
+// Times each shipment that stayed longer than `waited`, from when it had waited that long.
+pub fn times_to_delivery(stays: [Stay], waited: Duration) -> List<Observation> {
+  longer = stays.filter(stay => stay.here.time > waited)
+  curve.beyond(longer.map(stay => stay.onward), waited)
 }
 
 pub fn in_order(stages: [Stage], route: Route) -> List<Stage> {
