@@ -2,7 +2,7 @@
 import json
 import server/scenarios { Reply, TestClient, kill, move_clock, start, wait }
 import ./journey { Kind }
-import ./model { Event, Model, Point, Remaining, Times }
+import ./model { Event, Model, Outlook, Point, Remaining, Stage, Times }
 
 // There are few of each, so that times tie and steps meet on one shipment.
 type Number = Int where 0 <= it <= 5
@@ -30,7 +30,7 @@ type Step =
   | crash
 
 // How a shipment starts out. Drawn reports alone would seldom make a whole journey.
-data Opening { way: Way, first: First, age: Quarters, took: Quarters? }
+data Opening { way: Way, first: First, age: Quarters, to_port: Quarters?, took: Quarters? }
 type First = loading | sailing | plan
 
 pub data History { openings: [Opening; 6], steps: [Step; 24] }
@@ -69,6 +69,10 @@ fn Run.open(edit self, shipment: Number, opening: Opening) {
   @post(first)
   if opening.took is some(took) and took <= age {
     @post(Report { ..first, line: :green, kind: :delivered, stop: :destination, age: age - took })
+  }
+
+  if opening.to_port is some(took) and took <= age {
+    @post(Report { ..first, kind: :discharged, stop: :port, age: age - took })
   }
 }
 
@@ -149,12 +153,18 @@ fn Run.compare(self) {
     (reply, now) = ask(@cast.sales, "/routes/{way.name}/curve")
     expect json.decode<Times>(reply.body) == @model.times([way.name], now)
     expect json.decode<List<Point>>(reply.json_at("curve")) == @model.curve(way.name, now)
+
+    (by_stage, as_of) = ask(@cast.sales, "/routes/{way.name}/stages")
+    expect json.decode<List<Stage>>(by_stage.json_at("stages")) == @model.stages(way.name, as_of)
   }
 
   listed = @cast.customer.get("/shipments")
   for at, shipment in @model.routes.keys() {
     (reply, now) = ask(@cast.customer, "/shipments/{shipment}/remaining")
     expect json.decode<Remaining>(reply.body) == @model.remaining(shipment, now)
+
+    (outlook, as_of) = ask(@cast.customer, "/shipments/{shipment}/outlook")
+    expect json.decode<Outlook>(outlook.body) == @model.outlook(shipment, as_of)
 
     shown = json.decode<List<Event>>(listed.json_at("items.{at}.milestones"))
     expect shown.map(event => Event { ..event, shipment }).sorted_by(event => event.id[..])

@@ -167,3 +167,128 @@ pub fn Model.remaining(self, shipment: Str, now: Moment) -> Remaining {
     percentiles: percentiles(@shipments_on([@routes[shipment]], now), survived: so_far),
   }
 }
+
+// There are only these three places, so they're in this order whatever a route's `via` is.
+const places: List<Text> = ["CNSHA", "SGSIN", "NLRTM"]
+const kinds: List<Text> = ["discharged", "transferred", "loaded", "sailed"]
+
+// The milestones at which a shipment entered a stage. Of those at one moment, the destination's are
+// last, and those where it already was are first.
+fn Model.entries(self, shipment: Str, now: Moment) -> List<Event> {
+  var left = @actuals(shipment).filter(event => event.at <= now and event.kind != "delivered")
+  var entries = List<Event>(), here = ""
+  loop {
+    at = left.find_min_by(event => {
+      turn = (event.place == "NLRTM", event.place != here, event.place != "CNSHA")
+      (event.at, turn, kinds.find(event.kind) else panic("there's no other kind"))
+    }) else return entries
+
+    next = left.remove(at)
+    here = next.place
+    if not entries.any(event => event.kind == next.kind and event.place == here) {
+      entries.push(next)
+    }
+  }
+}
+
+// `length` is an arrival if the stay has ended.
+data Stay { entry: Event, length: Progress, delivered: Moment? }
+
+fn Model.stays(self, shipment: Str, now: Moment) -> List<Stay> {
+  delivered =
+    @actuals(shipment).first_where(event => event.kind == "delivered" and event.at <= now)?.at
+  var stays = List<Stay>(), left = delivered
+  for entry in reverse @entries(shipment, now) {
+    length: Progress = if left is some(at) {
+      :arrived(at - entry.at)
+    } else {
+      :unfinished(now - entry.at)
+    }
+
+    stays.push(Stay { entry, length, delivered })
+    left = entry.at
+  }
+
+  stays
+}
+
+fn Model.stays_at(self, route: Str, kind: Str, place: Str, now: Moment) -> List<Stay> {
+  @routes.keys()
+    .filter(shipment => @routes[shipment] == route)
+    .flat_map(shipment => @stays(shipment, now))
+    .filter(stay => stay.entry.kind == kind and stay.entry.place == place)
+}
+
+fn overdue(stays: [Stay]) -> List<Text>? {
+  days = try List
+    .filled_by(horizon, day => chance_by(stays.map(stay => stay.length), day * 24h, none))
+    .find_where(((part, whole)) => part * 5 >= whole * 4)
+  stays
+    .filter(stay => stay.length is :unfinished(wait) and wait > days * 24h)
+    .map(stay => (stay.entry.at, stay.entry.shipment))
+    .sorted()
+    .map(((_, shipment)) => shipment)
+}
+
+pub data Stage {
+  kind: Text,
+  place: Text,
+  ended: Int,
+  waiting: Int,
+  percentiles: List<Percentile>,
+  overdue: List<Text>?,
+}
+
+pub Stage is Json
+
+pub fn Model.stages(self, route: Str, now: Moment) -> List<Stage> {
+  places.flat_map(place => kinds.filter_map(kind => {
+    stays = @stays_at(route, kind, place, now)
+    if stays.is_empty() { return none }
+    Stage {
+      kind,
+      place,
+      ended: stays.count(stay => stay.length is :arrived(_)),
+      waiting: stays.count(stay => stay.length is :unfinished(_)),
+      percentiles: percentiles(stays.map(stay => stay.length)),
+      overdue: overdue(stays),
+    }
+  }))
+}
+
+pub data Whereabouts { kind: Text, place: Text, since: Moment }
+
+pub data Outlook {
+  status: Text,
+  stage: Whereabouts? = none,
+  days_waited: Days? = none,
+  overdue: Bool? = none,
+  percentiles: List<Percentile>,
+}
+
+pub Outlook is Json
+
+pub fn Model.outlook(self, shipment: Str, now: Moment) -> Outlook {
+  own = @stays(shipment, now).first_where(stay => stay.length is :unfinished(_))?.entry else {
+    so_far = Model { ..self, events: @events.filter(event => event.at <= now) }
+    Remaining { status, percentiles: days, .. } = so_far.remaining(shipment, now)
+    return Outlook { status, percentiles: days }
+  }
+
+  (stays, waited) = (@stays_at(@routes[shipment], own.kind, own.place, now), now - own.at)
+  var peers = List<Progress>()
+  for stay in stays.filter(each => each.length.time() is some(time) and time > waited) {
+    start = stay.entry.at + waited
+    peers.push(
+      if stay.delivered is some(at) { :arrived(at - start) } else { :unfinished(now - start) }
+    )
+  }
+
+  Outlook {
+    status: "underway",
+    stage: Whereabouts { kind: own.kind, place: own.place, since: own.at },
+    days_waited: Days.units(waited.seconds() * 100 / 86_400),
+    overdue: overdue(stays).map(late => late.has(shipment)),
+    percentiles: percentiles(peers),
+  }
+}
