@@ -156,6 +156,14 @@ pub fn standings_on(state: State, route: Str, now: Moment) -> List<Standing> {
 
 // This reads every customer's shipments on the route, so only staff may be shown the references.
 pub fn stays_on(state: State, route: Str, now: Moment) -> List<Stay> {
+  claim result == state.references_on(route).flat_map(reference => {
+    if state.booked(reference) is some(shipment) {
+      stays.of(reference, shipment.journey, now)
+    } else {
+      []
+    }
+  })
+
   state.references_on(route).flat_map(reference => {
     found = state.shipments.read(reference, stored => {
       shipment = stored.read(private_rows.read_as(stored.owner)) else panic("that's its owner")

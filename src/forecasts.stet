@@ -8,7 +8,7 @@ import server/verbs { Verbs }
 import ./access
 import ./curve { Percent, Point }
 import ./journey { Kind, Status }
-import ./routes { Route }
+import ./routes { Place, Route }
 import ./stages
 import ./state { database, Shipment, State }
 import ./stays { Stage, Stay }

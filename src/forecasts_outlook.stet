@@ -33,6 +33,25 @@ fn outlook_of(
   wanted: Wanted,
   now: Moment,
 ) -> Outlook {
+  spec standing = transit.standing(shipment.journey, now)
+  claim if standing is :unfinished(_) {
+    stays.of(reference, shipment.journey, now).last() is some(stay)
+      and not stay.here.arrived
+      and result == outlook_from(stay, access.stays_on(state, shipment.route, now), wanted, now)
+  } else {
+    result.stage is none and result.days_waited is none and result.overdue is none
+  }
+
+  claim if standing is :not_started {
+    result.status is :booked
+      and result.percentiles
+        == percentiles_of(access.standings_on(state, shipment.route, now), wanted)
+  }
+
+  claim if standing is :arrived(_) | :missing_start(_) {
+    result.status is :delivered and result.percentiles.is_empty()
+  }
+
   match transit.standing(shipment.journey, now) {
     :arrived(_) | :missing_start(_) => Outlook {
       reference,
@@ -52,6 +71,22 @@ fn outlook_of(
 }
 
 fn outlook_from(stay: Stay, on_route: [Stay], wanted: Wanted, now: Moment) -> Outlook {
+  spec peers = on_route.filter(other => other.stage == stay.stage)
+  spec waited = stay.here.time
+  claim result.percentiles
+    == wanted.read_off(curve.estimate(stages.times_to_delivery(peers, waited)))
+  claim result.days_waited is some(days) and days.units == waited.micros() * 100 / 24h.micros()
+  claim result.overdue == curve.percentile(curve.estimate(peers.map(other => other.here)), 80)
+    .map(days => not stay.here.arrived and waited > days * 24h)
+
+  // One that has waited longer than any other there isn't flattered by the rest of the route, and
+  // none is said to be due in no time at all.
+  claim if on_route.all(other => other.stage != stay.stage or other.here.time <= waited) {
+    result.percentiles.all(each => each.days is none)
+  }
+
+  claim result.percentiles.all(each => each.days != 0)
+
   at_stage = on_route.filter(other => other.stage == stay.stage)
   Outlook {
     reference: stay.reference,

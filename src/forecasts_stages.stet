@@ -3,7 +3,7 @@ part of forecasts
 
 data StageTimes {
   kind: Kind,
-  place: Text,
+  place: Place,
   ended: Int,
   waiting: Int,
   percentiles: List<Percentile>,
@@ -11,6 +11,8 @@ data StageTimes {
 }
 
 StageTimes is Json { writes_null = true }
+
+spec fn StageTimes.stage(self) -> Stage { Stage { kind: @kind, place: @place } }
 
 data RouteStages is Json { route: Text, as_of: Moment, stages: List<StageTimes> }
 
@@ -30,11 +32,31 @@ fn route_stages(
 }
 
 fn times_by_stage(on_route: [Stay], route: Route, wanted: Wanted) -> List<StageTimes> {
+  // Each stage that has been entered is listed, and is timed from all of its stays and no others.
+  claim every stay in on_route { result.any(times => times.stage() == stay.stage) }
+  claim every times in result {
+    on_route.any(stay => stay.stage == times.stage())
+      and times
+        == times_at(times.stage(), on_route.filter(stay => stay.stage == times.stage()), wanted)
+  }
+
   by_stage = on_route.group_by(stay => stay.stage)
-  stages.in_order(by_stage.keys(), route).map(stage => times_at(stage, by_stage[stage], wanted))
+  entered = stages.in_order(by_stage.keys(), route)
+  prove every stage in entered {
+    identical(by_stage[stage], on_route.filter(stay => stay.stage == stage))
+  }
+
+  entered.map(stage => times_at(stage, by_stage[stage], wanted))
 }
 
 fn times_at(stage: Stage, at_stage: [Stay], wanted: Wanted) -> StageTimes {
+  spec lengths = curve.estimate(at_stage.map(stay => stay.here))
+  claim result.stage() == stage and result.ended + result.waiting == at_stage.size
+  claim result.ended == at_stage.count(stay => stay.here.arrived)
+  claim result.percentiles == wanted.read_off(lengths, verb: "move on")
+  claim result.overdue
+    == curve.percentile(lengths, 80).map(days => stages.overdue(at_stage, days * 24h))
+
   points = stages.curve_of(at_stage)
   StageTimes {
     kind: stage.kind,

@@ -154,11 +154,18 @@ pub fn Journey.status(self) -> Status {
 // keeps the journey from doubling back.
 pub fn Journey.in_order(self, milestones: [Milestone]) -> List<Milestone> {
   claim every milestone in result { milestones.has(milestone) }
+  claim is_permutation(result, milestones) and is_by_time(result)
 
   by_time = milestones.sorted_by(milestone => (milestone.at, Int(milestone.kind)))
   moments = by_time.chunks_by(milestone => milestone.at)
   var ordered = List<Milestone>()
+  prove is_by_time(by_time)
+  prove identical(moments.flat_map(run => run), by_time)
   for at, tied in moments {
+    invariant is_permutation(ordered, moments[..at].flat_map(run => run))
+    invariant ordered.map(each => each.at)
+      == moments[..at].flat_map(run => run).map(each => each.at)
+
     previous = ordered.last()?.place
     upcoming = Set.of((moments.get(at + 1) else []).map(milestone => milestone.place))
     by_place = tied.group_by(milestone => milestone.place)
@@ -172,10 +179,22 @@ pub fn Journey.in_order(self, milestones: [Milestone]) -> List<Milestone> {
       (Int(turn), -Int(furthest.kind), milestone.place[..])
     })
 
+    prove every each in tied { each.at == tied[0].at }
+    prove every each in in_turn { each.at == tied[0].at }
+    prove in_turn.map(each => each.at) == tied.map(each => each.at)
     ordered.append(in_turn)
   }
 
+  prove ordered.map(each => each.at) == by_time.map(each => each.at)
+  prove every at, each in ordered { each.at == by_time[at].at }
+
   ordered
+}
+
+pub spec fn is_by_time(milestones: [Milestone]) -> Bool {
+  every later in 0..milestones.size {
+    every earlier in 0..later { milestones[earlier].at <= milestones[later].at }
+  }
 }
 
 // The order of the places that are reported for one moment.

@@ -17,6 +17,12 @@ pub fn is_overdue(stay: Stay, limit: Duration) -> Bool {
 
 // Returns the shipments that are still waiting after more than `limit`, longest first.
 pub fn overdue(stays: [Stay], limit: Duration) -> List<Text> {
+  claim every reference: Text {
+    result.has(reference) == stays.any(
+      stay => stay.reference == reference and not stay.here.arrived and stay.here.time > limit
+    )
+  }
+
   stays
     .filter(stay => is_overdue(stay, limit))
     .sorted_by(stay => (-stay.here.time, stay.reference[..]))
@@ -25,8 +31,15 @@ pub fn overdue(stays: [Stay], limit: Duration) -> List<Text> {
 
 // Times each shipment that stayed longer than `waited`, from when it had waited that long.
 pub fn times_to_delivery(stays: [Stay], waited: Duration) -> List<Observation> {
-  longer = stays.filter(stay => stay.here.time > waited)
-  curve.beyond(longer.map(stay => stay.onward), waited)
+  claim result.map(left => (left.time, left.arrived))
+    == stays
+      .filter(stay => stay.here.time > waited)
+      .map(stay => (stay.onward.time - waited, stay.onward.arrived))
+  claim every left in result { left.time > 0s }
+
+  stays
+    .filter(stay => stay.here.time > waited)
+    .map(stay => Observation { ..stay.onward, time: stay.onward.time - waited })
 }
 
 pub fn in_order(stages: [Stage], route: Route) -> List<Stage> {

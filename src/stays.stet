@@ -1,7 +1,8 @@
 // Splits the time that a journey has been observed into its stays, one at each stage.
 import ./curve { Observation }
-import ./journey { Journey, Kind, Milestone }
+import ./journey { Journey, Kind, Milestone, is_by_time }
 import ./routes { Place }
+import ./transit
 
 pub data Stage { kind: Kind, place: Place }
 
@@ -13,20 +14,64 @@ pub data Stay {
   since: Moment,
   here: Observation,
   onward: Observation,
-}
+} where here.time <= onward.time
 
 pub fn Stay.is_waiting(self) -> Bool { not @here.arrived }
 
 // Returns a shipment's stays in order, as they stood at `now`.
 pub fn of(reference: Str, journey: Journey, now: Moment) -> List<Stay> {
+  // They add up to the time that the route's curve counts. Only the last can be waiting, and it is
+  // just when the shipment is underway.
+  spec standing = transit.standing(journey, now)
+  claim result.sum(stay => stay.here.time.micros())
+    == (standing.observation()?.time else 0s).micros()
+  claim result.count(stay => not stay.here.arrived)
+    == if standing is :unfinished(_) { 1 } else { 0 }
+  claim every at, stay in result {
+    stay.here.arrived == (at + 1 < result.size or standing is not :unfinished(_))
+  }
+
+  // There's one for each stage that has been reported, from its earliest actual milestone.
+  claim every stay in result {
+    stay.reference == reference
+      and stay.since <= now
+      and enters(journey.actuals, stay.stage, stay.since)
+  }
+
+  claim every actual in journey.actuals {
+    if actual.at <= now and actual.kind is not :delivered {
+      result.any(stay => is_at(actual, stay.stage))
+    }
+  }
+
+  claim every later in 0..result.size {
+    every earlier in 0..later { result[earlier].stage != result[later].stage }
+  }
+
+  // Each lasts until the next begins. Its time onward runs to the delivery, or else until now.
+  claim every at in 1..result.size {
+    result[at - 1].here.time == result[at].since - result[at - 1].since
+  }
+
+  claim every stay in result {
+    stay.onward.arrived == (standing is not :unfinished(_))
+      and if stay.onward.arrived {
+        journey.delivery() is some(delivery) and stay.onward.time == delivery - stay.since
+      } else {
+        stay.onward.time == now - stay.since
+      }
+  }
+
+  claim if result.last() is some(last) { last.here == last.onward }
+
   (end, is_delivered) = if journey.delivery() is some(at) and at <= now {
     (at, true)
   } else {
     (now, false)
   }
 
-  entries = entries_in(journey.in_order(journey.actuals.filter(actual => actual.at <= now)))
-  List.filled_by(entries.size, at => {
+  entries = entries_by(journey, now)
+  stays = List.filled_by(entries.size, at => {
     (since, left) = (entries[at].at, entries.get(at + 1)?.at)
     Stay {
       reference,
@@ -39,6 +84,54 @@ pub fn of(reference: Str, journey: Journey, now: Moment) -> List<Stay> {
       onward: Observation { time: end - since, arrived: is_delivered },
     }
   })
+
+  prove if entries.first() is some(first) {
+    every actual in journey.actuals { first.at <= actual.at }
+  }
+
+  prove (standing.observation()?.time else 0s)
+    == if entries.first() is some(first) { end - first.at } else { 0s }
+  prove every at, entry in entries {
+    stays[at].stage == stage_of(entry) and stays[at].since == entry.at
+  }
+
+  proof lengths_add_up(stays)
+  proof only_the_last_waits(stays)
+  stays
+}
+
+spec fn is_at(milestone: Milestone, stage: Stage) -> Bool {
+  milestone.kind == stage.kind and milestone.place == stage.place
+}
+
+spec fn enters(milestones: [Milestone], stage: Stage, since: Moment) -> Bool {
+  stage.kind is not :delivered
+    and milestones.any(each => is_at(each, stage) and each.at == since)
+    and milestones.all(each => not is_at(each, stage) or each.at >= since)
+}
+
+proof fn lengths_add_up(stays: [Stay]) {
+  require every at in 1..stays.size {
+    stays[at - 1].here.time == stays[at].since - stays[at - 1].since
+  }
+
+  claim if stays.last() is some(last) {
+    stays.sum(stay => stay.here.time.micros())
+      == last.since.micros() - stays[0].since.micros() + last.here.time.micros()
+  }
+}
+
+proof fn only_the_last_waits(stays: [Stay]) {
+  require every at in 0..stays.size - 1 { stays[at].here.arrived }
+  claim stays.count(stay => not stay.here.arrived)
+    == if stays.last() is some(last) and not last.here.arrived { 1 } else { 0 }
+}
+
+pub proof fn estimates_change_nothing(reference: Str, a: Journey, b: Journey, now: Moment) {
+  require identical(a.actuals, b.actuals)
+    and a.origin == b.origin
+    and a.destination == b.destination
+  claim of(reference, a, now) == of(reference, b, now)
 }
 
 fn stage_of(milestone: Milestone) -> Stage {
@@ -46,9 +139,29 @@ fn stage_of(milestone: Milestone) -> Stage {
 }
 
 // Returns the milestones that enter a stage, which are the first of each kind and place.
-fn entries_in(timeline: [Milestone]) -> List<Milestone> {
+fn entries_by(journey: Journey, now: Moment) -> List<Milestone> {
+  claim is_by_time(result) and has_no_repeats(result)
+  claim every entry in result {
+    entry.at <= now and enters(journey.actuals, stage_of(entry), entry.at)
+  }
+
+  claim every actual in journey.actuals {
+    if actual.at <= now and actual.kind is not :delivered {
+      result.any(entry => entry.is_same_event(actual) and entry.at <= actual.at)
+    }
+  }
+
+  timeline = journey.in_order(journey.actuals.filter(actual => actual.at <= now))
+  prove every actual in journey.actuals { actual.at > now or timeline.has(actual) }
+  prove every each in timeline { each.at <= now and journey.actuals.has(each) }
   var entries = List<Milestone>(), entered = Set<Stage>()
-  for milestone in timeline {
+  for at, milestone in timeline {
+    invariant every known: Stage {
+      entered.has(known) == entries.any(entry => is_at(entry, known))
+    }
+
+    invariant are_entries(entries, timeline[..at])
+
     stage = stage_of(milestone)
     if milestone.kind is :delivered or entered.has(stage) { continue }
     entered.add(stage)
@@ -56,4 +169,20 @@ fn entries_in(timeline: [Milestone]) -> List<Milestone> {
   }
 
   entries
+}
+
+spec fn are_entries(entries: [Milestone], timeline: [Milestone]) -> Bool {
+  is_by_time(entries)
+    and entries.all(entry => entry.kind is not :delivered and timeline.has(entry))
+    and timeline.all(
+      each => each.kind is :delivered
+        or entries.any(entry => entry.is_same_event(each) and entry.at <= each.at)
+    )
+    and has_no_repeats(entries)
+}
+
+spec fn has_no_repeats(entries: [Milestone]) -> Bool {
+  every later in 0..entries.size {
+    every earlier in 0..later { not entries[earlier].is_same_event(entries[later]) }
+  }
 }

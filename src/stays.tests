@@ -1,6 +1,5 @@
 import ./legs
 import ./samples { Day, Report, actual, day, estimate, journey_of }
-import ./transit
 
 // Each stay's stage and days, with a + if it's waiting.
 fn outline(milestones: [Milestone], today: Int) -> Text {

@@ -34,6 +34,11 @@ fn log_in(url: Url, name: Str) -> web.Client {
   api
 }
 
+fn book(admin: web.Client, reference: Str, route: Str) {
+  booking = json.object().put("reference", reference).put("customer", "acme").put("route", route)
+  _ = admin.post_json<json.Tree>("/shipments", booking.put("carriers", ["blue"]).finish())
+}
+
 fn report(carrier: web.Client, reference: Str, kind: Str, place: Str, at: Moment, estimated: Bool) {
   body = json.object()
     .put("kind", kind)
@@ -47,8 +52,7 @@ fn report(carrier: web.Client, reference: Str, kind: Str, place: Str, at: Moment
 // estimate.
 fn ship(admin: web.Client, carrier: web.Client, number: Int, loaded: Moment) {
   reference = "S{number}"
-  booking = json.object().put("reference", reference).put("customer", "acme").put("route", "direct")
-  _ = admin.post_json<json.Tree>("/shipments", booking.put("carriers", ["blue"]).finish())
+  book(admin, reference, "direct")
   report(carrier, reference, "loaded", "CNSHA", loaded, estimated: false)
   is_late = number >= shipment_count * 3 / 4
   report(carrier, reference, "delivered", "NLRTM", loaded + (number + 1) * 1h, estimated: is_late)
@@ -56,6 +60,60 @@ fn ship(admin: web.Client, carrier: web.Client, number: Int, loaded: Moment) {
 
 data Percentile is Json { days: Int? }
 data Times is Json { percentiles: List<Percentile> }
+data Stages is Json { stages: List<Times> }
+
+// Shipment n has six milestones, and has spent n + 1 minutes at NLRTM. Every other one is still
+// there, which is the mix that makes a curve cost the most.
+fn ship_through_hub(admin: web.Client, carrier: web.Client, number: Int, now: Moment) {
+  (reference, landed) = ("H{number}", now - (number + 1) * 1m)
+  book(admin, reference, "hub")
+  for (kind, place, at) in [
+    ("loaded", "CNSHA", landed - 30 * 24h),
+    ("sailed", "CNSHA", landed - 29 * 24h),
+    ("discharged", "SGSIN", landed - 22 * 24h),
+    ("sailed", "SGSIN", landed - 20 * 24h),
+    ("discharged", "NLRTM", landed),
+    if number % 2 == 0 {
+      ("delivered", "NLRTM", now)
+    } else {
+      ("loaded", "SGSIN", landed - 20 * 24h)
+    },
+  ] {
+    report(carrier, reference, kind, place, at, estimated: false)
+  }
+}
+
+fn try_busy_route(admin: web.Client, carrier: web.Client) {
+  hub = `{"code":"hub","origin":"CNSHA","via":["SGSIN"],"destination":"NLRTM"}`
+  _ = admin.post_json<json.Tree>("/routes", hub)
+  now = Clock.now()
+
+  // The server would refuse some if all 20,000 came at once.
+  _ = tasks.map_index(
+    20_000,
+    max_tasks: 100,
+    number => ship_through_hub(admin, carrier, number, now),
+  )
+
+  // The chance of staying at NLRTM for over t minutes is about the square root of 1 - t / 20,000.
+  within_a_second(() => {
+    stages = admin.get_json<Stages>("/routes/hub/stages").stages
+    if stages.map(stage => stage.percentiles[0].days) != [1, 7, 2, 0, 20, 11] {
+      panic("the stages' medians are wrong")
+    }
+  })
+
+  within_a_second(() => {
+    outlook = admin.get_json<Times>("/shipments/H1/outlook")
+    if outlook.percentiles.map(each => each.days) != [11, 14, 14] { panic("the outlook is wrong") }
+  })
+}
+
+fn within_a_second<E>(ask: fn() fails E) {
+  began = Clock.monotonic()
+  ask()
+  if Clock.monotonic() - began > 1s { panic("a request took over a second") }
+}
 
 fn main() {
   url = settings.url("URL") else panic("URL isn't set")
@@ -80,5 +138,6 @@ fn main() {
     panic("the percentiles are wrong")
   }
 
+  try_busy_route(admin, carrier)
   if exec.stop(server, :term, 10s) is not :exited(0) { panic("the server didn't stop cleanly") }
 }
