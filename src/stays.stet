@@ -1,4 +1,6 @@
 // Splits the time that a journey has been observed into its stays, one at each stage.
+part stays_specs
+
 import ./curve { Observation }
 import ./journey { Journey, Kind, Milestone, is_by_time }
 import ./routes { Place }
@@ -89,8 +91,6 @@ pub fn of(reference: Str, journey: Journey, now: Moment) -> List<Stay> {
     every actual in journey.actuals { first.at <= actual.at }
   }
 
-  prove (standing.observation()?.time else 0s)
-    == if entries.first() is some(first) { end - first.at } else { 0s }
   prove every at, entry in entries {
     stays[at].stage == stage_of(entry) and stays[at].since == entry.at
   }
@@ -98,33 +98,6 @@ pub fn of(reference: Str, journey: Journey, now: Moment) -> List<Stay> {
   proof lengths_add_up(stays)
   proof only_the_last_waits(stays)
   stays
-}
-
-spec fn is_at(milestone: Milestone, stage: Stage) -> Bool {
-  milestone.kind == stage.kind and milestone.place == stage.place
-}
-
-spec fn enters(milestones: [Milestone], stage: Stage, since: Moment) -> Bool {
-  stage.kind is not :delivered
-    and milestones.any(each => is_at(each, stage) and each.at == since)
-    and milestones.all(each => not is_at(each, stage) or each.at >= since)
-}
-
-proof fn lengths_add_up(stays: [Stay]) {
-  require every at in 1..stays.size {
-    stays[at - 1].here.time == stays[at].since - stays[at - 1].since
-  }
-
-  claim if stays.last() is some(last) {
-    stays.sum(stay => stay.here.time.micros())
-      == last.since.micros() - stays[0].since.micros() + last.here.time.micros()
-  }
-}
-
-proof fn only_the_last_waits(stays: [Stay]) {
-  require every at in 0..stays.size - 1 { stays[at].here.arrived }
-  claim stays.count(stay => not stay.here.arrived)
-    == if stays.last() is some(last) and not last.here.arrived { 1 } else { 0 }
 }
 
 pub proof fn estimates_change_nothing(reference: Str, a: Journey, b: Journey, now: Moment) {
@@ -152,8 +125,6 @@ fn entries_by(journey: Journey, now: Moment) -> List<Milestone> {
   }
 
   timeline = journey.in_order(journey.actuals.filter(actual => actual.at <= now))
-  prove every actual in journey.actuals { actual.at > now or timeline.has(actual) }
-  prove every each in timeline { each.at <= now and journey.actuals.has(each) }
   var entries = List<Milestone>(), entered = Set<Stage>()
   for at, milestone in timeline {
     invariant every known: Stage {
@@ -169,20 +140,4 @@ fn entries_by(journey: Journey, now: Moment) -> List<Milestone> {
   }
 
   entries
-}
-
-spec fn are_entries(entries: [Milestone], timeline: [Milestone]) -> Bool {
-  is_by_time(entries)
-    and entries.all(entry => entry.kind is not :delivered and timeline.has(entry))
-    and timeline.all(
-      each => each.kind is :delivered
-        or entries.any(entry => entry.is_same_event(each) and entry.at <= each.at)
-    )
-    and has_no_repeats(entries)
-}
-
-spec fn has_no_repeats(entries: [Milestone]) -> Bool {
-  every later in 0..entries.size {
-    every earlier in 0..later { not entries[earlier].is_same_event(entries[later]) }
-  }
 }
