@@ -2,7 +2,8 @@
 
 An HTTP service that estimates door-to-door shipping times from carriers' milestones. It builds
 Kaplan-Meier curves, so the shipments that are still underway count too. Sales staff compare
-routes, and customers see the likely remaining time for their own shipments.
+routes and see where they lose time, and customers see the likely remaining time for their own
+shipments.
 
 ## Running it
 
@@ -56,11 +57,13 @@ and sales. Bodies are JSON, and an error is `{"error": code, "message": …}`.
 | `POST /shipments/:reference/milestones` | its carriers | `kind`, `place`, `at` and `estimated`. A kind is `loaded`, `sailed`, `discharged`, `transferred` or `delivered` |
 | `DELETE /shipments/:reference/milestones/:id` | its sender, admin | Withdraws a wrong one |
 | `GET /routes/:code/curve` | staff | Counts, percentiles, and the `chance` of arrival by each day |
+| `GET /routes/:code/stages` | staff | For each stage, how many stays have `ended` and are `waiting`, percentiles of their length, and who's `overdue` |
 | `GET /lanes/:origin/:destination` | staff | Counts and percentiles for the lane, and for each of its routes |
 | `GET /shipments/:reference/remaining` | staff, its customer | Percentiles of the days still to go |
+| `GET /shipments/:reference/outlook` | staff, its customer | Its `stage`, `days_waited`, whether it's `overdue`, and percentiles of the days from there to delivery |
 | `GET /healthz` | anyone | |
 
-The three that give percentiles take `?percentile=`, from 1 to 100, once or several times. The
+The five that give percentiles take `?percentile=`, from 1 to 100, once or several times. The
 default is 50, 80 and 95. One that the data doesn't reach has `"status":"not_yet_estimable"` and
 `"days":null`. Lists take `?limit=` (up to 200), and `?from=` with the last page's `next`.
 
@@ -69,6 +72,30 @@ with the milestones, and plan legs again if it's put back. Its actual milestones
 
 A route's `via` doesn't order the legs. Only the carriers' times do, so if the estimate for one port
 slips past all the milestones for the next, those two ports are shown the wrong way round.
+
+## Stages and outlooks
+
+A *stage* is a kind and a place, such as discharged at SGSIN. Delivery isn't one. A shipment enters a
+stage at its earliest actual milestone of that kind and place, and its *stay* ends when it enters
+another or is delivered. Until then it's *waiting*. It's *overdue* once it has waited longer than the
+stage's 80th percentile, and `overdue` is null while that can't yet be estimated.
+
+**Use the outlook** for a shipment that's underway, if its carriers report as it goes. It goes by the
+route's shipments that stayed at the same stage for longer than this one has waited, so it tells a
+container at its destination from one that's stuck at the hub. If there are none, as for a stuck or
+diverted container, nothing can yet be estimated. It never falls back on the whole route.
+
+**Use the remaining time** if its milestones are patchy or late, so that its last stage may not be
+where it is. That goes only by how long it has been underway. It may have an answer where the outlook
+has none, but it flatters a container that really is stuck or diverted. Before a shipment sets out and
+after its delivery, the two give the same percentiles.
+
+- A milestone that's never reported lengthens the stay before it. If a sailing is left out, the whole
+  crossing counts as time in the port, which slows that stage and can make the shipment look overdue.
+- A shipment enters each stage only once. One that's loaded, discharged and loaded again in one port
+  stays at discharged until it sails.
+- A shipment with no loading counts in full at the stages that it has, and its delivery is an arrival
+  in the outlooks of those who are waiting there.
 
 ## Admins
 
@@ -95,7 +122,9 @@ ones, whose tokens and passwords then stop working at once and for good.
 - Carriers' times are taken as given. A delivery at the moment of loading counts as 0 days, and a
   loading dated a year early adds a year, until it's withdrawn.
 - There's no minimum sample, so check the counts. On a quiet route, a customer may learn how long
-  another shipment took, and roughly how many there have been, but never whose they were.
+  another shipment took, and roughly how many there have been, but never whose they were. By
+  watching an outlook, they may also learn how long it stayed at their own shipment's stage, and how
+  long it took from there.
 
 ## How sure it is
 
@@ -117,8 +146,24 @@ The proofs cover the calls that return, and take the store's word for its tables
 - A remaining time is read off the curve of what's left of the route's longer times. It's never 0
   days for a shipment that's underway.
 
-These stop at the handlers. That they pass on the right route and time, and the JSON and messages that
-they send, are only tested.
+**Proved of stays and outlooks,** over the same span:
+- A shipment's stays add up to exactly the time that it has been observed. One that's underway at the
+  reply's `as_of` is waiting in exactly one stage, and any other in none.
+- It has one stay for each stage that it had entered by then. That runs from its earliest actual
+  milestone of that kind and place to its next stay, its delivery, or else `as_of`.
+- No estimate changes a stay. An outlook's days and `overdue` come only from stays and from the times
+  above, so no estimate changes those either.
+- Each stage that a route's shipments have entered is listed, and no other. Its counts and percentiles
+  come from all the route's stays there, and no others.
+- In both replies, a shipment is overdue just when it's waiting past its stage's 80th percentile.
+- An outlook is read off the curve of what was left for those who stayed longer at that stage. It's
+  never 0 days, and can't yet be estimated if none stayed longer.
+
+The order of stays at one moment, the order of the stages and of `overdue`, that neither list repeats
+an entry, and the `status` and `stage` that a waiting shipment's outlook shows are only tested.
+
+Both sets of proofs stop at the handlers. That they pass on the right route and time, and the JSON and
+messages that they send, are only tested.
 
 **Proved of milestones and legs:**
 - A milestone that isn't a repeat is recorded just when NOTES.md allows it, and a refused one changes
@@ -145,15 +190,15 @@ These say what can't be saved. That the server accepts a valid request is only t
 - Asking for someone else's shipment gets just what asking for one that doesn't exist does.
 
 That a list leaves none out and that its cursor gives nothing away are only tested, as is each
-handler's use of these functions. A customer's remaining time does depend on how long the route's
-other shipments took (see "Reading the times").
+handler's use of these functions. A customer's remaining time and outlook do depend on how long the
+route's other shipments took (see "Reading the times").
 
 **Also only tested:** sign-in, who may call each route, the limits on a request, and that an
 acknowledged milestone or withdrawal survives crashes and disk faults. Drawn histories of milestones,
 repeats, withdrawals and changes of the clock are played on the server and on a plain model
-(src/model.tests), and every curve, lane and remaining time has to agree. The legs have to retrace
-drawn voyages. Scenes are played with and without a secret, and an outsider has to get the same
-replies. The curve is also compared with a published one.
+(src/model.tests), and every curve, lane, stage, remaining time and outlook has to agree. The legs
+have to retrace drawn voyages. Scenes are played with and without a secret, and an outsider has to get
+the same replies. The curve is also compared with a published one.
 
 Which admin can remove which, that one is always left, and that a removed one can do nothing are only
 tested, with drawn histories, races and crashes. The server library enforces them, and package.stet
@@ -164,3 +209,8 @@ them unfinished, and the server used 110 MB. With 400,000 it took up to 2.5 s, s
 once can time out or be refused. The server used over 900 MB after a hundred of them.
 A delivery with no loading costs as much as an unfinished shipment. With 50,000 of them spread evenly
 among 50,000 arrivals, the route's curve took 0.35 s and its lane 0.65 s.
+
+On a route of 20,000 shipments with six milestones each, the stages and an outlook each took 0.06 s,
+and test/run.stet holds them to a second. With every one of those milestones at a place of its own,
+spread over up to 26 years, the 120,000 stages took 0.9 s. Asking for 100 percentiles of that many
+stages gets 507, since the reply would be over a gigabyte.
