@@ -68,6 +68,11 @@ fn plan_after(actuals: [Milestone], journey: Journey, carriers: [Code]) -> List<
     .values()
     .sorted_by(visit => (visit[0].place != here, visit[0].place == journey.destination))
 
+  // Without this step, the claim takes a long search.
+  prove every visit in visits {
+    every estimate in visit { ahead.has(estimate) }
+  }
+
   var plan = List<Milestone>()
   for visit in visits {
     // An estimate is out of date if the shipment won't have left the place before by then.
