@@ -1,11 +1,12 @@
 # Notes
 
 ## Open questions for the owner
-1. Is a wait of 10.5 days overdue where the 80th percentile is 10? I took "in whole days" to describe
-   the percentile and not the wait, so it is.
-2. A later milestone of the same kind and place can change the order that the legs give to two places
-   at one moment. Should stays follow the legs there, or ignore it? They follow the legs, though it
-   never starts or ends a stay itself.
+1. Should a closing that's earlier than one of the shipment's actual milestones be refused? The ticket
+   only refuses the future, and a carrier can post a later milestone anyway, so it's accepted. The later
+   milestones then start no stay. If even the first is later, the shipment counts for 0 days.
+2. Should withdrawing all of a closed shipment's actual milestones reopen it? It stays closed, so that
+   a carrier who corrects its only milestone doesn't undo the closing. Until it has one again it's
+   counted under `closed`, but isn't in the curve. Changing its route then does reopen it.
 
 ## Rules that must always hold
 1. An estimated milestone never counts as an actual arrival, and never moves a transit time.
@@ -24,6 +25,8 @@
 11. A shipment's stays add up to exactly the time that it has been observed. One that's underway is
     waiting in exactly one stage, and any other in none.
 12. No estimate changes a stay or an outlook.
+13. A closed shipment never counts as an arrival, and is never overdue.
+14. Reopening a shipment gives just the answers that there would be if it had never been closed.
 
 ## Other rules
 - A shipment starts at its first actual milestone, and a day is 24 hours from then. Percentiles are
@@ -31,12 +34,17 @@
 - A shipment that's still underway at the very time when another arrives is at risk then. So is one
   with no loading that's delivered at that time.
 - A curve is as of its reply's `as_of`. A shipment that was delivered after that counts as underway.
+- Only staff close or reopen a shipment. A closed one is observed until its `closed_at`. Posting its
+  actual delivery cancels the closing, even if that delivery is dated earlier or is later withdrawn.
+- If the clock is set back past a closing, the shipment is still closed in every reply, and is observed
+  until that reply's `as_of`.
+- A closing in the future gets 400, even if the shipment is booked or delivered.
 - A curve ends on the day that its longest observation reaches. That day may be only partly observed.
 - A shipment counts for the route that it was booked on, wherever its milestones say it went. The
   route can be changed until it has an actual milestone, which discards its estimates.
 - The remaining time goes by the route's shipments that were underway for longer than this one has
   been. It doesn't use the shipment's position or the carriers' estimates. Before a shipment starts
-  it's the whole transit time, and after its delivery there are no percentiles.
+  it's the whole transit time, and once it's delivered or closed there are no percentiles.
 - An outlook's `status` is as of its `as_of`, like the rest of it, so it agrees with the route's
   stages. If the clock is set back past a delivery, the outlook is that of a shipment that's underway
   or booked, while the remaining time still says that it's delivered.
@@ -45,6 +53,9 @@
 - A route's stages go by place: the origin, `via` in order, other places alphabetically, then the
   destination. A place that `via` repeats goes by its first mention, and `via` doesn't move the origin
   or the destination. Within a place they go discharged, transferred, loaded, sailed.
+- Stays at one moment go in the order of the legs. A milestone that's a repeat or is later than the
+  closing starts no stay, but it can change that order.
+- A wait isn't rounded, so one of 10.5 days is overdue where the 80th percentile is 10.
 - `overdue` has the longest wait first. Ties go by reference, with capitals before small letters.
 - Milestones may come in any order, from the years 2000 to 9999. An actual one can't be in the
   future, or later than the actual delivery. Any delivery has to be at the route's destination.
