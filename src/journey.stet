@@ -1,4 +1,5 @@
-// What the carriers have reported about one shipment.
+// What the carriers have reported about one shipment, and when its tracking ended if staff have
+// closed it.
 part journey_specs
 
 import json { Json }
@@ -23,6 +24,7 @@ pub type Journey {
   pub readonly destination: Place,
   pub readonly actuals: List<Milestone> = [],
   pub readonly estimates: List<Milestone> = [],
+  pub readonly closed_at: Moment? = none,
 }
   claim every actual in @actuals { not actual.estimated }
   claim every estimate in @estimates { estimate.estimated }
@@ -33,6 +35,8 @@ pub type Journey {
       delivery.place == @destination and every actual in @actuals { actual.at <= delivery.at }
     }
   }
+  // It's never both closed and delivered.
+  claim @closed_at is none or every actual in @actuals { actual.kind is not :delivered }
 
 pub Journey is store.Row
 pub Journey is Equal
@@ -89,6 +93,10 @@ pub fn Journey.record(edit self, new: Milestone, now: Moment) {
     @estimates == (old @estimates).filter(other => not is_revised_by(other, new)) + [new]
   }
 
+  // An actual delivery cancels a closing, and no other milestone does.
+  claim @closed_at
+    == if succeeds and not new.estimated and new.kind is :delivered { none } else { old @closed_at }
+
   if not (earliest <= new.at < end_of_calendar) { fail Refusal.bad_year }
   if new.kind is :delivered and new.place != @destination { fail Refusal.not_destination }
   proof others_stay(@estimates, new.carrier, other => not is_revised_by(other, new))
@@ -118,6 +126,7 @@ fn Journey.record_actual(edit self, new: Milestone, now: Moment) {
   }
 
   check_room(@actuals, new.carrier)
+  if new.kind is :delivered { @closed_at = none }
   @actuals.push(new)
 }
 
@@ -139,15 +148,38 @@ pub fn Journey.delivery(self) -> Moment? {
   @actuals.first_where(actual => actual.kind is :delivered)?.at
 }
 
-pub type Status = booked | underway | delivered
+pub type Status = booked | underway | delivered | closed
 pub Status is Json
 
 pub fn Journey.status(self) -> Status {
   claim (result is :delivered) == @actuals.any(actual => actual.kind is :delivered)
-  claim (result is :booked) == @actuals.is_empty()
+  claim (result is :closed) == (@closed_at is not none)
+  claim (result is :booked) == (@actuals.is_empty() and @closed_at is none)
 
+  if @closed_at is not none { return :closed }
   if @delivery() is not none { return :delivered }
   if @actuals.is_empty() { :booked } else { :underway }
+}
+
+pub type ClosingRefusal = in_future | not_started | already_delivered
+
+// Says that its tracking ended at this time, in place of any that was given before.
+pub fn Journey.close(edit self, at: Moment, now: Moment) {
+  claim succeeds == (at <= now and (old self).status() is :underway | :closed)
+  claim identical(self, if succeeds { Journey { ..old self, closed_at: at } } else { old self })
+
+  if at > now { fail ClosingRefusal.in_future }
+  match @status() {
+    :booked => fail ClosingRefusal.not_started
+    :delivered => fail ClosingRefusal.already_delivered
+    :underway | :closed => @closed_at = at
+  }
+}
+
+pub fn Journey.reopen(edit self) {
+  claim identical(self, Journey { ..old self, closed_at: none })
+
+  @closed_at = none
 }
 
 // Sorts by time. Feeds that only have dates give many ties, and those are put in the order that
@@ -213,7 +245,7 @@ pub fn Journey.withdraw(edit self, wrong: Milestone) {
   // That one is gone, and every other stays as it was.
   claim @actuals == (old @actuals).filter(actual => actual != wrong)
   claim @estimates == (old @estimates).filter(estimate => estimate != wrong)
-  claim @origin == old @origin and @destination == old @destination
+  claim @origin == old @origin and @destination == old @destination and @closed_at == old @closed_at
   claim @only_differs_for(old self, wrong.carrier)
 
   proof others_stay(@actuals, wrong.carrier, milestone => milestone != wrong)

@@ -1,4 +1,4 @@
-import ./samples { actual, day, estimate, journey_of }
+import ./samples { actual, closed_journey, day, estimate, journey_of }
 
 test "an estimate replaces its own carrier's last one, and nothing else" {
   loading = actual(:loaded, "DOOR", 1)
@@ -56,4 +56,26 @@ test "a carrier at its limit can still revise an estimate, and doesn't shut out 
   journey.record(estimate(:sailed, "P0", 2), day(1))
   journey.record(Milestone { ..actual(:delivered, "SHOP", 1), carrier: "red" }, day(1))
   expect journey.milestones().size == 201
+}
+
+test "a journey can be closed at any time up to now" {
+  var journey = journey_of([actual(:loaded, "DOOR", 5)])
+  expect journey.close(day(9) + 1us, now: day(9)) fails ClosingRefusal.in_future
+  for at in [day(9), day(5), day(1)] {
+    journey.close(at, now: day(9))
+    expect journey.status() is :closed and journey.closed_at == at
+  }
+}
+
+test "of all that carriers can do, only an accepted actual delivery cancels a closing" {
+  var journey = closed_journey([actual(:loaded, "DOOR", 2)], on_day: 5)
+  journey.record(estimate(:delivered, "SHOP", 8), day(9))
+  journey.record(actual(:sailed, "PORT", 7), day(9))
+  expect journey.record(actual(:delivered, "SHOP", 6), day(9)) fails :before_other_milestones
+  for milestone in journey.milestones() { journey.withdraw(milestone) }
+  expect journey.status() is :closed and journey.closed_at == day(5)
+
+  delivery = actual(:delivered, "SHOP", each(4, 6))
+  journey.record(delivery, day(9))
+  expect journey == journey_of([delivery])
 }

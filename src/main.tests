@@ -936,6 +936,113 @@ test "an outlook is refused just as a remaining time is" {
   })
 }
 
+fn close(staff: TestClient, reference: Str, at: Moment) -> Reply {
+  staff.post("/shipments/{reference}/close", json.object().put("at", "{at}").finish())
+}
+
+fn reopen(staff: TestClient, reference: Str) -> Reply {
+  staff.delete("/shipments/{reference}/close")
+}
+
+// The same as `with_hub`, but G has also been at SGSIN for 40 days and a half.
+fn with_g_stuck(scene: fn(TestClient, TestClient)) {
+  with_hub((sam, blue) => {
+    travel(sam, blue, "G", stuck_at("SGSIN", 40))
+    scene(sam, blue)
+  })
+}
+
+fn is_nothing_closed(staff: TestClient) -> Bool {
+  listed = staff.get("/shipments")
+  List
+    .filled_by(listed.int_at("items.size"), at => listed.json_at("items.{at}.closed_at"))
+    .all(closed_at => closed_at == "null")
+}
+
+test "a shipment's customer and carrier see that it's closed, and nothing else about it changes" {
+  with_g_stuck((sam, blue) => {
+    (viewer, at) = (each(new_account("ann", "customer", "acme"), blue), days_ago(38))
+    before = viewer.get("/shipments/G").body
+    expect is_nothing_closed(sam)
+
+    closing = close(sam, "G", at)
+    expect closing.status() == 200 and closing.body == sam.get("/shipments/G").body
+    shown = viewer.get("/shipments/G").body
+    expect shown == before
+      .replace(`"status":"underway"`, `"status":"closed"`)
+      .replace(`"closed_at":null`, `"closed_at":` + json.encode(at))
+    expect viewer.get("/shipments").json_at("items.5") == shown
+
+    reopening = reopen(log_in("admin"), "G")
+    expect reopening.status() == 200 and reopening.body == sam.get("/shipments/G").body
+    expect viewer.get("/shipments/G").body == before
+  })
+}
+
+test "only staff close or reopen a shipment, and only one that has set out and isn't delivered" {
+  with_g_stuck((sam, blue) => {
+    expect report(blue, "S1", "loaded", "CNSHA", days_ago(2), estimated: true).status() == 201
+    expect ["A", "S1"].all(reference => close(sam, reference, days_ago(1)).status() == 409)
+    expect ["G", "A"].all(reference => close(sam, reference, days_ago(-1)).status() == 400)
+    expect sam.post("/shipments/G/close", `{}`).status() == 400
+    for (client, reference, status) in [
+      (new_account("ann", "customer", "acme"), "G", 403),
+      (blue, "G", 403),
+      (anonymous(), "G", 401),
+      (sam, "unknown", 404),
+    ] {
+      expect close(client, reference, days_ago(38)).status() == status
+      expect reopen(client, reference).status() == status
+    }
+
+    expect ["A", "S1"].all(reference => reopen(sam, reference).status() == 200)
+    expect is_nothing_closed(sam) and days_in(sam.get("/routes/hub/curve")) == ["34", "41", "null"]
+  })
+}
+
+test "a shipment that's closed just as its delivery is posted ends up delivered" {
+  with_g_stuck((sam, blue) => {
+    [posted, closed] = simulate(only: [], () => tasks.map_index(2, i => {
+      if i == 0 {
+        return report(blue, "G", "delivered", "NLRTM", days_ago(4)).status()
+      }
+
+      close(sam, "G", days_ago(38)).status()
+    })) else panic("there are two")
+
+    expect posted == 201 and closed is 200 | 409
+    expect sam.get("/shipments/G").text_at("status") == "delivered" and is_nothing_closed(sam)
+  })
+}
+
+test "whatever fails, an acknowledged closing stays, and so does a milestone that came with it" {
+  with_server(() => {
+    (sam, blue) = (open_office(), new_account("cal", "carrier", "blue"))
+    expect report(blue, "S1", "loaded", "CNSHA", days_ago(9)).status() == 201
+    replies = simulate(() => tasks.map_index(2, i => {
+      if i == 0 { return close(sam, "S1", days_ago(3)) }
+      report(blue, "S1", "sailed", "CNSHA", days_ago(8))
+    }))
+
+    saved = sam.get("/shipments/S1")
+    if replies[0].end is :status(200) { expect saved.text_at("status") == "closed" }
+    if replies[1].end is :status(201) { expect saved.contains(replies[1].text_at("id")) }
+  })
+}
+
+test "a closing at the start of the calendar is kept as it was given" {
+  with_g_stuck((sam, _) => {
+    (sent, shown) = each(
+      ("0000-01-01T00:00:00Z", "0000-01-01T00:00:00.000Z"),
+      ("0000-01-01T00:00:00+23:59", "-000001-12-31T00:01:00.000Z"),
+    )
+    expect sam.post("/shipments/G/close", json.object().put("at", sent).finish()).status() == 200
+    kill()
+    start([])
+    expect sam.get("/shipments/G").text_at("closed_at") == shown
+  })
+}
+
 test "the server agrees with a plain model after each step of a history" (history: History) {
   set_time_limit(5m)
   with_server(() => {
@@ -997,6 +1104,7 @@ fn set_up_customer(name: Str) -> Customer {
       "/lanes/*",
       "POST /shipments",
       "PATCH /shipments/:reference",
+      "/shipments/:reference/close",
     ],
     refused: [(customer, "POST DELETE /shipments/*")],
     leavers: [(spare, spare.new_request("POST", "/logout", ""))],

@@ -21,6 +21,12 @@ pub fn journey_of(milestones: [Milestone]) -> Journey {
   journey
 }
 
+pub fn closed_journey(milestones: [Milestone], on_day: Int) -> Journey {
+  var journey = journey_of(milestones)
+  journey.close(day(on_day), now: day(100))
+  journey
+}
+
 // Records the milestones in order, but for repeats and those that are refused.
 pub fn journey_accepting(milestones: [Milestone]) -> Journey {
   var journey = Journey("DOOR", "SHOP")

@@ -1,11 +1,11 @@
-// The handlers that book shipments and show them.
+// The handlers that book shipments, close them and show them.
 import error
 import json { Json }
 import server/http { Created, Reply, Request, Response, SignedIn }
 import server/private_rows { Private }
 import server/verbs { Verbs }
 import ./access
-import ./journey { Journey }
+import ./journey { ClosingRefusal, Journey }
 import ./paging { Page, Paging }
 import ./routes { Code }
 import ./state { Carriers, database, Shipment, State }
@@ -16,6 +16,8 @@ pub fn add_routes(edit router: http.Router<Text>) {
   router.read("GET /shipments", list)
   router.read("GET /shipments/:reference", show)
   router.write("PATCH /shipments/:reference", amend)
+  router.write("POST /shipments/:reference/close", close)
+  router.write("DELETE /shipments/:reference/close", reopen)
 }
 
 data Booking is Json { reference: Code, customer: Code, route: Code, carriers: Carriers }
@@ -66,6 +68,39 @@ fn amend(
     }
 
     state.save_shipment(reference, shipment, amendment.customer)
+    http.json_of(200, views.shipment(access.shipment(state, viewer, reference)))
+  })
+}
+
+data Closing is Json { at: Moment }
+
+fn close(caller: SignedIn<Text>, request: Request, reference: Str, closing: Closing) -> Response {
+  database.write(request, caller, (state, tx) => {
+    viewer = access.writer_for(state, tx)
+    viewer.permit(:plan)
+    var shipment = access.shipment(state, viewer, reference).shipment
+    shipment.journey.close(closing.at, tx.now) catch refusal { fail explain(refusal) }
+    state.save_shipment(reference, shipment)
+    http.json_of(200, views.shipment(access.shipment(state, viewer, reference)))
+  })
+}
+
+fn explain(refusal: ClosingRefusal) -> error.Error {
+  match refusal {
+    :in_future => error.bad_request("Tracking can't have ended in the future.", code: "in_future")
+    :not_started => error.conflict("The shipment hasn't set out.", code: "not_started")
+    :already_delivered =>
+      error.conflict("The shipment has been delivered.", code: "already_delivered")
+  }
+}
+
+fn reopen(caller: SignedIn<Text>, request: Request, reference: Str) -> Response {
+  database.write(request, caller, (state, tx) => {
+    viewer = access.writer_for(state, tx)
+    viewer.permit(:plan)
+    var shipment = access.shipment(state, viewer, reference).shipment
+    shipment.journey.reopen()
+    state.save_shipment(reference, shipment)
     http.json_of(200, views.shipment(access.shipment(state, viewer, reference)))
   })
 }

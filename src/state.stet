@@ -151,11 +151,16 @@ pub State is saved_state.Stored {
 
     staff_book = shipments.all_changes(before.shipments, (_, old_row, new_row) => {
       (none, some(saved)) = (old_row, new_row) else return true
-      author is some(:admin | :sales) and open(saved).journey.milestones().is_empty()
+      journey = open(saved).journey
+      author is some(:admin | :sales)
+        and journey.milestones().is_empty()
+        and journey.closed_at is none
     })
 
-    kept_staff_book =
-      tx.keeps_rule("only staff book a shipment, and it starts with no milestones", staff_book)
+    kept_staff_book = tx.keeps_rule(
+      "only staff book a shipment, and it starts open, with no milestones",
+      staff_book,
+    )
     proved require kept_staff_book
 
     // Otherwise it could count for a lane that it doesn't travel.
@@ -226,6 +231,7 @@ fn may_edit(party: Party, before: Shipment, after: Shipment, keeps_customer: Boo
     :carrier(company) => before.carriers.has(company)
       and keeps_customer
       and after == Shipment { ..before, journey: now }
+      and (now.closed_at == was.closed_at or now.status() is :delivered)
       and of_others(now.actuals, company) == of_others(was.actuals, company)
       and of_others(now.estimates, company) == of_others(was.estimates, company)
     :customer(_) => false

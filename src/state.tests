@@ -1,7 +1,7 @@
 // These tests break each rule in `State.rules` on purpose. The handlers never do, so nothing else
 // would notice if a rule were weakened.
 
-import ./samples { actual, estimate, journey_of }
+import ./samples { actual, closed_journey, estimate, journey_of }
 
 const direct = Route { origin: "DOOR", destination: "SHOP" }
 
@@ -133,4 +133,29 @@ test "a carrier leaves another's milestones alone on a shipment that they share"
   before.save_shipment("S1", reported([theirs]))
   expect is_allowed("blue", state => state.save_shipment("S1", reported([theirs, loading])), before)
   expect not is_allowed("blue", state => state.save_shipment("S1", booked), before)
+}
+
+fn closed(on_day: Int) -> Shipment {
+  Shipment { ..booked, journey: closed_journey([plan, loading], on_day) }
+}
+
+test "only staff close or reopen a shipment, though its carrier's delivery cancels a closing" {
+  var before = sample_state()
+  before.save_shipment("underway", closed(on_day: 5))
+  for user in ["admin", "sam", "blue", "red", "ann"] {
+    is_staff = user is "admin" | "sam"
+    expect is_allowed(user, state => state.save_shipment("underway", closed(on_day: 5))) == is_staff
+    for changed in [closed(on_day: 6), reported([plan, loading])] {
+      expect is_allowed(user, state => state.save_shipment("underway", changed), before) == is_staff
+    }
+  }
+
+  delivered = reported([plan, loading, actual(:delivered, "SHOP", 9)])
+  expect is_allowed("blue", state => state.save_shipment("underway", delivered), before)
+}
+
+test "no shipment is booked already closed" {
+  var emptied = closed(on_day: 5)
+  for milestone in [plan, loading] { emptied.journey.withdraw(milestone) }
+  expect not is_allowed("sam", state => state.shipments.insert("S2", Private("acme", emptied)))
 }

@@ -50,6 +50,7 @@ pub data ShipmentView {
   carriers: List<Text>,
   status: Status,
   delivered_at: Moment?,
+  closed_at: Moment?,
   legs: List<LegView>,
   milestones: List<MilestoneView>,
 }
@@ -73,6 +74,7 @@ pub fn shipment(seen: Seen) -> ShipmentView {
     carriers: seen.shipment.carriers.map(carrier => Text(carrier)),
     status: journey.status(),
     delivered_at: journey.delivery(),
+    closed_at: journey.closed_at,
     legs: legs.assemble(journey, seen.shipment.carriers).map(leg => leg_view(leg)),
     milestones: journey.in_order(journey.milestones()).map(saved => milestone(saved)),
   }
