@@ -70,20 +70,32 @@ fn read_percentile(points: [Point], percent: Percent, verb: Str) -> Percentile {
   }
 }
 
-// Every shipment is in just one of these. The curve is made from all but `not_started`.
-data Counts is Json { arrived: Int, unfinished: Int, not_started: Int, missing_start: Int }
+// Every shipment is in just one of these. The curve is made from all that have set out.
+data Counts is Json {
+  arrived: Int,
+  unfinished: Int,
+  closed: Int,
+  not_started: Int,
+  missing_start: Int,
+}
 
 fn count(standings: [Standing]) -> Counts {
-  claim result.arrived + result.unfinished + result.not_started + result.missing_start
+  claim result.arrived
+      + result.unfinished
+      + result.closed
+      + result.not_started
+      + result.missing_start
     == standings.size
   claim result.arrived == transit.observations(standings).count(seen => seen.arrived)
-  claim result.unfinished + result.missing_start
+  claim result.unfinished + result.missing_start + standings.count(each => each is :closed(some(_)))
     == transit.observations(standings).count(seen => not seen.arrived)
+  claim result.closed == standings.count(each => each is :closed(_))
   claim result.missing_start == standings.count(each => each is :missing_start(_))
 
   Counts {
     arrived: standings.count(standing => standing is :arrived(_)),
     unfinished: standings.count(standing => standing is :unfinished(_)),
+    closed: standings.count(standing => standing is :closed(_)),
     not_started: standings.count(standing => standing is :not_started),
     missing_start: standings.count(standing => standing is :missing_start(_)),
   }
@@ -281,7 +293,7 @@ fn time_left(
 ) -> Remaining {
   spec on_route = transit.observations(access.standings_on(state, shipment.route, now))
   claim result.status == shipment.journey.status()
-  claim if result.status is :delivered {
+  claim if result.status is :delivered | :closed {
     result.days_underway is none and result.percentiles.is_empty()
   } else if transit.standing(shipment.journey, now) is :unfinished(so_far) {
     result.days_underway is some(days)
@@ -296,7 +308,7 @@ fn time_left(
 
   status = shipment.journey.status()
   var reply = Remaining { reference, as_of: now, status, days_underway: none, percentiles: [] }
-  if status is :delivered { return reply }
+  if status is :delivered | :closed { return reply }
 
   var peers = transit.observations(access.standings_on(state, shipment.route, now))
   if transit.standing(shipment.journey, now) is :unfinished(so_far) {

@@ -52,6 +52,10 @@ fn outlook_of(
     result.status is :delivered and result.percentiles.is_empty()
   }
 
+  claim if shipment.journey.closed_at is not none {
+    result.status is :closed and result.overdue is none and result.percentiles.is_empty()
+  }
+
   match transit.standing(shipment.journey, now) {
     :arrived(_) | :missing_start(_) => Outlook {
       reference,
@@ -59,6 +63,7 @@ fn outlook_of(
       status: :delivered,
       percentiles: [],
     }
+    :closed(_) => Outlook { reference, as_of: now, status: :closed, percentiles: [] }
     :not_started => {
       percentiles = percentiles_of(access.standings_on(state, shipment.route, now), wanted)
       Outlook { reference, as_of: now, status: :booked, percentiles }

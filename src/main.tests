@@ -497,7 +497,7 @@ test "shipments still underway slow a route down, whatever their estimates say" 
     path = "/routes/direct/curve?percentile=50&percentile=61"
     reply = sam.get(path)
     expect reply.json_at("shipments")
-      == `{"arrived":3,"unfinished":3,"not_started":1,"missing_start":0}`
+      == `{"arrived":3,"unfinished":3,"closed":0,"not_started":1,"missing_start":0}`
     expect reply.json_at("curve.20") == `{"day":20,"chance":0.2000,"arrived":1,"at_risk":4}`
     expect reply.int_at("percentiles.0.days") == 30
     expect reply.json_at("percentiles.1.days") == "null"
@@ -617,7 +617,7 @@ test "a delivery with no loading took at least as long as it was seen to, until 
     (route, lane) = (sam.get(path), sam.get("/lanes/CNSHA/NLRTM?{query}"))
     expect days_in(route) == ["20", "null", "null", "null"]
     expect route.json_at("shipments")
-      == `{"arrived":1,"unfinished":0,"not_started":1,"missing_start":3}`
+      == `{"arrived":1,"unfinished":0,"closed":0,"not_started":1,"missing_start":3}`
     expect route.int_at("curve.size") == 61
     for day in 0..=60 {
       at_risk = if day < 20 { 4 } else if day < 60 { 3 } else { 0 }
@@ -997,6 +997,54 @@ test "only staff close or reopen a shipment, and only one that has set out and i
 
     expect ["A", "S1"].all(reference => reopen(sam, reference).status() == 200)
     expect is_nothing_closed(sam) and days_in(sam.get("/routes/hub/curve")) == ["34", "41", "null"]
+  })
+}
+
+// How many of the hub route's shipments have arrived, are unfinished and are closed, and its
+// percentiles. Its lane has to agree.
+fn hub_times(staff: TestClient) -> Text {
+  (route, lane) = (staff.get("/routes/hub/curve"), staff.get("/lanes/CNSHA/NLRTM"))
+  counts = ["arrived", "unfinished", "closed"].map(field => {
+    count = route.json_at("shipments.{field}")
+    expect lane.json_at("shipments.{field}") == count
+    expect lane.json_at("routes.1.shipments.{field}") == count
+    count
+  })
+
+  expect days_in(lane) == days_in(route) and days_in(lane, "routes.1.percentiles") == days_in(route)
+  "{counts.join("+")}, {days_in(route).join(" ")}"
+}
+
+test "a closed shipment is at risk until its closing, and has no forecast of its own" {
+  with_g_stuck((sam, _) => {
+    expect hub_times(sam) == "4+2+0, 34 41 null"
+    expect days_in(sam.get("/shipments/E/remaining")) == ["25", "32", "null"]
+
+    expect close(sam, "G", days_ago(38)).status() == 200
+    expect hub_times(sam) == "4+1+1, 32 41 41"
+    route = sam.get("/routes/hub/curve")
+    expect route.int_at("curve.10.at_risk") == 5 and route.int_at("curve.11.at_risk") == 4
+    expect days_in(sam.get("/shipments/E/remaining")) == ["23", "32", "32"]
+
+    ann = new_account("ann", "customer", "acme")
+    own = ann.get("/shipments/G/remaining")
+    expect own.text_at("status") == "closed" and own.json_at("days_underway") == "null"
+    expect days_in(own).is_empty() and outlook_of(ann, "G") == "closed: null, null, null, "
+  })
+}
+
+test "a closed shipment whose milestones are all withdrawn stays closed until it's rerouted" {
+  with_server(() => {
+    (sam, blue) = (open_office(), new_account("cal", "carrier", "blue"))
+    loading = report(blue, "S1", "loaded", "CNSHA", days_ago(9)).text_at("id")
+    expect close(sam, "S1", days_ago(3)).status() == 200
+    expect blue.delete("/shipments/S1/milestones/{loading}").status() == 204
+    route = sam.get("/routes/direct/curve")
+    expect route.int_at("shipments.closed") == 1 and route.int_at("curve.size") == 0
+
+    _ = sam.post("/routes", direct.replace("direct", "spare"))
+    expect sam.patch("/shipments/S1", `{"customer":"zeta"}`).text_at("status") == "closed"
+    expect sam.patch("/shipments/S1", `{"route":"spare"}`).text_at("status") == "booked"
   })
 }
 
