@@ -6,6 +6,7 @@ data StageTimes {
   place: Place,
   ended: Int,
   waiting: Int,
+  closed: Int,
   percentiles: List<Percentile>,
   overdue: List<Text>?,
 }
@@ -51,8 +52,9 @@ fn times_by_stage(on_route: [Stay], route: Route, wanted: Wanted) -> List<StageT
 
 fn times_at(stage: Stage, at_stage: [Stay], wanted: Wanted) -> StageTimes {
   spec lengths = curve.estimate(at_stage.map(stay => stay.here))
-  claim result.stage() == stage and result.ended + result.waiting == at_stage.size
+  claim result.stage() == stage and result.ended + result.waiting + result.closed == at_stage.size
   claim result.ended == at_stage.count(stay => stay.here.arrived)
+  claim result.closed == at_stage.count(stay => stay.is_closed)
   claim result.percentiles == wanted.read_off(lengths, verb: "move on")
   claim result.overdue
     == curve.percentile(lengths, 80).map(days => stages.overdue(at_stage, days * 24h))
@@ -61,8 +63,9 @@ fn times_at(stage: Stage, at_stage: [Stay], wanted: Wanted) -> StageTimes {
   StageTimes {
     kind: stage.kind,
     place: stage.place,
-    ended: at_stage.count(stay => not stay.is_waiting()),
+    ended: at_stage.count(stay => stay.here.arrived),
     waiting: at_stage.count(stay => stay.is_waiting()),
+    closed: at_stage.count(stay => stay.is_closed),
     percentiles: wanted.read_off(points, verb: "move on"),
     overdue: stages.longest_usual_wait(points).map(limit => stages.overdue(at_stage, limit)),
   }

@@ -1033,6 +1033,74 @@ test "a closed shipment is at risk until its closing, and has no forecast of its
   })
 }
 
+// The hub route's times, the stage discharged at SGSIN and how many stays were closed there, and
+// the percentiles of E's outlook.
+fn hub_summary(staff: TestClient) -> List<Text> {
+  closed = staff.get("/routes/hub/stages").int_at("stages.1.closed")
+  outlook = days_in(staff.get("/shipments/E/outlook")).join(" ")
+  [hub_times(staff), "{hub_stages(staff)[1]}, {closed} closed", outlook]
+}
+
+const while_g_is_open: List<Text> = [
+  "4+2+0, 34 41 null",
+  `discharged SGSIN: 4+2, 4 10 null, ["G"], 0 closed`,
+  "25 32 null",
+]
+
+test "a closed shipment's last stay runs until its closing and isn't overdue, even after a restart" {
+  with_g_stuck((sam, _) => {
+    expect hub_summary(sam) == while_g_is_open
+    expect close(sam, "G", days_ago(38)).status() == 200
+    if each(false, true) {
+      kill()
+      start([])
+    }
+
+    expect hub_summary(sam)
+      == ["4+1+1, 32 41 41", "discharged SGSIN: 4+1, 4 10 10, [], 1 closed", "23 32 32"]
+    expect days_in(sam.get("/shipments/E/remaining")) == ["23", "32", "32"]
+    expect sam.get("/routes/hub/stages").int_at("stages.0.closed") == 0
+  })
+}
+
+test "closing a shipment again replaces the time, and reopening it undoes both" {
+  with_g_stuck((sam, _) => {
+    before = sam.get("/shipments/G").body
+    for at in [days_ago(38), days_ago(12) - 12h] { expect close(sam, "G", at).status() == 200 }
+    expect hub_summary(sam)
+      == ["4+1+1, 34 41 41", "discharged SGSIN: 4+1, 4 10 null, [], 1 closed", "25 32 32"]
+
+    for _ in 0..2 {
+      reply = reopen(sam, "G")
+      expect reply.status() == 200 and reply.body == before and hub_summary(sam) == while_g_is_open
+    }
+  })
+}
+
+test "a delivery cancels a closing, which doesn't come back if the delivery is withdrawn" {
+  with_g_stuck((sam, blue) => {
+    expect close(sam, "G", days_ago(38)).status() == 200
+    delivery = report(blue, "G", "delivered", "NLRTM", days_ago(4)).text_at("id")
+    expect sam.get("/shipments/G").text_at("status") == "delivered" and is_nothing_closed(sam)
+    expect hub_summary(sam)[..2]
+      == ["5+1+0, 34 41 45", "discharged SGSIN: 5+1, 4 10 37, [], 0 closed"]
+
+    expect blue.delete("/shipments/G/milestones/{delivery}").status() == 204
+    expect hub_summary(sam) == while_g_is_open and is_nothing_closed(sam)
+  })
+}
+
+test "a closed shipment isn't overdue when its closing is later than the reply's time" {
+  with_g_stuck((sam, _) => {
+    wait(1m)
+    expect close(sam, "G", Clock.now() - 1s).status() == 200
+    move_clock(-5s)
+    expect hub_summary(sam)
+      == ["4+1+1, 34 41 null", "discharged SGSIN: 4+1, 4 10 null, [], 1 closed", "25 32 null"]
+    expect outlook_of(sam, "G") == "closed: null, null, null, "
+  })
+}
+
 test "a closed shipment whose milestones are all withdrawn stays closed until it's rerouted" {
   with_server(() => {
     (sam, blue) = (open_office(), new_account("cal", "carrier", "blue"))

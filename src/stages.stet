@@ -19,7 +19,10 @@ pub fn is_overdue(stay: Stay, limit: Duration) -> Bool {
 pub fn overdue(stays: [Stay], limit: Duration) -> List<Text> {
   claim every reference: Text {
     result.has(reference) == stays.any(
-      stay => stay.reference == reference and not stay.here.arrived and stay.here.time > limit
+      stay => stay.reference == reference
+        and not stay.here.arrived
+        and not stay.is_closed
+        and stay.here.time > limit
     )
   }
 

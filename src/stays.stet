@@ -9,39 +9,43 @@ import ./transit
 pub data Stage { kind: Kind, place: Place }
 
 // Both observations are timed from `since`. `here` arrives when the shipment moves on, and `onward`
-// when it's delivered.
+// when it's delivered. `is_closed` says that it was still here when its tracking ended.
 pub data Stay {
   reference: Text,
   stage: Stage,
   since: Moment,
   here: Observation,
   onward: Observation,
-} where here.time <= onward.time
+  is_closed: Bool,
+} where here.time <= onward.time and not (is_closed and here.arrived)
 
-pub fn Stay.is_waiting(self) -> Bool { not @here.arrived }
+pub fn Stay.is_waiting(self) -> Bool { not @here.arrived and not @is_closed }
 
 // Returns a shipment's stays in order, as they stood at `now`.
 pub fn of(reference: Str, journey: Journey, now: Moment) -> List<Stay> {
-  // They add up to the time that the route's curve counts. Only the last can be waiting, and it is
-  // just when the shipment is underway.
+  // They add up to the time that the route's curve counts. All but the last have ended. That's
+  // waiting just when the shipment is underway, and closed just when the shipment is.
   spec standing = transit.standing(journey, now)
+  spec is_over = standing is :arrived(_) | :missing_start(_)
+  spec cutoff = if journey.closed_at is some(closing) and closing < now { closing } else { now }
   claim result.sum(stay => stay.here.time.micros())
     == (standing.observation()?.time else 0s).micros()
-  claim result.count(stay => not stay.here.arrived)
+  claim result.count(stay => not stay.here.arrived and not stay.is_closed)
     == if standing is :unfinished(_) { 1 } else { 0 }
   claim every at, stay in result {
-    stay.here.arrived == (at + 1 < result.size or standing is not :unfinished(_))
+    stay.here.arrived == (at + 1 < result.size or is_over)
+      and stay.is_closed == (at + 1 == result.size and journey.closed_at is not none)
   }
 
   // There's one for each stage that has been reported, from its earliest actual milestone.
   claim every stay in result {
     stay.reference == reference
-      and stay.since <= now
+      and stay.since <= cutoff
       and enters(journey.actuals, stay.stage, stay.since)
   }
 
   claim every actual in journey.actuals {
-    if actual.at <= now and actual.kind is not :delivered {
+    if actual.at <= cutoff and actual.kind is not :delivered {
       result.any(stay => is_at(actual, stay.stage))
     }
   }
@@ -50,26 +54,31 @@ pub fn of(reference: Str, journey: Journey, now: Moment) -> List<Stay> {
     every earlier in 0..later { result[earlier].stage != result[later].stage }
   }
 
-  // Each lasts until the next begins. Its time onward runs to the delivery, or else until now.
+  // Each lasts until the next begins. Its time onward runs to the delivery, or else the cutoff.
   claim every at in 1..result.size {
     result[at - 1].here.time == result[at].since - result[at - 1].since
   }
 
   claim every stay in result {
-    stay.onward.arrived == (standing is not :unfinished(_))
+    stay.onward.arrived == is_over
       and if stay.onward.arrived {
         journey.delivery() is some(delivery) and stay.onward.time == delivery - stay.since
       } else {
-        stay.onward.time == now - stay.since
+        stay.onward.time == cutoff - stay.since
       }
   }
 
   claim if result.last() is some(last) { last.here == last.onward }
 
+  // A closed shipment never arrives, and never waits, so it can't be overdue.
+  claim if journey.closed_at is not none {
+    every stay in result { not stay.onward.arrived and not stay.is_waiting() }
+  }
+
   (end, is_delivered) = if journey.delivery() is some(at) and at <= now {
     (at, true)
   } else {
-    (now, false)
+    (transit.tracked_until(journey, now), false)
   }
 
   entries = entries_by(journey, now)
@@ -84,6 +93,7 @@ pub fn of(reference: Str, journey: Journey, now: Moment) -> List<Stay> {
         arrived: left is not none or is_delivered,
       },
       onward: Observation { time: end - since, arrived: is_delivered },
+      is_closed: left is none and journey.closed_at is not none,
     }
   })
 
@@ -104,6 +114,7 @@ pub proof fn estimates_change_nothing(reference: Str, a: Journey, b: Journey, no
   require identical(a.actuals, b.actuals)
     and a.origin == b.origin
     and a.destination == b.destination
+    and a.closed_at == b.closed_at
   claim of(reference, a, now) == of(reference, b, now)
 }
 
@@ -113,18 +124,22 @@ fn stage_of(milestone: Milestone) -> Stage {
 
 // Returns the milestones that enter a stage, which are the first of each kind and place.
 fn entries_by(journey: Journey, now: Moment) -> List<Milestone> {
+  spec cutoff = transit.tracked_until(journey, now)
   claim is_by_time(result) and has_no_repeats(result)
   claim every entry in result {
-    entry.at <= now and enters(journey.actuals, stage_of(entry), entry.at)
+    entry.at <= cutoff and enters(journey.actuals, stage_of(entry), entry.at)
   }
 
   claim every actual in journey.actuals {
-    if actual.at <= now and actual.kind is not :delivered {
+    if actual.at <= cutoff and actual.kind is not :delivered {
       result.any(entry => entry.is_same_event(actual) and entry.at <= actual.at)
     }
   }
 
-  timeline = journey.in_order(journey.actuals.filter(actual => actual.at <= now))
+  // This is cut at a closing only once it's in order, so that ties go as they do in the legs.
+  until = transit.tracked_until(journey, now)
+  var timeline = journey.in_order(journey.actuals.filter(actual => actual.at <= now))
+  timeline.retain(actual => actual.at <= until)
   var entries = List<Milestone>(), entered = Set<Stage>()
   for at, milestone in timeline {
     invariant every known: Stage {

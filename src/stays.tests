@@ -1,11 +1,17 @@
 import ./legs
-import ./samples { Day, Report, actual, day, estimate, journey_of }
+import ./samples { Day, Report, actual, closed_journey, day, estimate, journey_of }
 
-// Each stay's stage and days, with a + if it's waiting.
-fn outline(milestones: [Milestone], today: Int) -> Text {
-  of("S1", journey_of(milestones), day(today))
+// Each stay's stage and days, with a + if it's waiting, or an x if it's closed.
+fn outline(milestones: [Milestone], today: Int, closed_on: Int? = none) -> Text {
+  journey = if closed_on is some(on_day) {
+    closed_journey(milestones, on_day)
+  } else {
+    journey_of(milestones)
+  }
+
+  of("S1", journey, day(today))
     .map(stay => {
-      mark = if stay.is_waiting() { "+" } else { "" }
+      mark = if stay.is_waiting() { "+" } else if stay.is_closed { "x" } else { "" }
       "{stay.stage.kind.name} {stay.stage.place} {stay.here.time / 24h}{mark}"
     })
     .join(", ")
@@ -43,6 +49,20 @@ test "stages at one moment come in the order of the legs, as those stood at the 
   expect outline(still_at_hub, today: 4) == outline(tied, today: 4)
 }
 
+test "a closing ends the stay that the shipment was in, and later milestones start none" {
+  voyage = [actual(:loaded, "DOOR", 2), actual(:discharged, "HUB", 9)]
+  expect outline(voyage, today: 30, closed_on: 12) == "loaded DOOR 7, discharged HUB 3x"
+  expect outline(voyage, today: 30, closed_on: 9) == "loaded DOOR 7, discharged HUB 0x"
+  expect outline(voyage, today: 30, closed_on: 5) == "loaded DOOR 3x"
+  expect outline(voyage, today: 30, closed_on: 1) == ""
+  expect outline(voyage, today: 10, closed_on: 12) == "loaded DOOR 7, discharged HUB 1x"
+}
+
+test "stages at one moment keep the order of the legs, even if that was settled after the closing" {
+  voyage = [actual(:loaded, "PORT", 1), actual(:loaded, "HUB", 1), actual(:sailed, "HUB", 5)]
+  expect outline(voyage, today: 9, closed_on: 4) == "loaded PORT 0, loaded HUB 3x"
+}
+
 fn drawn_journey(reports: [Report]) -> Journey {
   samples.journey_accepting(reports.map(report => report.milestone()))
 }
@@ -57,6 +77,24 @@ test "stays add up to the time observed, whatever the estimates, and one waits w
     == (standing.observation()?.time else 0s).micros()
   expect stays.count(stay => stay.is_waiting()) == if standing is :unfinished(_) { 1 } else { 0 }
   expect stays == of("S1", journey_of(journey.actuals), day(today))
+}
+
+test "a closing only cuts the stays short, and they still add up to the time observed" (
+  reports: List<Report>,
+  closed_on: Day,
+  today: Day,
+) {
+  open = drawn_journey(reports.filter(report => report.kind is not :delivered))
+  if open.actuals.is_empty() { return }
+  closed = closed_journey(open.actuals, closed_on)
+  stays = of("S1", closed, day(today))
+  expect stays.map(stay => (stay.stage, stay.since))
+    == of("S1", open, day(today))
+      .filter(stay => stay.since <= day(closed_on))
+      .map(stay => (stay.stage, stay.since))
+  expect stays.sum(stay => stay.here.time.micros())
+    == (transit.standing(closed, day(today)).observation()?.time else 0s).micros()
+  expect stays.all(stay => not stay.is_waiting() and not stay.onward.arrived)
 }
 
 test "where no stage is reported twice, the stays go from place to place as the legs do" (

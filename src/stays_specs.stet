@@ -40,6 +40,10 @@ proof fn lengths_add_up(stays: [Stay]) {
 
 proof fn only_the_last_waits(stays: [Stay]) {
   require every at in 0..stays.size - 1 { stays[at].here.arrived }
-  claim stays.count(stay => not stay.here.arrived)
-    == if stays.last() is some(last) and not last.here.arrived { 1 } else { 0 }
+  claim stays.count(stay => not stay.here.arrived and not stay.is_closed)
+    == if stays.last() is some(last) and not last.here.arrived and not last.is_closed {
+      1
+    } else {
+      0
+    }
 }
