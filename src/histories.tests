@@ -25,6 +25,8 @@ type Step =
   | revise(u8, Line, Quarters)
   | withdraw(u8, Line)
   | reroute(Number, Way)
+  | close(Number, Quarters)
+  | reopen(u8)
   | wait(Quarters)
   | set_clock_back(Quarters)
   | crash
@@ -33,7 +35,7 @@ type Step =
 data Opening { way: Way, first: First, age: Quarters, to_port: Quarters?, took: Quarters? }
 type First = loading | sailing | plan
 
-pub data History { openings: [Opening; 6], steps: [Step; 24] }
+pub data History { openings: [Opening; 6], steps: [Step; 30] }
 
 // `carriers` are blue and green, and `customer` is acme.
 pub data Cast { sales: TestClient, carriers: List<TestClient>, customer: TestClient }
@@ -91,6 +93,18 @@ fn Run.take_step(edit self, step: Step) {
         @cast.sales.patch("/shipments/S{shipment}", json.object().put("route", way.name).finish())
       expect reply.status() == @model.reroute("S{shipment}", way.name)
     }
+    :close(shipment, age) => {
+      at = @moment(age)
+      body = json.object().put("at", "{at}").finish()
+      expect @cast.sales.post("/shipments/S{shipment}/close", body).status()
+        == @model.close("S{shipment}", at, Clock.now())
+    }
+    :reopen(choice) => {
+      closed = @model.closings.keys()
+      shipment: Text = if closed.is_empty() { "S0" } else { closed[Int(choice) % closed.size] }
+      expect @cast.sales.delete("/shipments/{shipment}/close").status() == 200
+      @model.reopen(shipment)
+    }
     :wait(quarters) => wait(quarters * 6h)
     :set_clock_back(quarters) => move_clock(-quarters * 6h)
     :crash => {
@@ -100,9 +114,11 @@ fn Run.take_step(edit self, step: Step) {
   }
 }
 
+fn Run.moment(self, age: Quarters) -> Moment { @began + (1 - age) * 6h }
+
 fn Run.post(edit self, report: Report) {
   @sent.push(report)
-  (kind, place, at) = (report.kind.name, report.stop.code, @began + (1 - report.age) * 6h)
+  (kind, place, at) = (report.kind.name, report.stop.code, @moment(report.age))
   body = json.object()
     .put("kind", kind)
     .put("place", place)
@@ -165,6 +181,10 @@ fn Run.compare(self) {
 
     (outlook, as_of) = ask(@cast.customer, "/shipments/{shipment}/outlook")
     expect json.decode<Outlook>(outlook.body) == @model.outlook(shipment, as_of)
+
+    expect listed.text_at("items.{at}.status") == @model.status(shipment)
+    expect json.decode<Moment?>(listed.json_at("items.{at}.closed_at"))
+      == @model.closings.get(shipment)
 
     shown = json.decode<List<Event>>(listed.json_at("items.{at}.milestones"))
     expect shown.map(event => Event { ..event, shipment }).sorted_by(event => event.id[..])

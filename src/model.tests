@@ -15,7 +15,12 @@ pub data Event {
 pub Event is Json
 
 // `routes` has each shipment's route, by its reference. Every route goes from CNSHA to NLRTM.
-pub data Model { routes: Map<Text, Text> = Map(), events: List<Event> = [] }
+// A shipment that's reopened leaves no trace in `closings`.
+pub data Model {
+  routes: Map<Text, Text> = Map(),
+  events: List<Event> = [],
+  closings: Map<Text, Moment> = Map(),
+}
 
 fn Model.actuals(self, shipment: Str) -> List<Event> {
   @events.filter(event => event.shipment == shipment and not event.estimated)
@@ -37,6 +42,8 @@ pub fn Model.post(edit self, new: Event, now: Moment) -> Answer {
     if history.any(end => end.kind == "delivered" and history.any(event => event.at > end.at)) {
       return :refused(409)
     }
+
+    if new.kind == "delivered" { @reopen(new.shipment) }
   }
 
   @events.push(new)
@@ -49,13 +56,46 @@ pub fn Model.reroute(edit self, shipment: Str, route: Str) -> Int {
   if not @actuals(shipment).is_empty() { return 409 }
   @routes[shipment] = route
   @events.retain(event => event.shipment != shipment)
+  @reopen(shipment)
   200
 }
 
-type Progress = not_started | missing_start(Duration) | unfinished(Duration) | arrived(Duration)
+pub fn Model.status(self, shipment: Str) -> Text {
+  actuals = @actuals(shipment)
+  if actuals.any(event => event.kind == "delivered") { return "delivered" }
+  if @closings.has(shipment) { return "closed" }
+  if actuals.is_empty() { "booked" } else { "underway" }
+}
+
+// Returns the status of the reply.
+pub fn Model.close(edit self, shipment: Str, at: Moment, now: Moment) -> Int {
+  if at > now { return 400 }
+  if @status(shipment) is "booked" | "delivered" { return 409 }
+  @closings[shipment] = at
+  200
+}
+
+pub fn Model.reopen(edit self, shipment: Str) { @closings.retain((other, _) => other != shipment) }
+
+// How far a shipment that isn't delivered has been observed.
+fn Model.last_seen(self, shipment: Str, now: Moment) -> Moment {
+  if @closings.get(shipment) is some(at) and at < now { at } else { now }
+}
+
+type Progress =
+  | not_started
+  | missing_start(Duration)
+  | unfinished(Duration)
+  | arrived(Duration)
+  | closed(Duration?)
 
 fn Model.progress(self, shipment: Str, now: Moment) -> Progress {
   actuals = @actuals(shipment).filter(event => event.at <= now)
+  if @closings.has(shipment) {
+    end = @last_seen(shipment, now)
+    return :closed(actuals.map(event => if event.at < end { end - event.at } else { 0s }).max())
+  }
+
   start = actuals.map(event => event.at).min() else return :not_started
   delivery =
     actuals.first_where(event => event.kind == "delivered") else return :unfinished(now - start)
@@ -72,6 +112,7 @@ fn Model.shipments_on(self, routes: [Str], now: Moment) -> List<Progress> {
 fn Progress.time(self) -> Duration? {
   match self {
     :unfinished(time) | :arrived(time) | :missing_start(time) => time
+    :closed(time) => time
     :not_started => none
   }
 }
@@ -93,7 +134,7 @@ fn chance_by(shipments: [Progress], end: Duration, survived: Duration?) -> (Int,
 }
 
 // No drawn history is longer than this many days.
-const horizon = 80
+const horizon = 100
 
 pub const percents: List<Int> = [1, 25, 34, 50, 67, 75, 100]
 
@@ -112,7 +153,7 @@ fn percentiles(shipments: [Progress], survived: Duration? = none) -> List<Percen
   })
 }
 
-pub data Counts { arrived: Int, unfinished: Int, not_started: Int, missing_start: Int }
+pub data Counts { arrived: Int, unfinished: Int, closed: Int, not_started: Int, missing_start: Int }
 pub data Times { shipments: Counts, percentiles: List<Percentile> }
 pub Times is Json
 
@@ -121,6 +162,7 @@ pub fn Model.times(self, routes: [Str], now: Moment) -> Times {
   counts = Counts {
     arrived: shipments.count(each => each is :arrived(_)),
     unfinished: shipments.count(each => each is :unfinished(_)),
+    closed: shipments.count(each => each is :closed(_)),
     not_started: shipments.count(each => each is :not_started),
     missing_start: shipments.count(each => each is :missing_start(_)),
   }
@@ -155,14 +197,14 @@ pub data Remaining { status: Text, days_underway: Days?, percentiles: List<Perce
 pub Remaining is Json
 
 pub fn Model.remaining(self, shipment: Str, now: Moment) -> Remaining {
-  actuals = @actuals(shipment)
-  if actuals.any(event => event.kind == "delivered") {
-    return Remaining { status: "delivered", days_underway: none, percentiles: [] }
+  status = @status(shipment)
+  if status is "delivered" | "closed" {
+    return Remaining { status, days_underway: none, percentiles: [] }
   }
 
   so_far = @progress(shipment, now).time()
   Remaining {
-    status: if actuals.is_empty() { "booked" } else { "underway" },
+    status,
     days_underway: so_far.map(time => Days.units(time.seconds() * 100 / 86_400)),
     percentiles: percentiles(@shipments_on([@routes[shipment]], now), survived: so_far),
   }
@@ -198,9 +240,12 @@ fn Model.stays(self, shipment: Str, now: Moment) -> List<Stay> {
   delivered =
     @actuals(shipment).first_where(event => event.kind == "delivered" and event.at <= now)?.at
   var stays = List<Stay>(), left = delivered
-  for entry in reverse @entries(shipment, now) {
+  end = @last_seen(shipment, now)
+  for entry in reverse @entries(shipment, now).filter(event => event.at <= end) {
     length: Progress = if left is some(at) {
       :arrived(at - entry.at)
+    } else if @closings.has(shipment) {
+      :closed(end - entry.at)
     } else {
       :unfinished(now - entry.at)
     }
@@ -235,6 +280,7 @@ pub data Stage {
   place: Text,
   ended: Int,
   waiting: Int,
+  closed: Int,
   percentiles: List<Percentile>,
   overdue: List<Text>?,
 }
@@ -250,6 +296,7 @@ pub fn Model.stages(self, route: Str, now: Moment) -> List<Stage> {
       place,
       ended: stays.count(stay => stay.length is :arrived(_)),
       waiting: stays.count(stay => stay.length is :unfinished(_)),
+      closed: stays.count(stay => stay.length is :closed(_)),
       percentiles: percentiles(stays.map(stay => stay.length)),
       overdue: overdue(stays),
     }
@@ -278,9 +325,9 @@ pub fn Model.outlook(self, shipment: Str, now: Moment) -> Outlook {
   (stays, waited) = (@stays_at(@routes[shipment], own.kind, own.place, now), now - own.at)
   var peers = List<Progress>()
   for stay in stays.filter(each => each.length.time() is some(time) and time > waited) {
-    start = stay.entry.at + waited
+    (start, end) = (stay.entry.at + waited, @last_seen(stay.entry.shipment, now))
     peers.push(
-      if stay.delivered is some(at) { :arrived(at - start) } else { :unfinished(now - start) }
+      if stay.delivered is some(at) { :arrived(at - start) } else { :unfinished(end - start) }
     )
   }
 
