@@ -92,6 +92,7 @@ fn count(standings: [Standing]) -> Counts {
   claim result.closed == standings.count(each => each is :closed(_))
   claim result.missing_start == standings.count(each => each is :missing_start(_))
 
+  proof transit.non_arrivals_add_up(standings, transit.observations(standings))
   Counts {
     arrived: standings.count(standing => standing is :arrived(_)),
     unfinished: standings.count(standing => standing is :unfinished(_)),

@@ -1,6 +1,6 @@
 // What the carriers have reported about one shipment, and when its tracking ended if staff have
 // closed it.
-part journey_specs
+part journey_reopening, journey_specs
 
 import json { Json }
 import server/store

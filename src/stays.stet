@@ -136,10 +136,7 @@ fn entries_by(journey: Journey, now: Moment) -> List<Milestone> {
     }
   }
 
-  // This is cut at a closing only once it's in order, so that ties go as they do in the legs.
-  until = transit.tracked_until(journey, now)
-  var timeline = journey.in_order(journey.actuals.filter(actual => actual.at <= now))
-  timeline.retain(actual => actual.at <= until)
+  timeline = tracked_milestones(journey, now)
   var entries = List<Milestone>(), entered = Set<Stage>()
   for at, milestone in timeline {
     invariant every known: Stage {
@@ -155,4 +152,16 @@ fn entries_by(journey: Journey, now: Moment) -> List<Milestone> {
   }
 
   entries
+}
+
+// These are cut off at a closing only once they're in order, so that ties go as in the legs.
+fn tracked_milestones(journey: Journey, now: Moment) -> List<Milestone> {
+  spec cutoff = transit.tracked_until(journey, now)
+  claim is_by_time(result)
+  claim every each in result { each.at <= cutoff and journey.actuals.has(each) }
+  claim every actual in journey.actuals { actual.at > cutoff or result.has(actual) }
+
+  until = transit.tracked_until(journey, now)
+  journey.in_order(journey.actuals.filter(actual => actual.at <= now))
+    .filter(actual => actual.at <= until)
 }

@@ -150,6 +150,14 @@ pub proof fn counts_carry_over(standings: [Standing], times: [Observation], time
     == standings.count(each => each.observation() is some(seen) and seen.time > time)
 }
 
+pub proof fn non_arrivals_add_up(standings: [Standing], times: [Observation]) {
+  require times == standings.filter_map(each => each.observation())
+  claim times.count(seen => not seen.arrived)
+    == standings.count(each => each is :unfinished(_))
+      + standings.count(each => each is :missing_start(_))
+      + standings.count(each => each is :closed(some(_)))
+}
+
 pub proof fn estimates_change_nothing(a: Journey, b: Journey, now: Moment) {
   require identical(a.actuals, b.actuals) and a.origin == b.origin and a.closed_at == b.closed_at
   claim standing(a, now) == standing(b, now)
