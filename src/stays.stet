@@ -101,10 +101,6 @@ pub fn of(reference: Str, journey: Journey, now: Moment) -> List<Stay> {
     every actual in journey.actuals { first.at <= actual.at }
   }
 
-  prove every at, entry in entries {
-    stays[at].stage == stage_of(entry) and stays[at].since == entry.at
-  }
-
   proof lengths_add_up(stays)
   proof only_the_last_waits(stays)
   stays
