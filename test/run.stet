@@ -61,6 +61,8 @@ fn ship(admin: web.Client, carrier: web.Client, number: Int, loaded: Moment) {
 data Percentile is Json { days: Int? }
 data Times is Json { percentiles: List<Percentile> }
 data Stages is Json { stages: List<Times> }
+data Counts { unfinished: Int, closed: Int }
+data Curve is Json { shipments: Counts }
 
 // Shipment n has six milestones, and has spent n + 1 minutes at NLRTM. Every other one is still
 // there, which is the mix that makes a curve cost the most.
@@ -95,6 +97,22 @@ fn try_busy_route(admin: web.Client, carrier: web.Client) {
     number => ship_through_hub(admin, carrier, number, now),
   )
 
+  check_busy_route(admin)
+
+  // Closing all but H1 at `now` leaves their times about as they were, and so moves no day.
+  closing = json.object().put("at", "{now}").finish()
+  _ = tasks.map_index(10_000, max_tasks: 100, half => {
+    if half > 0 {
+      _ = admin.post_json<json.Tree>("/shipments/H{2 * half + 1}/close", closing)
+    }
+  })
+
+  counts = admin.get_json<Curve>("/routes/hub/curve").shipments
+  if counts != Counts { unfinished: 1, closed: 9_999 } { panic("the counts are wrong") }
+  check_busy_route(admin)
+}
+
+fn check_busy_route(admin: web.Client) {
   // The chance of staying at NLRTM for over t minutes is about the square root of 1 - t / 20,000.
   within_a_second(() => {
     stages = admin.get_json<Stages>("/routes/hub/stages").stages
