@@ -3,7 +3,8 @@
 ## Open questions for the owner
 1. Should a closing that's earlier than one of the shipment's actual milestones be refused? The ticket
    only refuses the future, and a carrier can post a later milestone anyway, so it's accepted. The later
-   milestones then start no stay. If even the first is later, the shipment counts for 0 days.
+   milestones then start no stay. If even the first is later, the shipment counts for 0 days. Unlike
+   a milestone, a closing may be from before 2000.
 2. Should withdrawing all of a closed shipment's actual milestones reopen it? It stays closed, so that
    a carrier who corrects its only milestone doesn't undo the closing. Until it has one again it's
    counted under `closed`, but isn't in the curve. Changing its route then does reopen it.
@@ -41,7 +42,7 @@
 - A closing in the future gets 400, even if the shipment is booked or delivered.
 - A curve ends on the day that its longest observation reaches. That day may be only partly observed.
 - A shipment counts for the route that it was booked on, wherever its milestones say it went. The
-  route can be changed until it has an actual milestone, which discards its estimates.
+  route can be changed until it has an actual milestone, which discards its estimates and any closing.
 - The remaining time goes by the route's shipments that were underway for longer than this one has
   been. It doesn't use the shipment's position or the carriers' estimates. Before a shipment starts
   it's the whole transit time, and once it's delivered or closed there are no percentiles.

@@ -53,11 +53,13 @@ and sales. Bodies are JSON, and an error is `{"error": code, "message": …}`.
 | `GET /routes`, `DELETE /routes/:code` | staff | Only a route with no shipments can be deleted |
 | `POST /shipments` | staff | `reference`, `customer`, `route`, and the `carriers` that may report on it |
 | `PATCH /shipments/:reference` | staff | Any of `customer`, `route` and `carriers` |
-| `GET /shipments`, `GET /shipments/:reference` | staff, its customer, its carriers | Status, legs and milestones |
+| `POST /shipments/:reference/close` | staff | `at`, when its tracking ended. Gives 400 if that's in the future, and 409 if it's booked or delivered |
+| `DELETE /shipments/:reference/close` | staff | Reopens it, if it's closed |
+| `GET /shipments`, `GET /shipments/:reference` | staff, its customer, its carriers | Status, `closed_at`, legs and milestones |
 | `POST /shipments/:reference/milestones` | its carriers | `kind`, `place`, `at` and `estimated`. A kind is `loaded`, `sailed`, `discharged`, `transferred` or `delivered` |
 | `DELETE /shipments/:reference/milestones/:id` | its sender, admin | Withdraws a wrong one |
 | `GET /routes/:code/curve` | staff | Counts, percentiles, and the `chance` of arrival by each day |
-| `GET /routes/:code/stages` | staff | For each stage, how many stays have `ended` and are `waiting`, percentiles of their length, and who's `overdue` |
+| `GET /routes/:code/stages` | staff | For each stage, how many stays have `ended`, are `waiting` and were `closed`, percentiles of their length, and who's `overdue` |
 | `GET /lanes/:origin/:destination` | staff | Counts and percentiles for the lane, and for each of its routes |
 | `GET /shipments/:reference/remaining` | staff, its customer | Percentiles of the days still to go |
 | `GET /shipments/:reference/outlook` | staff, its customer | Its `stage`, `days_waited`, whether it's `overdue`, and percentiles of the days from there to delivery |
@@ -77,8 +79,8 @@ slips past all the milestones for the next, those two ports are shown the wrong 
 
 A *stage* is a kind and a place, such as discharged at SGSIN. Delivery isn't one. A shipment enters a
 stage at its earliest actual milestone of that kind and place, and its *stay* ends when it enters
-another or is delivered. Until then it's *waiting*. It's *overdue* once it has waited longer than the
-stage's 80th percentile, and `overdue` is null while that can't yet be estimated.
+another or is delivered. Until then it's *waiting*, unless it's closed. It's *overdue* once it has
+waited longer than the stage's 80th percentile, and `overdue` is null while that can't yet be estimated.
 
 **Use the outlook** for a shipment that's underway, if its carriers report as it goes. It goes by the
 route's shipments that stayed at the same stage for longer than this one has waited, so it tells a
@@ -87,8 +89,8 @@ diverted container, nothing can yet be estimated. It never falls back on the who
 
 **Use the remaining time** if its milestones are patchy or late, so that its last stage may not be
 where it is. That goes only by how long it has been underway. It may have an answer where the outlook
-has none, but it flatters a container that really is stuck or diverted. Before a shipment sets out and
-after its delivery, the two give the same percentiles.
+has none, but it flatters a container that really is stuck or diverted. For a shipment that isn't
+underway, the two give the same percentiles.
 
 - A milestone that's never reported lengthens the stay before it. If a sailing is left out, the whole
   crossing counts as time in the port, which slows that stage and can make the shipment look overdue.
@@ -96,6 +98,26 @@ after its delivery, the two give the same percentiles.
   stays at discharged until it sails.
 - A shipment with no loading counts in full at the stages that it has, and its delivery is an arrival
   in the outlooks of those who are waiting there.
+
+## Closing a shipment
+
+If a delivery is never posted, the shipment stays underway for good and slows its route. Staff can
+close it at the time when its tracking ended, and it's then observed until that time instead of until
+now. It's still at risk for that long in curves, stages and other shipments' forecasts, but it's counted
+under `closed`, and is never an arrival or overdue. It has no remaining time or outlook of its own.
+
+**Closing containers that really are stuck makes a route look faster than it is.** The estimate takes
+a closed shipment to have gone on like the others that had come as far. So close one only when its
+reports have stopped, and never because it's late. Check the `closed` count when you compare routes.
+
+- Closing it again replaces the time, and reopening it undoes the closing.
+- Its carriers post and withdraw as before. An actual delivery cancels the closing for good, so if that
+  delivery is withdrawn, the shipment is underway until it's closed again.
+- Milestones that are later than the closing show in its legs, but start no stay. If it's closed before
+  its first one, it counts for 0 days, so check the year.
+
+Data from before shipments could be closed opens as it is, but those versions can't read what this one
+saves. Keep a backup if you may go back.
 
 ## Admins
 
@@ -111,8 +133,9 @@ ones, whose tokens and passwords then stop working at once and for good.
 ## Reading the times
 
 - An unfinished shipment is observed until now, and not just until its last milestone. So is one
-  that's lost or sent back, and one lost in ten keeps the 95th percentile from being estimated. An
-  admin can withdraw its milestones, but it counts again if its carrier sends another actual one.
+  that's lost or sent back, and one lost in ten keeps the 95th percentile from being estimated. Staff
+  can close it. An admin can also withdraw its milestones, but it counts again if its carrier sends
+  another actual one.
 - While it's underway, a shipment with no loading counts from its first actual milestone. Its own
   remaining time is worked out as if it had only set out then.
 - A delivered shipment with no actual loading at its origin is counted under `missing_start`. It
@@ -134,8 +157,10 @@ The proofs cover the calls that return, and take the store's word for its tables
 - Estimates make no difference to what a shipment contributes. It counts as an arrival just when it
   has an actual loading at the origin and, by the reply's `as_of`, an actual delivery at the
   destination. No shipment is observed past that time.
-- A shipment that has set out and isn't delivered contributes exactly the time from its first actual
-  milestone until now, and is counted as at risk for just that long.
+- A shipment that has set out and isn't delivered or closed contributes exactly the time from its
+  first actual milestone until now, and is counted as at risk for just that long.
+- A closed one is never an arrival. It's at risk from that milestone until its closing, or until
+  `as_of` if that's earlier, and its remaining time has no percentiles.
 - A delivered one contributes exactly the time from that milestone to its delivery, with or without
   a loading. So no shipment that has set out is left out of its route's curve.
 - Each shipment counts once for its route and once for its lane, and for no other. The counts of
@@ -149,8 +174,11 @@ The proofs cover the calls that return, and take the store's word for its tables
 **Proved of stays and outlooks,** over the same span:
 - A shipment's stays add up to exactly the time that it has been observed. One that's underway at the
   reply's `as_of` is waiting in exactly one stage, and any other in none.
-- It has one stay for each stage that it had entered by then. That runs from its earliest actual
-  milestone of that kind and place to its next stay, its delivery, or else `as_of`.
+- It has one stay for each stage that it had entered by then, or by its closing if that's earlier. That
+  runs from its earliest actual milestone of that kind and place to its next stay, its delivery, or
+  else that same time.
+- A closed shipment's last stay is counted under `closed`, and no other stay is. It's never overdue,
+  never an arrival in another's outlook, and has no percentiles in its own.
 - No estimate changes a stay. An outlook's days and `overdue` come only from stays and from the times
   above, so no estimate changes those either.
 - Each stage that a route's shipments have entered is listed, and no other. Its counts and percentiles
@@ -175,9 +203,17 @@ messages that they send, are only tested.
 - No leg starts or ends with a former carrier's estimate. That such an estimate has no other effect
   on the legs is only tested.
 
+**Proved of closing:**
+- It's accepted just when its time isn't in the future and the shipment is underway or already closed.
+  An accepted actual delivery cancels it, and no other milestone or withdrawal does.
+- Closing and reopening change nothing but `closed_at`. Posting or withdrawing a milestone while it's
+  closed and then reopening it leaves just the journey that there would have been with no closing.
+  That every reply is then the same too is only tested.
+
 **Proved of every route that writes,** and also checked at every change:
 - Only an admin gives or takes away a sales, carrier or customer role.
-- Only staff plan routes, and book or amend shipments.
+- Only staff plan routes, and book, amend or close shipments. Only they reopen one, unless its carrier
+  posts its delivery.
 - No shipment is removed. It has its route's origin and destination, and keeps its route while it has
   an actual milestone. A route that has shipments never changes.
 - Only a shipment's carriers add milestones, each in its own name. Only the sender or an admin
@@ -194,11 +230,11 @@ handler's use of these functions. A customer's remaining time and outlook do dep
 route's other shipments took (see "Reading the times").
 
 **Also only tested:** sign-in, who may call each route, the limits on a request, and that an
-acknowledged milestone or withdrawal survives crashes and disk faults. Drawn histories of milestones,
-repeats, withdrawals and changes of the clock are played on the server and on a plain model
-(src/model.tests), and every curve, lane, stage, remaining time and outlook has to agree. The legs
-have to retrace drawn voyages. Scenes are played with and without a secret, and an outsider has to get
-the same replies. The curve is also compared with a published one.
+acknowledged milestone, withdrawal or closing survives crashes and disk faults. Drawn histories of
+milestones, repeats, withdrawals, closings, reopenings and changes of the clock are played on the server
+and on a plain model (src/model.tests), and every curve, lane, stage, remaining time and outlook has to
+agree. The legs have to retrace drawn voyages. Scenes are played with and without a secret, and an
+outsider has to get the same replies. The curve is also compared with a published one.
 
 Which admin can remove which, that one is always left, and that a removed one can do nothing are only
 tested, with drawn histories, races and crashes. The server library enforces them, and package.stet
@@ -207,8 +243,8 @@ forbids its other ways to remove an account or change its rank.
 Curves are worked out on each request. That took 0.2 s for a route with 100,000 shipments, half of
 them unfinished, and the server used 110 MB. With 400,000 it took up to 2.5 s, so many requests at
 once can time out or be refused. The server used over 900 MB after a hundred of them.
-A delivery with no loading costs as much as an unfinished shipment. With 50,000 of them spread evenly
-among 50,000 arrivals, the route's curve took 0.35 s and its lane 0.65 s.
+A closed shipment or a delivery with no loading costs as much as an unfinished one. With 50,000 such
+deliveries spread evenly among 50,000 arrivals, the route's curve took 0.35 s and its lane 0.65 s.
 
 On a route of 20,000 shipments with six milestones each, the stages and an outlook each took 0.06 s,
 and test/run.stet holds them to a second. With every one of those milestones at a place of its own,
