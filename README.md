@@ -151,16 +151,20 @@ ones, whose tokens and passwords then stop working at once and for good.
 
 ## How sure it is
 
-The proofs cover the calls that return, and take the store's word for its tables and indexes.
+Most of the proofs are about the functions that work out an answer or change a shipment. The request
+handlers that call those are only tested: that they pass on the right shipments, route and times, save
+the change that was asked for, and send the right JSON and messages. No proof rules out a request
+that fails or times out, and all of them trust the store's tables and indexes.
 
-**Proved of the times,** from the saved shipments to the values in a reply:
+**Proved of curves, lanes and remaining times:**
 - Estimates make no difference to what a shipment contributes. It counts as an arrival just when it
   has an actual loading at the origin and, by the reply's `as_of`, an actual delivery at the
   destination. No shipment is observed past that time.
 - A shipment that has set out and isn't delivered or closed contributes exactly the time from its
   first actual milestone until now, and is counted as at risk for just that long.
 - A closed one is never an arrival. It's at risk from that milestone until its closing, or until
-  `as_of` if that's earlier, and its remaining time has no percentiles.
+  `as_of` if that's earlier, and its remaining time has no percentiles. If it's closed before that
+  milestone it counts for 0 days, however long its carriers went on reporting.
 - A delivered one contributes exactly the time from that milestone to its delivery, with or without
   a loading. So no shipment that has set out is left out of its route's curve.
 - Each shipment counts once for its route and once for its lane, and for no other. The counts of
@@ -168,30 +172,29 @@ The proofs cover the calls that return, and take the store's word for its tables
 - Each day's chance is the exact Kaplan-Meier estimate, rounded down to four places. It's 0 until
   something has arrived.
 - A percentile is the curve's first day that reaches it, and is `not_yet_estimable` just when none does.
-- A remaining time is read off the curve of what's left of the route's longer times. It's never 0
-  days for a shipment that's underway.
+- For a shipment that's underway, the remaining time goes by the route's shipments that were observed
+  for longer, each timed from when it had been underway as long. It's never 0 days.
 
-**Proved of stays and outlooks,** over the same span:
+**Proved of stays and outlooks:**
 - A shipment's stays add up to exactly the time that it has been observed. One that's underway at the
   reply's `as_of` is waiting in exactly one stage, and any other in none.
-- It has one stay for each stage that it had entered by then, or by its closing if that's earlier. That
-  runs from its earliest actual milestone of that kind and place to its next stay, its delivery, or
-  else that same time.
-- A closed shipment's last stay is counted under `closed`, and no other stay is. It's never overdue,
-  never an arrival in another's outlook, and has no percentiles in its own.
-- No estimate changes a stay. An outlook's days and `overdue` come only from stays and from the times
-  above, so no estimate changes those either.
-- Each stage that a route's shipments have entered is listed, and no other. Its counts and percentiles
+- It has one stay for each stage that it entered while it was observed. A stay runs from its earliest
+  actual milestone of that kind and place until the next stay begins. The last one runs until its
+  delivery, its closing or `as_of`, whichever is first.
+- A closed shipment's last stay is counted under `closed`, and no other stay is. One that's closed
+  before its first milestone has no stay, so no stage counts it.
+- A closed shipment is never overdue or an arrival in another's outlook, and its own outlook has no
+  percentiles.
+- No estimate changes a stay, or an outlook's days or `overdue`.
+- Each stage where a route's shipments have a stay is listed, and no other. Its counts and percentiles
   come from all the route's stays there, and no others.
-- In both replies, a shipment is overdue just when it's waiting past its stage's 80th percentile.
-- An outlook is read off the curve of what was left for those who stayed longer at that stage. It's
-  never 0 days, and can't yet be estimated if none stayed longer.
+- In the stages and in its outlook, a shipment is overdue just when it's waiting past its stage's 80th
+  percentile. While that can't yet be estimated, `overdue` is null, however long the wait.
+- A waiting shipment's outlook goes by those that stayed longer at its stage, each timed from when it
+  had waited as long. It's never 0 days, and can't yet be estimated if none stayed longer.
 
 The order of stays at one moment, the order of the stages and of `overdue`, that neither list repeats
 an entry, and the `status` and `stage` that a waiting shipment's outlook shows are only tested.
-
-Both sets of proofs stop at the handlers. That they pass on the right route and time, and the JSON and
-messages that they send, are only tested.
 
 **Proved of milestones and legs:**
 - A milestone that isn't a repeat is recorded just when NOTES.md allows it, and a refused one changes
@@ -206,11 +209,11 @@ messages that they send, are only tested.
 **Proved of closing:**
 - It's accepted just when its time isn't in the future and the shipment is underway or already closed.
   An accepted actual delivery cancels it, and no other milestone or withdrawal does.
-- Closing and reopening change nothing but `closed_at`. Posting or withdrawing a milestone while it's
-  closed and then reopening it leaves just the journey that there would have been with no closing.
-  That every reply is then the same too is only tested.
+- Closing and reopening set or clear `closed_at`, and leave the milestones alone. Whatever is posted or
+  withdrawn in between, a reopened shipment has just the milestones that it would have had with no
+  closing. That every reply is then the same too is only tested.
 
-**Proved of every route that writes,** and also checked at every change:
+**Proved of every request that saves,** handlers included, and also checked at every change:
 - Only an admin gives or takes away a sales, carrier or customer role.
 - Only staff plan routes, and book, amend or close shipments. Only they reopen one, unless its carrier
   posts its delivery.
@@ -221,15 +224,15 @@ messages that they send, are only tested.
 
 These say what can't be saved. That the server accepts a valid request is only tested.
 
-**Proved of who sees what,** in the functions through which handlers read shipments:
+**Proved of who sees what,** when a shipment is looked up or listed:
 - A customer gets only their own, and a carrier only those that name it, without the customer.
 - Asking for someone else's shipment gets just what asking for one that doesn't exist does.
 
-That a list leaves none out and that its cursor gives nothing away are only tested, as is each
-handler's use of these functions. A customer's remaining time and outlook do depend on how long the
-route's other shipments took (see "Reading the times").
+That a list leaves none out and that its cursor gives nothing away are only tested. A customer's
+remaining time and outlook are worked out from every customer's shipments on the route, so they can
+show how long those took (see "Reading the times"). That they name none of them is only tested.
 
-**Also only tested:** sign-in, who may call each route, the limits on a request, and that an
+**Also only tested:** sign-in, who may make each request, the limits on a request, and that an
 acknowledged milestone, withdrawal or closing survives crashes and disk faults. Drawn histories of
 milestones, repeats, withdrawals, closings, reopenings and changes of the clock are played on the server
 and on a plain model (src/model.tests), and every curve, lane, stage, remaining time and outlook has to
