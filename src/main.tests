@@ -723,12 +723,18 @@ fn stuck_at(place: Str, days: Int) -> List<(Str, Str, Duration)> {
   [("loaded", "CNSHA", waited + 8 * 24h), ("discharged", place, waited)]
 }
 
-// A to D have been delivered through SGSIN, where E has waited for a day and a half. The scene gets
-// a member of sales and the carrier blue.
-fn with_hub(scene: fn(TestClient, TestClient)) {
+// The scene gets a member of sales and the carrier blue.
+fn with_empty_hub(scene: fn(TestClient, TestClient)) {
   with_server(() => {
     (sam, blue) = (open_office(), new_account("cal", "carrier", "blue"))
     _ = sam.post("/routes", `{"code":"hub","origin":"CNSHA","via":["SGSIN"],"destination":"NLRTM"}`)
+    scene(sam, blue)
+  })
+}
+
+// A to D have been delivered through SGSIN, where E has waited for a day and a half.
+fn with_hub(scene: fn(TestClient, TestClient)) {
+  with_empty_hub((sam, blue) => {
     for (reference, sailed, delivered) in [
       ("A", 90, 70),
       ("B", 89, 68),
@@ -1156,6 +1162,46 @@ test "a closing at the start of the calendar is kept as it was given" {
     kill()
     start([])
     expect sam.get("/shipments/G").text_at("closed_at") == shown
+  })
+}
+
+// A arrived after 20 days. B, C and D were loaded with it, 70 days ago.
+fn load_four(sam: TestClient, blue: TestClient) {
+  ship(sam, blue, "A", "hub", age: 70, took: 20)
+  for reference in ["B", "C", "D"] { ship(sam, blue, reference, "hub", age: 70) }
+}
+
+// When a shipment was closed, which its status has to agree with. It mustn't be booked or
+// delivered.
+fn closed_at(client: TestClient, reference: Str) -> Moment? {
+  shown = client.get("/shipments/{reference}")
+  at = json.decode<Moment?>(shown.json_at("closed_at"))
+  expect shown.text_at("status") == if at is none { "underway" } else { "closed" }
+  at
+}
+
+test "a closing can't be earlier than an actual milestone, or than 2000" {
+  with_empty_hub((sam, blue) => {
+    load_four(sam, blue)
+    landed = days_ago(10)
+    for reference in ["B", "C", "D"] {
+      expect report(blue, reference, "discharged", "NLRTM", landed).status() == 201
+    }
+
+    for at in [days_ago(370), landed - 1s] {
+      reply = close(sam, "B", at)
+      expect reply.status() == 409 and reply.text_at("error") == "before_other_milestones"
+    }
+
+    for at in ["1999-12-31T23:59:59Z", "0000-01-01T00:00:00+14:00"] {
+      reply = sam.post("/shipments/B/close", json.object().put("at", at).finish())
+      expect reply.status() == 400 and reply.text_at("error") == "bad_year"
+    }
+
+    expect closed_at(sam, "B") is none
+    expect ["B", "C", "D"].all(reference => close(sam, reference, landed).status() == 200)
+    expect hub_times(sam) == "1+0+3, null null null"
+    expect close(sam, "B", landed - 24h).status() == 409 and closed_at(sam, "B") == landed
   })
 }
 
