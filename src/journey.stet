@@ -165,7 +165,7 @@ pub type ClosingRefusal = in_future | not_started | already_delivered
 
 // Says that its tracking ended at this time, in place of any that was given before.
 pub fn Journey.close(edit self, at: Moment, now: Moment) {
-  claim succeeds == (at <= now and (old self).status() is :underway | :closed)
+  claim succeeds == (old self).is_valid_closing(at, now)
   claim identical(self, if succeeds { Journey { ..old self, closed_at: at } } else { old self })
 
   if at > now { fail ClosingRefusal.in_future }

@@ -1,5 +1,5 @@
-// The rules for milestones as NOTES.md gives them. They share no helper and no limit with the code,
-// so that one slip can't change both.
+// The rules for milestones and closings as NOTES.md gives them. They share no helper and no limit
+// with the code, so that one slip can't change both.
 part of journey
 
 spec fn says_the_same(a: Milestone, b: Milestone) -> Bool {
@@ -45,6 +45,13 @@ spec fn Journey.would_end_with_delivery(self, new: Milestone) -> Bool {
     (other.kind is not :delivered or new.at <= other.at)
       and (new.kind is not :delivered or other.at <= new.at)
   }
+}
+
+spec fn Journey.is_valid_closing(self, at: Moment, now: Moment) -> Bool {
+  at.micros() >= 10_957 * 24h.micros()
+    and at <= now
+    and (@closed_at is not none or not @actuals.is_empty())
+    and every actual in @actuals { actual.kind is not :delivered and actual.at <= at }
 }
 
 // Whether all the other carriers' milestones are as they were.

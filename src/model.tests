@@ -69,8 +69,9 @@ pub fn Model.status(self, shipment: Str) -> Text {
 
 // Returns the status of the reply.
 pub fn Model.close(edit self, shipment: Str, at: Moment, now: Moment) -> Int {
-  if at > now { return 400 }
+  if at > now or "{at}" < "2000" { return 400 }
   if @status(shipment) is "booked" | "delivered" { return 409 }
+  if @actuals(shipment).any(event => event.at > at) { return 409 }
   @closings[shipment] = at
   200
 }

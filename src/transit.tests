@@ -1,5 +1,5 @@
 import ./journey { Milestone }
-import ./samples { actual, closed_journey, day, estimate, journey_of }
+import ./samples { Day, Report, actual, closed_journey, day, estimate, journey_of }
 
 test "a delivered shipment counts from door to door, however long ago that was" {
   journey = journey_of([
@@ -50,4 +50,16 @@ test "a closing before the first milestone counts for no time, and one with no m
   expect standing(journey, day(30)) == :closed(0s)
   journey.withdraw(loading)
   expect standing(journey, day(30)) == :closed(none)
+}
+
+test "no closing that's accepted hides a day that a carrier has reported" (
+  reports: List<Report>,
+  closed_on: Day,
+) {
+  var journey = samples.journey_accepting(reports.map(report => report.milestone()))
+  journey.close(day(closed_on), now: day(9)) catch _ {}
+  counted = standing(journey, day(9)).observation()?.time else 0s
+  for first in journey.actuals {
+    expect journey.actuals.all(later => later.at - first.at <= counted)
+  }
 }
