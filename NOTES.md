@@ -1,13 +1,9 @@
 # Notes
 
-## Open questions for the owner
-1. Should a closing that's earlier than one of the shipment's actual milestones be refused? The ticket
-   only refuses the future, and a carrier can post a later milestone anyway, so it's accepted. The later
-   milestones then start no stay. If even the first is later, the shipment counts for 0 days. Unlike
-   a milestone, a closing may be from before 2000.
-2. Should withdrawing all of a closed shipment's actual milestones reopen it? It stays closed, so that
-   a carrier who corrects its only milestone doesn't undo the closing. Until it has one again it's
-   counted under `closed`, but isn't in the curve. Changing its route then does reopen it.
+## Open question for the owner
+Should withdrawing all of a closed shipment's actual milestones reopen it? It stays closed, so that
+a carrier who corrects its only milestone doesn't undo the closing. Until it has one again it's
+counted under `closed`, but isn't in the curve. Changing its route then does reopen it.
 
 ## Rules that must always hold
 1. An estimated milestone never counts as an actual arrival, and never moves a transit time.
@@ -39,7 +35,8 @@
   actual delivery cancels the closing, even if that delivery is dated earlier or is later withdrawn.
 - If the clock is set back past a closing, the shipment is still closed in every reply, and is observed
   until that reply's `as_of`.
-- A closing in the future gets 400, even if the shipment is booked or delivered.
+- A closing in the future or before 2000 gets 400, even if the shipment is booked or delivered. One
+  that's earlier than an actual milestone gets 409, and one at the very time of the latest is accepted.
 - A curve ends on the day that its longest observation reaches. That day may be only partly observed.
 - A shipment counts for the route that it was booked on, wherever its milestones say it went. The
   route can be changed until it has an actual milestone, which discards its estimates and any closing.

@@ -53,7 +53,7 @@ and sales. Bodies are JSON, and an error is `{"error": code, "message": …}`.
 | `GET /routes`, `DELETE /routes/:code` | staff | Only a route with no shipments can be deleted |
 | `POST /shipments` | staff | `reference`, `customer`, `route`, and the `carriers` that may report on it |
 | `PATCH /shipments/:reference` | staff | Any of `customer`, `route` and `carriers` |
-| `POST /shipments/:reference/close` | staff | `at`, when its tracking ended. Gives 400 if that's in the future, and 409 if it's booked or delivered |
+| `POST /shipments/:reference/close` | staff | `at`, when its tracking ended. Gives 400 if that's in the future or before 2000, and 409 if the shipment is booked, is delivered or has a later actual milestone |
 | `DELETE /shipments/:reference/close` | staff | Reopens it, if it's closed |
 | `GET /shipments`, `GET /shipments/:reference` | staff, its customer, its carriers | Status, `closed_at`, legs and milestones |
 | `POST /shipments/:reference/milestones` | its carriers | `kind`, `place`, `at` and `estimated`. A kind is `loaded`, `sailed`, `discharged`, `transferred` or `delivered` |
@@ -113,8 +113,7 @@ reports have stopped, and never because it's late. Check the `closed` count when
 - Closing it again replaces the time, and reopening it undoes the closing.
 - Its carriers post and withdraw as before. An actual delivery cancels the closing for good, so if that
   delivery is withdrawn, the shipment is underway until it's closed again.
-- Milestones that are later than the closing show in its legs, but start no stay. If it's closed before
-  its first one, it counts for 0 days, so check the year.
+- Milestones that are later than the closing show in its legs, but start no stay.
 
 Data from before shipments could be closed opens as it is, but those versions can't read what this one
 saves. Keep a backup if you may go back.

@@ -161,19 +161,28 @@ pub fn Journey.status(self) -> Status {
   if @actuals.is_empty() { :booked } else { :underway }
 }
 
-pub type ClosingRefusal = in_future | not_started | already_delivered
+pub type ClosingRefusal =
+  | bad_year
+  | in_future
+  | not_started
+  | already_delivered
+  | before_other_milestones
 
 // Says that its tracking ended at this time, in place of any that was given before.
 pub fn Journey.close(edit self, at: Moment, now: Moment) {
   claim succeeds == (old self).is_valid_closing(at, now)
   claim identical(self, if succeeds { Journey { ..old self, closed_at: at } } else { old self })
 
+  if at < earliest { fail ClosingRefusal.bad_year }
   if at > now { fail ClosingRefusal.in_future }
   match @status() {
     :booked => fail ClosingRefusal.not_started
     :delivered => fail ClosingRefusal.already_delivered
-    :underway | :closed => @closed_at = at
+    :underway | :closed => {}
   }
+
+  if @actuals.any(actual => actual.at > at) { fail ClosingRefusal.before_other_milestones }
+  @closed_at = at
 }
 
 pub fn Journey.reopen(edit self) {

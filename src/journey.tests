@@ -58,10 +58,15 @@ test "a carrier at its limit can still revise an estimate, and doesn't shut out 
   expect journey.milestones().size == 201
 }
 
-test "a journey can be closed at any time up to now" {
-  var journey = journey_of([actual(:loaded, "DOOR", 5)])
+test "a journey can be closed at any time from its latest actual milestone up to now" {
+  var journey = journey_of([
+    actual(:sailed, "PORT", 5),
+    actual(:loaded, "DOOR", 1),
+    estimate(:delivered, "SHOP", 8),
+  ])
   expect journey.close(day(9) + 1us, now: day(9)) fails ClosingRefusal.in_future
-  for at in [day(9), day(5), day(1)] {
+  expect journey.close(day(5) - 1us, now: day(9)) fails ClosingRefusal.before_other_milestones
+  for at in [day(9), day(5)] {
     journey.close(at, now: day(9))
     expect journey.status() is :closed and journey.closed_at == at
   }

@@ -1152,16 +1152,19 @@ test "whatever fails, an acknowledged closing stays, and so does a milestone tha
   })
 }
 
-test "a closing at the start of the calendar is kept as it was given" {
-  with_g_stuck((sam, _) => {
-    (sent, shown) = each(
-      ("0000-01-01T00:00:00Z", "0000-01-01T00:00:00.000Z"),
-      ("0000-01-01T00:00:00+23:59", "-000001-12-31T00:01:00.000Z"),
-    )
-    expect sam.post("/shipments/G/close", json.object().put("at", sent).finish()).status() == 200
+test "a closing at the start of 2000 is kept as it was given, and none is earlier" {
+  with_server(() => {
+    (sam, blue) = (open_office(), new_account("cal", "carrier", "blue"))
+    oldest = json.decode<Moment>(`"2000-01-01T00:00:00Z"`)
+    expect report(blue, "S1", "loaded", "CNSHA", oldest).status() == 201
+    expect close(sam, "S1", oldest).status() == 200
+    for at in ["0000-01-01T00:00:00Z", "0000-01-01T00:00:00+23:59", "2000-01-01T00:00:00+00:01"] {
+      expect sam.post("/shipments/S1/close", json.object().put("at", at).finish()).status() == 400
+    }
+
     kill()
     start([])
-    expect sam.get("/shipments/G").text_at("closed_at") == shown
+    expect sam.get("/shipments/S1").text_at("closed_at") == "2000-01-01T00:00:00.000Z"
   })
 }
 

@@ -87,10 +87,13 @@ fn close(caller: SignedIn<Text>, request: Request, reference: Str, closing: Clos
 
 fn explain(refusal: ClosingRefusal) -> error.Error {
   match refusal {
+    :bad_year => error.bad_request("Tracking can't have ended before 2000.", code: "bad_year")
     :in_future => error.bad_request("Tracking can't have ended in the future.", code: "in_future")
     :not_started => error.conflict("The shipment hasn't set out.", code: "not_started")
     :already_delivered =>
       error.conflict("The shipment has been delivered.", code: "already_delivered")
+    :before_other_milestones =>
+      error.conflict("The shipment has a later actual milestone.", code: "before_other_milestones")
   }
 }
 
