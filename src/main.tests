@@ -1208,6 +1208,53 @@ test "a closing can't be earlier than an actual milestone, or than 2000" {
   })
 }
 
+test "an actual milestone that's later than a closing cancels it for good, and no other does" {
+  with_empty_hub((sam, blue) => {
+    load_four(sam, blue)
+    closing = days_ago(60)
+    expect ["B", "C", "D"].all(reference => close(sam, reference, closing).status() == 200)
+    expect report(blue, "B", "sailed", "CNSHA", closing).status() == 201
+    expect report(blue, "B", "discharged", "SGSIN", days_ago(2), estimated: true).status() == 201
+    expect closed_at(sam, "B") == closing and hub_times(sam) == "1+0+3, 20 20 20"
+
+    discharge = report(blue, "B", "discharged", "SGSIN", days_ago(1) - 12h)
+    expect discharge.status() == 201 and closed_at(sam, "B") is none
+    expect outlook_of(sam, "B") == "underway: discharged SGSIN, 1.50, null, null null null"
+    expect hub_times(sam) == "1+1+2, 20 null null"
+
+    expect blue.delete("/shipments/B/milestones/{discharge.text_at("id")}").status() == 204
+    expect closed_at(sam, "B") is none
+    kill()
+    start([])
+    expect closed_at(sam, "B") is none
+  })
+}
+
+// The server saved this at 47f884b, when any past closing was accepted. On the hub route, A to D
+// were loaded on 30 October 2026, and A arrived after 20 days. The others were discharged at NLRTM
+// on 29 December. B was closed on 3 January 2026, C on 28 December and D on the 29th.
+const early_closings: [(Str, [u8])] = embed "../test/early_closings/"
+
+test "older data opens, without the closings that were earlier than an actual milestone" {
+  scenarios.run(main, autostart: false, files: early_closings, () => {
+    admin = add_admin("second").client
+    closings = [none, none, some(date("12-29"))]
+    expect ["B", "C", "D"].map(reference => closed_at(admin, reference)) == closings
+    expect ["A", "B", "C", "D"].all(
+      reference => admin.get("/shipments/{reference}").int_at("milestones.size") == 2
+    )
+    expect admin.get("/routes/hub/curve").json_at("shipments")
+      == `{"arrived":1,"unfinished":2,"closed":1,"not_started":0,"missing_start":0}`
+
+    discharge = admin.get("/shipments/C").text_at("milestones.1.id")
+    expect admin.delete("/shipments/C/milestones/{discharge}").status() == 204
+    expect closed_at(admin, "C") is none
+    kill()
+    start([])
+    expect ["B", "C", "D"].map(reference => closed_at(admin, reference)) == closings
+  })
+}
+
 test "the server agrees with a plain model after each step of a history" (history: History) {
   set_time_limit(5m)
   with_server(() => {

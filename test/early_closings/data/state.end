@@ -1,0 +1,2 @@
+
+2068145628 8401 25 2 3891
