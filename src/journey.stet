@@ -37,6 +37,10 @@ pub type Journey {
   }
   // It's never both closed and delivered.
   claim @closed_at is none or every actual in @actuals { actual.kind is not :delivered }
+  // A closing never hides a day that a carrier has reported.
+  claim if @closed_at is some(closing) {
+    every actual in @actuals { actual.at <= closing }
+  }
 
 pub Journey is store.Row
 pub Journey is Equal
@@ -93,9 +97,8 @@ pub fn Journey.record(edit self, new: Milestone, now: Moment) {
     @estimates == (old @estimates).filter(other => not is_revised_by(other, new)) + [new]
   }
 
-  // An actual delivery cancels a closing, and no other milestone does.
   claim @closed_at
-    == if succeeds and not new.estimated and new.kind is :delivered { none } else { old @closed_at }
+    == if succeeds and (old self).is_reopened_by(new) { none } else { old @closed_at }
 
   if not (earliest <= new.at < end_of_calendar) { fail Refusal.bad_year }
   if new.kind is :delivered and new.place != @destination { fail Refusal.not_destination }

@@ -54,6 +54,10 @@ spec fn Journey.is_valid_closing(self, at: Moment, now: Moment) -> Bool {
     and every actual in @actuals { actual.kind is not :delivered and actual.at <= at }
 }
 
+spec fn Journey.is_reopened_by(self, new: Milestone) -> Bool {
+  @closed_at is some(closing) and not new.estimated and (new.kind is :delivered or new.at > closing)
+}
+
 // Whether all the other carriers' milestones are as they were.
 spec fn Journey.only_differs_for(self, before: Journey, carrier: Str) -> Bool {
   @actuals.filter(other => other.carrier != carrier)

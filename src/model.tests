@@ -43,7 +43,8 @@ pub fn Model.post(edit self, new: Event, now: Moment) -> Answer {
       return :refused(409)
     }
 
-    if new.kind == "delivered" { @reopen(new.shipment) }
+    is_moving = @closings.get(new.shipment) is some(closing) and new.at > closing
+    if new.kind == "delivered" or is_moving { @reopen(new.shipment) }
   }
 
   @events.push(new)
