@@ -24,6 +24,7 @@ counted under `closed`, but isn't in the curve. Changing its route then does reo
 12. No estimate changes a stay or an outlook.
 13. A closed shipment never counts as an arrival, and is never overdue.
 14. Reopening a shipment gives just the answers that there would be if it had never been closed.
+15. A closed shipment has no actual milestone that's later than its closing.
 
 ## Other rules
 - A shipment starts at its first actual milestone, and a day is 24 hours from then. Percentiles are
@@ -33,6 +34,7 @@ counted under `closed`, but isn't in the curve. Changing its route then does reo
 - A curve is as of its reply's `as_of`. A shipment that was delivered after that counts as underway.
 - Only staff close or reopen a shipment. A closed one is observed until its `closed_at`. Posting its
   actual delivery cancels the closing, even if that delivery is dated earlier or is later withdrawn.
+  Any actual milestone that's later than the closing cancels it too, and for good.
 - If the clock is set back past a closing, the shipment is still closed in every reply, and is observed
   until that reply's `as_of`.
 - A closing in the future or before 2000 gets 400, even if the shipment is booked or delivered. One
@@ -51,8 +53,8 @@ counted under `closed`, but isn't in the curve. Changing its route then does reo
 - A route's stages go by place: the origin, `via` in order, other places alphabetically, then the
   destination. A place that `via` repeats goes by its first mention, and `via` doesn't move the origin
   or the destination. Within a place they go discharged, transferred, loaded, sailed.
-- Stays at one moment go in the order of the legs. A milestone that's a repeat or is later than the
-  closing starts no stay, but it can change that order.
+- Stays at one moment go in the order of the legs. A milestone that's a repeat starts no stay, but it
+  can change that order.
 - A wait isn't rounded, so one of 10.5 days is overdue where the 80th percentile is 10.
 - `overdue` has the longest wait first. Ties go by reference, with capitals before small letters.
 - Milestones may come in any order, from the years 2000 to 9999. An actual one can't be in the

@@ -111,12 +111,14 @@ a closed shipment to have gone on like the others that had come as far. So close
 reports have stopped, and never because it's late. Check the `closed` count when you compare routes.
 
 - Closing it again replaces the time, and reopening it undoes the closing.
-- Its carriers post and withdraw as before. An actual delivery cancels the closing for good, so if that
-  delivery is withdrawn, the shipment is underway until it's closed again.
-- Milestones that are later than the closing show in its legs, but start no stay.
+- It can't be closed at a time that's earlier than one of its actual milestones.
+- Its carriers post and withdraw as before. An actual delivery, or any actual milestone that's later
+  than the closing, cancels the closing for good. So if that milestone is withdrawn, the shipment is
+  underway until it's closed again. Other milestones and estimates leave it closed.
 
-Data from before shipments could be closed opens as it is, but those versions can't read what this one
-saves. Keep a backup if you may go back.
+Data from earlier versions opens with all its milestones, but any closing that's earlier than one of its
+shipment's actual milestones is canceled. Those versions can't read the data once this one has opened
+it, so keep a backup if you may go back.
 
 ## Admins
 

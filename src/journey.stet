@@ -1,6 +1,6 @@
 // What the carriers have reported about one shipment, and when its tracking ended if staff have
 // closed it.
-part journey_reopening, journey_specs
+part journey_reopening, journey_specs, journey_v1
 
 import json { Json }
 import server/store
@@ -42,7 +42,11 @@ pub type Journey {
     every actual in @actuals { actual.at <= closing }
   }
 
-pub Journey is store.Row
+pub Journey is store.Row {
+  version = 2
+  fn upgrade(take old: JourneyV1) -> Journey { upgraded(old) }
+}
+
 pub Journey is Equal
 
 pub fn Journey.new(origin: Place, destination: Place) -> Journey { Journey { origin, destination } }
@@ -129,7 +133,10 @@ fn Journey.record_actual(edit self, new: Milestone, now: Moment) {
   }
 
   check_room(@actuals, new.carrier)
-  if new.kind is :delivered { @closed_at = none }
+  if new.kind is :delivered or (@closed_at is some(closing) and new.at > closing) {
+    @closed_at = none
+  }
+
   @actuals.push(new)
 }
 

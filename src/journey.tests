@@ -72,15 +72,20 @@ test "a journey can be closed at any time from its latest actual milestone up to
   }
 }
 
-test "of all that carriers can do, only an accepted actual delivery cancels a closing" {
+test "of all that carriers can do, only an accepted delivery or later milestone cancels a closing" {
   var journey = closed_journey([actual(:loaded, "DOOR", 2)], on_day: 5)
   journey.record(estimate(:delivered, "SHOP", 8), day(9))
-  journey.record(actual(:sailed, "PORT", 7), day(9))
-  expect journey.record(actual(:delivered, "SHOP", 6), day(9)) fails :before_other_milestones
+  journey.record(actual(:sailed, "PORT", 5), day(9))
+  expect journey.record(actual(:delivered, "SHOP", 4), day(9)) fails :before_other_milestones
+  expect journey.record(actual(:sailed, "HUB", 10), day(9)) fails :in_future
   for milestone in journey.milestones() { journey.withdraw(milestone) }
   expect journey.status() is :closed and journey.closed_at == day(5)
 
-  delivery = actual(:delivered, "SHOP", each(4, 6))
-  journey.record(delivery, day(9))
-  expect journey == journey_of([delivery])
+  news = each(actual(:delivered, "SHOP", 4), actual(:delivered, "SHOP", 6), Milestone {
+    ..actual(:loaded, "DOOR", 5),
+    at: day(5) + 1us,
+  })
+
+  journey.record(news, day(9))
+  expect journey == journey_of([news])
 }

@@ -1137,6 +1137,20 @@ test "a shipment that's closed just as its delivery is posted ends up delivered"
   })
 }
 
+test "a shipment that's closed just as a later milestone is posted ends up underway" {
+  with_g_stuck((sam, blue) => {
+    [posted, closed] = simulate(only: [], () => tasks.map_index(2, i => {
+      if i == 0 {
+        return report(blue, "G", "sailed", "SGSIN", days_ago(4)).status()
+      }
+
+      close(sam, "G", days_ago(38)).status()
+    })) else panic("there are two")
+
+    expect posted == 201 and closed is 200 | 409 and closed_at(sam, "G") is none
+  })
+}
+
 test "whatever fails, an acknowledged closing stays, and so does a milestone that came with it" {
   with_server(() => {
     (sam, blue) = (open_office(), new_account("cal", "carrier", "blue"))

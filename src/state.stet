@@ -231,11 +231,18 @@ fn may_edit(party: Party, before: Shipment, after: Shipment, keeps_customer: Boo
     :carrier(company) => before.carriers.has(company)
       and keeps_customer
       and after == Shipment { ..before, journey: now }
-      and (now.closed_at == was.closed_at or now.status() is :delivered)
+      and (now.closed_at == was.closed_at or is_closing_canceled(was, now))
       and of_others(now.actuals, company) == of_others(was.actuals, company)
       and of_others(now.estimates, company) == of_others(was.estimates, company)
     :customer(_) => false
   }
+}
+
+// Whether it's open again because it has been delivered, or has moved since its closing.
+fn is_closing_canceled(was: Journey, now: Journey) -> Bool {
+  closing = was.closed_at else return false
+  now.closed_at is none
+    and now.actuals.any(actual => actual.kind is :delivered or actual.at > closing)
 }
 
 fn adds_nothing(before: [Milestone], after: [Milestone]) -> Bool {

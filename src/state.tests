@@ -139,7 +139,7 @@ fn closed(on_day: Int) -> Shipment {
   Shipment { ..booked, journey: closed_journey([plan, loading], on_day) }
 }
 
-test "only staff close or reopen a shipment, though its carrier's delivery cancels a closing" {
+test "only staff close or reopen a shipment, though its carrier's milestone can cancel a closing" {
   var before = sample_state()
   before.save_shipment("underway", closed(on_day: 5))
   for user in ["admin", "sam", "blue", "red", "ann"] {
@@ -150,8 +150,23 @@ test "only staff close or reopen a shipment, though its carrier's delivery cance
     }
   }
 
-  delivered = reported([plan, loading, actual(:delivered, "SHOP", 9)])
-  expect is_allowed("blue", state => state.save_shipment("underway", delivered), before)
+  for (new, cancels) in [
+    (actual(:delivered, "SHOP", each(4, 9)), true),
+    (actual(:sailed, "PORT", 6), true),
+    (actual(:sailed, "PORT", 5), false),
+    (estimate(:sailed, "PORT", 6), false),
+  ] {
+    open = reported([plan, loading, new])
+    expect is_allowed("blue", state => state.save_shipment("underway", open), before) == cancels
+  }
+
+  // Nor can it move the closing along with its milestone.
+  moved = Shipment {
+    ..booked,
+    journey: closed_journey([plan, loading, actual(:sailed, "PORT", 6)], on_day: 6),
+  }
+
+  expect not is_allowed("blue", state => state.save_shipment("underway", moved), before)
 }
 
 test "no shipment is booked already closed" {
