@@ -95,7 +95,7 @@ fn Model.progress(self, shipment: Str, now: Moment) -> Progress {
   actuals = @actuals(shipment).filter(event => event.at <= now)
   if @closings.has(shipment) {
     end = @last_seen(shipment, now)
-    return :closed(actuals.map(event => if event.at < end { end - event.at } else { 0s }).max())
+    return :closed(actuals.map(event => end - event.at).max())
   }
 
   start = actuals.map(event => event.at).min() else return :not_started
@@ -243,7 +243,7 @@ fn Model.stays(self, shipment: Str, now: Moment) -> List<Stay> {
     @actuals(shipment).first_where(event => event.kind == "delivered" and event.at <= now)?.at
   var stays = List<Stay>(), left = delivered
   end = @last_seen(shipment, now)
-  for entry in reverse @entries(shipment, now).filter(event => event.at <= end) {
+  for entry in reverse @entries(shipment, now) {
     length: Progress = if left is some(at) {
       :arrived(at - entry.at)
     } else if @closings.has(shipment) {

@@ -45,7 +45,7 @@ pub fn of(reference: Str, journey: Journey, now: Moment) -> List<Stay> {
   }
 
   claim every actual in journey.actuals {
-    if actual.at <= cutoff and actual.kind is not :delivered {
+    if actual.at <= now and actual.kind is not :delivered {
       result.any(stay => is_at(actual, stay.stage))
     }
   }
@@ -120,19 +120,18 @@ fn stage_of(milestone: Milestone) -> Stage {
 
 // Returns the milestones that enter a stage, which are the first of each kind and place.
 fn entries_by(journey: Journey, now: Moment) -> List<Milestone> {
-  spec cutoff = transit.tracked_until(journey, now)
   claim is_by_time(result) and has_no_repeats(result)
   claim every entry in result {
-    entry.at <= cutoff and enters(journey.actuals, stage_of(entry), entry.at)
+    entry.at <= now and enters(journey.actuals, stage_of(entry), entry.at)
   }
 
   claim every actual in journey.actuals {
-    if actual.at <= cutoff and actual.kind is not :delivered {
+    if actual.at <= now and actual.kind is not :delivered {
       result.any(entry => entry.is_same_event(actual) and entry.at <= actual.at)
     }
   }
 
-  timeline = tracked_milestones(journey, now)
+  timeline = journey.in_order(journey.actuals.filter(actual => actual.at <= now))
   var entries = List<Milestone>(), entered = Set<Stage>()
   for at, milestone in timeline {
     invariant every known: Stage {
@@ -148,16 +147,4 @@ fn entries_by(journey: Journey, now: Moment) -> List<Milestone> {
   }
 
   entries
-}
-
-// These are cut off at a closing only once they're in order, so that ties go as in the legs.
-fn tracked_milestones(journey: Journey, now: Moment) -> List<Milestone> {
-  spec cutoff = transit.tracked_until(journey, now)
-  claim is_by_time(result)
-  claim every each in result { each.at <= cutoff and journey.actuals.has(each) }
-  claim every actual in journey.actuals { actual.at > cutoff or result.has(actual) }
-
-  until = transit.tracked_until(journey, now)
-  journey.in_order(journey.actuals.filter(actual => actual.at <= now))
-    .filter(actual => actual.at <= until)
 }

@@ -75,13 +75,10 @@ pub fn standing(journey: Journey, now: Moment) -> Standing {
     return if has_loading(journey) { :arrived(end - start) } else { :missing_start(end - start) }
   }
 
-  if not is_closed { return :unfinished(now - start) }
-
-  // One that was closed before its first milestone was observed for no time.
-  :closed(max(tracked_until(journey, now) - start, 0s))
+  if is_closed { :closed(tracked_until(journey, now) - start) } else { :unfinished(now - start) }
 }
 
-// Milestones that are later than this don't count toward any time.
+// How far a journey that isn't delivered has been observed.
 pub fn tracked_until(journey: Journey, now: Moment) -> Moment {
   min(journey.closed_at else now, now)
 }
