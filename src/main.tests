@@ -1269,6 +1269,48 @@ test "older data opens, without the closings that were earlier than an actual mi
   })
 }
 
+test "a ship whose loading is timed hours after its sailing is at sea, and still arrives" {
+  with_empty_hub((sam, blue) => {
+    for number in 0..9 {
+      travel(sam, blue, "N{number}", [
+        ("loaded", "CNSHA", 70 * 24h),
+        ("sailed", "CNSHA", 69 * 24h),
+        ("delivered", "NLRTM", 39 * 24h),
+      ])
+    }
+
+    sailed = 7 * 24h + 12h
+    travel(sam, blue, "T", [("sailed", "CNSHA", sailed), ("loaded", "CNSHA", sailed - 9h)])
+    expect outlook_of(sam, "T") == "underway: sailed CNSHA, 7.50, false, 23 23 23"
+    expect hub_stages(sam) == ["loaded CNSHA: 9+0, 1 1 1, []", "sailed CNSHA: 9+1, 30 30 30, []"]
+
+    expect report(blue, "T", "delivered", "NLRTM", Clock.now() - 6h).status() == 201
+    route = sam.get("/routes/hub/curve?percentile=10")
+    expect route.int_at("shipments.arrived") == 10 and route.int_at("shipments.missing_start") == 0
+    expect days_in(route) == ["8"]
+  })
+}
+
+test "a discharge is a stage again from 24 hours after the sailing, or once that's withdrawn" {
+  with_empty_hub((sam, blue) => {
+    sailed = 7 * 24h + 12h
+    for (reference, gap) in [("U", 24h), ("V", 24h - 1s)] {
+      travel(sam, blue, reference, [
+        ("loaded", "CNSHA", sailed + 24h),
+        ("sailed", "CNSHA", sailed),
+        ("discharged", "CNSHA", sailed - gap),
+      ])
+    }
+
+    expect outlook_of(sam, "U") == "underway: discharged CNSHA, 6.50, null, null null null"
+    expect outlook_of(sam, "V") == "underway: sailed CNSHA, 7.50, null, null null null"
+
+    sailing = sam.get("/shipments/V").text_at("milestones.1.id")
+    expect blue.delete("/shipments/V/milestones/{sailing}").status() == 204
+    expect outlook_of(sam, "V") == "underway: discharged CNSHA, 6.50, null, null null null"
+  })
+}
+
 test "the server agrees with a plain model after each step of a history" (history: History) {
   set_time_limit(5m)
   with_server(() => {
