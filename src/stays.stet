@@ -37,7 +37,7 @@ pub fn of(reference: Str, journey: Journey, now: Moment) -> List<Stay> {
       and stay.is_closed == (at + 1 == result.size and journey.closed_at is not none)
   }
 
-  // There's one for each stage that has been reported, from its earliest actual milestone.
+  // There's one for each stage that has been reported, from its earliest milestone that counts.
   claim every stay in result {
     stay.reference == reference
       and stay.since <= cutoff
@@ -45,7 +45,7 @@ pub fn of(reference: Str, journey: Journey, now: Moment) -> List<Stay> {
   }
 
   claim every actual in journey.actuals {
-    if actual.at <= now and actual.kind is not :delivered {
+    if actual.at <= now and counts_for_stays(actual, journey.actuals) {
       result.any(stay => is_at(actual, stay.stage))
     }
   }
@@ -126,7 +126,7 @@ fn entries_by(journey: Journey, now: Moment) -> List<Milestone> {
   }
 
   claim every actual in journey.actuals {
-    if actual.at <= now and actual.kind is not :delivered {
+    if actual.at <= now and counts_for_stays(actual, journey.actuals) {
       result.any(entry => entry.is_same_event(actual) and entry.at <= actual.at)
     }
   }
@@ -138,7 +138,7 @@ fn entries_by(journey: Journey, now: Moment) -> List<Milestone> {
       entered.has(known) == entries.any(entry => is_at(entry, known))
     }
 
-    invariant are_entries(entries, timeline[..at])
+    invariant are_entries(entries, timeline[..at], journey.actuals)
 
     stage = stage_of(milestone)
     if milestone.kind is :delivered or entered.has(stage) { continue }

@@ -1,4 +1,5 @@
 import ./legs
+import ./routes { Place }
 import ./samples { Day, Report, actual, closed_journey, day, estimate, journey_of }
 
 // Each stay's stage and days, with a + if it's waiting, or an x if it's closed.
@@ -109,5 +110,31 @@ test "where no stage is reported twice, the stays go from place to place as the 
   for at, leg in completed {
     expect places[at].last() == stage_of(leg.start)
     expect leg.end.map(end => stage_of(end)) == places[at + 1][0]
+  }
+}
+
+type Hour = Int where 0 <= it <= 23
+
+// The hours of a day in port at which a shipment is discharged, transferred and loaded, if that's
+// reported. It then sails, but the sailing only has a date.
+data Call { hours: [Hour?; 3] }
+
+test "a shipment that has sailed is at sea, whatever was timed later that day in the port" (
+  calls: [Call; 3],
+) {
+  ports: List<Place> = ["DOOR", "PORT", "HUB"]
+  kinds: List<Kind> = [:discharged, :transferred, :loaded]
+  var reported = List<Milestone>()
+  for at, call in calls {
+    today = 1 + 2 * at
+    reported.push(actual(:sailed, ports[at], today))
+    for step, hour in call.hours {
+      milestone = actual(kinds[step], ports[at], today)
+      reported.push(Milestone { ..milestone, at: milestone.at + (hour else continue) * 1h })
+    }
+
+    stays = of("S1", journey_of(reported), day(today + 1))
+    expect stays.last()?.stage == Stage { kind: :sailed, place: ports[at] }
+    expect stays.sum(stay => stay.here.time.micros()) == (today * 24h).micros()
   }
 }

@@ -5,17 +5,31 @@ spec fn is_at(milestone: Milestone, stage: Stage) -> Bool {
   milestone.kind == stage.kind and milestone.place == stage.place
 }
 
-spec fn enters(milestones: [Milestone], stage: Stage, since: Moment) -> Bool {
-  stage.kind is not :delivered
-    and milestones.any(each => is_at(each, stage) and each.at == since)
-    and milestones.all(each => not is_at(each, stage) or each.at >= since)
+// A delivery is no stage. Nor is what's reported in a port less than a day after sailing from it.
+spec fn counts_for_stays(milestone: Milestone, actuals: [Milestone]) -> Bool {
+  match milestone.kind {
+    :delivered => false
+    :sailed => true
+    :discharged | :transferred | :loaded => every other in actuals {
+      if other.kind is :sailed and other.place == milestone.place {
+        milestone.at <= other.at or milestone.at - other.at >= 24h
+      }
+    }
+  }
 }
 
-spec fn are_entries(entries: [Milestone], timeline: [Milestone]) -> Bool {
+spec fn enters(actuals: [Milestone], stage: Stage, since: Moment) -> Bool {
+  actuals.any(each => is_at(each, stage) and counts_for_stays(each, actuals) and each.at == since)
+    and actuals.all(
+      each => not is_at(each, stage) or not counts_for_stays(each, actuals) or each.at >= since
+    )
+}
+
+spec fn are_entries(entries: [Milestone], timeline: [Milestone], actuals: [Milestone]) -> Bool {
   is_by_time(entries)
-    and entries.all(entry => entry.kind is not :delivered and timeline.has(entry))
+    and entries.all(entry => counts_for_stays(entry, actuals) and timeline.has(entry))
     and timeline.all(
-      each => each.kind is :delivered
+      each => not counts_for_stays(each, actuals)
         or entries.any(entry => entry.is_same_event(each) and entry.at <= each.at)
     )
     and has_no_repeats(entries)
