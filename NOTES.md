@@ -53,8 +53,10 @@ counted under `closed`, but isn't in the curve. Changing its route then does reo
 - A route's stages go by place: the origin, `via` in order, other places alphabetically, then the
   destination. A place that `via` repeats goes by its first mention, and `via` doesn't move the origin
   or the destination. Within a place they go discharged, transferred, loaded, sailed.
-- Stays at one moment go in the order of the legs. A milestone that's a repeat starts no stay, but it
-  can change that order.
+- Stays at one moment go in the order of the legs. A milestone that's a repeat, or is ignored for
+  following a sailing, starts no stay, but it can change that order.
+- Stays ignore a discharge, transfer or loading that's later than any actual sailing from the same place
+  by less than 24 hours. The earliest one of its kind there that isn't ignored enters the stage.
 - A wait isn't rounded, so one of 10.5 days is overdue where the 80th percentile is 10.
 - `overdue` has the longest wait first. Ties go by reference, with capitals before small letters.
 - Milestones may come in any order, from the years 2000 to 9999. An actual one can't be in the

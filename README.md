@@ -96,6 +96,9 @@ underway, the two give the same percentiles.
   crossing counts as time in the port, which slows that stage and can make the shipment look overdue.
 - A shipment enters each stage only once. One that's loaded, discharged and loaded again in one port
   stays at discharged until it sails.
+- A sailing may come with only its date, so stays ignore a discharge, transfer or loading that's later
+  than an actual sailing from the same place by less than 24 hours. It still counts in legs and transit
+  times. The limit is that a container that really does come back within a day is shown as sailed.
 - A shipment with no loading counts in full at the stages that it has, and its delivery is an arrival
   in the outlooks of those who are waiting there.
 

@@ -229,11 +229,15 @@ fn Model.entries(self, shipment: Str, now: Moment) -> List<Event> {
 
     next = left.remove(at)
     here = next.place
-    has_just_sailed = next.kind != "sailed" and @actuals(shipment).any(
-      event => event.kind == "sailed" and event.place == here and event.at < next.at < event.at + 24h
-    )
+    has_just_sailed = next.kind != "sailed"
+      and @actuals(shipment).any(
+        event => event.kind == "sailed"
+          and event.place == here
+          and event.at < next.at < event.at + 24h
+      )
 
-    if not has_just_sailed and not entries.any(event => event.kind == next.kind and event.place == here) {
+    if not has_just_sailed
+        and not entries.any(event => event.kind == next.kind and event.place == here) {
       entries.push(next)
     }
   }

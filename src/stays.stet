@@ -118,7 +118,7 @@ fn stage_of(milestone: Milestone) -> Stage {
   Stage { kind: milestone.kind, place: milestone.place }
 }
 
-// Returns the milestones that enter a stage, which are the first of each kind and place.
+// Returns the milestones that enter a stage, which are the first that count of each kind and place.
 fn entries_by(journey: Journey, now: Moment) -> List<Milestone> {
   claim is_by_time(result) and has_no_repeats(result)
   claim every entry in result {
@@ -142,9 +142,21 @@ fn entries_by(journey: Journey, now: Moment) -> List<Milestone> {
 
     stage = stage_of(milestone)
     if milestone.kind is :delivered or entered.has(stage) { continue }
+    if follows_sailing(milestone, journey.actuals) { continue }
     entered.add(stage)
     entries.push(milestone)
   }
 
   entries
+}
+
+// A sailing that only has a date is timed before the rest of that day's work in the port, which
+// would leave a ship at sea waiting there.
+fn follows_sailing(milestone: Milestone, actuals: [Milestone]) -> Bool {
+  milestone.kind is not :sailed
+    and actuals.any(
+      other => other.kind is :sailed
+        and 0s < milestone.at - other.at < 24h
+        and other.place == milestone.place
+    )
 }

@@ -41,6 +41,19 @@ test "a shipment enters a stage only once, even if it comes back" {
   expect outline(rolled, today: 10) == "loaded PORT 2, discharged PORT 7+"
 }
 
+test "only a sailing from the same place hides a milestone, and a later report enters its stage" {
+  late = Milestone { ..actual(:loaded, "PORT", 1), at: day(1) + 9h }
+  hidden: List<Milestone> = [actual(:sailed, "PORT", 1), late]
+  expect outline(hidden, today: 10) == "sailed PORT 9+"
+  expect outline(hidden + [actual(:loaded, "PORT", 3)], today: 10)
+    == "sailed PORT 2, loaded PORT 7+"
+  expect outline([actual(:sailed, "DOOR", 1), late], today: 10) == "sailed DOOR 0, loaded PORT 8+"
+  expect outline([estimate(:sailed, "PORT", 1), late], today: 10) == "loaded PORT 8+"
+
+  // A second sailing starts no stay, but it hides one just as the first does.
+  expect outline(hidden + [actual(:sailed, "PORT", -5)], today: 10) == "sailed PORT 15+"
+}
+
 test "stages at one moment come in the order of the legs, as those stood at the time" {
   tied: List<Milestone> = [actual(:loaded, "PORT", 1), actual(:loaded, "HUB", 1)]
   expect outline(tied, today: 9) == "loaded HUB 0, loaded PORT 8+"
