@@ -1311,6 +1311,39 @@ test "a discharge is a stage again from 24 hours after the sailing, or once that
   })
 }
 
+// The start of a day in January 2027.
+fn january(day: Int) -> Moment { date("12-31") + day * 24h }
+
+fn legs_of(client: TestClient, reference: Str) -> List<Text> {
+  reply = client.get("/shipments/{reference}")
+  List.filled_by(reply.int_at("legs.size"), at => {
+    leg = json.parse(reply.json_at("legs.{at}"))
+    "{leg.at("from").text()}>{leg.at("to").opt_text() else "?"} {leg.at("progress").text()}"
+  })
+}
+
+test "an old estimate for a port stays out of the legs, whatever is reported after the sailing" {
+  with_empty_hub((sam, blue) => {
+    travel(sam, blue, "S", [])
+    for (kind, place, at, estimated) in [
+      ("loaded", "CNSHA", date("12-20"), false),
+      ("transferred", "SGSIN", january(10), true),
+      ("discharged", "MYPKG", january(9), true),
+      ("delivered", "NLRTM", january(28), true),
+      ("sailed", "SGSIN", january(7), false),
+    ] {
+      expect report(blue, "S", kind, place, at, estimated).status() == 201
+    }
+
+    (loaded, stage) = each((january(7) + 9h, "sailed"), (january(8) + 30m, "loaded"))
+    green = new_account("di", "carrier", "green")
+    expect report(green, "S", "loaded", "SGSIN", loaded).status() == 201
+    expect legs_of(sam, "S")
+      == ["CNSHA>SGSIN completed", "SGSIN>MYPKG underway", "MYPKG>NLRTM planned"]
+    expect outlook_of(sam, "S").starts_with("underway: {stage} SGSIN,")
+  })
+}
+
 test "the server agrees with a plain model after each step of a history" (history: History) {
   set_time_limit(5m)
   with_server(() => {
