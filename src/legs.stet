@@ -35,6 +35,12 @@ pub fn assemble(journey: Journey, carriers: [Code]) -> List<Leg> {
       and if leg.end is some(end) { not end.estimated or carriers.has(end.carrier) } else { true }
   }
 
+  // Nor is either an estimate for a place that the shipment has sailed from.
+  claim every leg in result {
+    not is_left_behind(leg.start, journey)
+      and if leg.end is some(end) { not is_left_behind(end, journey) } else { true }
+  }
+
   is_delivered = journey.delivery() is not none
   var timeline = journey.in_order(journey.actuals)
   if not is_delivered { timeline.append(plan_after(timeline, journey, carriers)) }
@@ -50,6 +56,11 @@ pub fn assemble(journey: Journey, carriers: [Code]) -> List<Leg> {
 
   if last.place != journey.destination { legs.push(Leg { start: last, end: none }) }
   legs
+}
+
+spec fn is_left_behind(milestone: Milestone, journey: Journey) -> Bool {
+  milestone.estimated
+    and any actual in journey.actuals { actual.kind is :sailed and actual.place == milestone.place }
 }
 
 // Returns the estimates that take the journey on from its actual milestones, which are in order.

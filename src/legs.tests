@@ -138,6 +138,26 @@ test "an estimate never undoes what has actually happened" (reports: List<Report
   if latest.place != "DOOR" { expect ahead.all(leg => leg.end?.place != "DOOR") }
 }
 
+test "the legs are just what they'd be with no estimates for the places that it has sailed from" (
+  reports: [Report; 12],
+) {
+  // Each estimate is later than all the actual milestones, or they would overtake most of them.
+  milestones = reports.map(report => {
+    if report.estimated {
+      estimate(report.kind, report.stop.code, report.day + 6)
+    } else {
+      report.milestone()
+    }
+  })
+
+  for known in 0..=milestones.size {
+    journey = samples.journey_accepting(milestones[..known])
+    left = journey.actuals.filter(each => each.kind is :sailed).map(sailing => sailing.place)
+    others = journey.estimates.filter(each => not left.has(each.place))
+    expect legs_of(journey) == legs_of(journey_of(journey.actuals + others))
+  }
+}
+
 test "whatever the estimates say, the legs that they plan only go forward" (
   reports: List<Report>,
   actuals: Day,
