@@ -25,6 +25,8 @@ counted under `closed`, but isn't in the curve. Changing its route then does reo
 13. A closed shipment never counts as an arrival, and is never overdue.
 14. Reopening a shipment gives just the answers that there would be if it had never been closed.
 15. A closed shipment has no actual milestone that's later than its closing.
+16. No leg starts or ends with an estimate for a place that the shipment has sailed from, whatever is
+    reported there afterward.
 
 ## Other rules
 - A shipment starts at its first actual milestone, and a day is 24 hours from then. Percentiles are

@@ -67,7 +67,9 @@ spec fn is_left_behind(milestone: Milestone, journey: Journey) -> Bool {
 // Carriers revise them one at a time, so their times alone could send it back and forth.
 fn plan_after(actuals: [Milestone], journey: Journey, carriers: [Code]) -> List<Milestone> {
   claim every estimate in result {
-    journey.estimates.has(estimate) and carriers.has(estimate.carrier)
+    journey.estimates.has(estimate)
+      and carriers.has(estimate.carrier)
+      and every actual in actuals { actual.kind is not :sailed or actual.place != estimate.place }
   }
 
   here = actuals.last()?.place else journey.origin
@@ -102,7 +104,12 @@ fn is_ahead(estimate: Milestone, actuals: [Milestone], journey: Journey) -> Bool
     return false
   }
 
-  if estimate.place == latest.place { return latest.kind is not :sailed }
+  // The sailing needn't be the latest thing that's reported there.
+  if actuals.any(actual => actual.kind is :sailed and actual.place == estimate.place) {
+    return false
+  }
+
+  if estimate.place == latest.place { return true }
 
   // The origin is behind it, even if nothing was reported from there.
   is_behind =
