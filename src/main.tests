@@ -1344,6 +1344,65 @@ test "an old estimate for a port stays out of the legs, whatever is reported aft
   })
 }
 
+// Posts actual milestones for S, each with its kind, its place and its time.
+fn report_all(carrier: TestClient, milestones: [(Str, Str, Moment)]) {
+  for (kind, place, at) in milestones {
+    expect report(carrier, "S", kind, place, at).status() == 201
+  }
+}
+
+test "a shipment that leaves its destination on a one-day crossing waits where it went" {
+  with_empty_hub((sam, blue) => {
+    travel(sam, blue, "S", [])
+    report_all(blue, [
+      ("loaded", "CNSHA", date("12-01")),
+      ("discharged", "NLRTM", date("12-29")),
+      ("sailed", "NLRTM", date("12-30")),
+      ("discharged", "BEANR", date("12-30")),
+    ])
+
+    so_far: List<Text> = ["CNSHA>NLRTM completed", "NLRTM>BEANR completed"]
+    expect legs_of(sam, "S") == so_far + ["BEANR>? underway"]
+    expect outlook_of(sam, "S").starts_with("underway: discharged BEANR,")
+
+    (sailed, delivered, wait_days, crossing) = each(
+      (january(4), january(5), "5 5 5", "1 1 1"),
+      (date("12-30"), date("12-30"), "0 0 0", "0 0 0"),
+    )
+    report_all(blue, [("sailed", "BEANR", sailed), ("delivered", "NLRTM", delivered)])
+    expect legs_of(sam, "S") == so_far + ["BEANR>NLRTM completed"]
+    expect hub_stages(sam) == [
+      "loaded CNSHA: 1+0, 28 28 28, []",
+      "discharged BEANR: 1+0, {wait_days}, []",
+      "sailed BEANR: 1+0, {crossing}, []",
+      "discharged NLRTM: 1+0, 1 1 1, []",
+      "sailed NLRTM: 1+0, 0 0 0, []",
+    ]
+  })
+}
+
+test "a shipment that's sent back to its origin within one date gets there last" {
+  with_empty_hub((sam, blue) => {
+    travel(sam, blue, "S", [])
+    report_all(blue, [
+      ("loaded", "CNSHA", date("12-01")),
+      ("sailed", "KRPUS", date("12-05")),
+      ("discharged", "CNNGB", date("12-08")),
+      ("sailed", "CNNGB", date("12-08")),
+      ("discharged", "CNSHA", date("12-08")),
+      ("loaded", "CNSHA", date("12-12")),
+    ])
+
+    expect legs_of(sam, "S") == [
+      "CNSHA>KRPUS completed",
+      "KRPUS>CNNGB completed",
+      "CNNGB>CNSHA completed",
+      "CNSHA>? underway",
+    ]
+    expect outlook_of(sam, "S").starts_with("underway: discharged CNSHA,")
+  })
+}
+
 test "the server agrees with a plain model after each step of a history" (history: History) {
   set_time_limit(5m)
   with_server(() => {
