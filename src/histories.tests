@@ -23,6 +23,7 @@ type Step =
   | post(Report)
   | repeat(u8)
   | revise(u8, Line, Quarters)
+  | cross(Number, Quarters, from: Stop, to: Stop)
   | withdraw(u8, Line)
   | reroute(Number, Way)
   | close(Number, Quarters)
@@ -35,7 +36,7 @@ type Step =
 data Opening { way: Way, first: First, age: Quarters, to_port: Quarters?, took: Quarters? }
 type First = loading | sailing | plan
 
-pub data History { openings: [Opening; 6], steps: [Step; 30] }
+pub data History { openings: [Opening; 6], steps: [Step; 33] }
 
 // `carriers` are blue and green, and `customer` is acme.
 pub data Cast { sales: TestClient, carriers: List<TestClient>, customer: TestClient }
@@ -84,6 +85,11 @@ fn Run.take_step(edit self, step: Step) {
     :repeat(choice) => if not @sent.is_empty() { @post(@sent[Int(choice) % @sent.size]) }
     :revise(choice, line, age) => if not @sent.is_empty() {
       @post(Report { ..@sent[Int(choice) % @sent.size], line, age })
+    }
+    :cross(shipment, age, from, to) => {
+      sailing = Report { shipment, line: :blue, kind: :sailed, stop: from, age, estimated: false }
+      @post(sailing)
+      @post(Report { ..sailing, kind: :discharged, stop: to })
     }
     :withdraw(choice, line) => if not @model.events.is_empty() {
       @withdraw(Int(choice) % @model.events.size, line)

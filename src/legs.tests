@@ -1,6 +1,6 @@
 import ./journey { Kind }
 import ./routes { Place }
-import ./samples { Day, Report, actual, estimate, journey_of }
+import ./samples { Day, Report, Stop, actual, estimate, journey_of }
 
 // All the sample milestones are blue's.
 fn legs_of(journey: Journey) -> List<Leg> { assemble(journey, ["blue"]) }
@@ -211,6 +211,33 @@ test "the legs retrace a voyage, whichever of its milestones share a date" (call
     brief = stays.filter(stay => stay.size == 3 and stay[0].at == stay[2].at)
     if Set.of(brief.map(stay => stay[0].at)).size == brief.size { expect path == truth }
   }
+}
+
+// Whether a voyage's dates leave no doubt about its order. They don't if it makes two whole calls
+// on one date, or comes back to a place by the next date that's reported. `events` has no delivery.
+fn is_settled(events: [Milestone]) -> Bool {
+  brief = events
+    .chunks_by(event => event.place)[1..]
+    .filter(call => call.all(event => event.at == call[0].at))
+  dates = events.chunks_by(event => event.at)
+  for at, tied in dates {
+    before = events.filter(event => event.at < tied[0].at)
+    around = before.last_items(1) + tied + (dates.get(at + 1) else [])
+    places = around.chunks_by(event => event.place).map(call => call[0].place)
+    if Set.of(places).size < places.size { return false }
+  }
+
+  Set.of(brief.map(call => call[0].at)).size == brief.size
+}
+
+test "the legs retrace a voyage that calls at its origin or destination on the way" (
+  stops: [Stop; 3],
+  calls: [Call; 3],
+) {
+  events = voyage(stops.map(stop => stop.code), calls)
+  if not is_settled(events[..events.size - 1]) { return }
+  expect path_of(samples.journey_accepting(events.reversed()))
+    == events.chunks_by(event => event.place).map(call => call[0].place)
 }
 
 test "the legs visit each place once, whichever of a voyage's milestones go unreported" (

@@ -216,14 +216,17 @@ pub fn Model.remaining(self, shipment: Str, now: Moment) -> Remaining {
 const places: List<Text> = ["CNSHA", "SGSIN", "NLRTM"]
 const kinds: List<Text> = ["discharged", "transferred", "loaded", "sailed"]
 
-// The milestones at which a shipment entered a stage. Of those at one moment, the destination's are
-// last, and those where it already was are first.
+// The milestones at which a shipment entered a stage. Of those at one moment, the ones where it
+// already was are first, and those where it's next reported are last. Failing that, it goes from
+// its origin toward its destination.
 fn Model.entries(self, shipment: Str, now: Moment) -> List<Event> {
   var left = @actuals(shipment).filter(event => event.at <= now and event.kind != "delivered")
-  var entries = List<Event>(), here = ""
+  var entries = List<Event>(), here = "CNSHA"
   loop {
     at = left.find_min_by(event => {
-      turn = (event.place == "NLRTM", event.place != here, event.place != "CNSHA")
+      next_time = left.map(other => other.at).filter(time => time > event.at).min()
+      is_next = left.any(other => other.at == next_time and other.place == event.place)
+      turn = (event.place != here, is_next, event.place == "NLRTM", event.place != "CNSHA")
       (event.at, turn, kinds.find(event.kind) else panic("there's no other kind"))
     }) else return entries
 
