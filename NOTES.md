@@ -73,8 +73,13 @@ counted under `closed`, but isn't in the curve. Changing its route then does reo
 - Planned legs start where the shipment is, and visit each place once, in the order of its first
   estimate, with the destination last. They leave out an estimate that's earlier than one for a
   place before it.
-- Milestones at the same moment are ordered so that the journey doesn't double back. Where they
-  don't show which of two places came first, the order is alphabetical.
+- Among actual milestones at one moment, the place where the shipment already was comes first, which to
+  begin with is its origin. Of the other places, one where it's next reported comes last. A delivery is
+  last of all, so it's not the next report if another milestone shares its moment. Failing those, the
+  origin is first and the destination last, then a place where it got further, as by sailing, is
+  earlier, and then the order is alphabetical.
+- Tied estimates go the same way, except that the destination is always last, and the origin never
+  moves for being next reported. So does an estimate that's listed beside an actual milestone.
 - A carrier isn't told who a shipment's customer is. Someone else's shipment gets 404.
 - Codes have 1 to 64 letters, digits, hyphens or underscores, and their case matters. A place has no
   small letters. A company is just its code, so a shipment can be booked before it has an account.

@@ -75,6 +75,11 @@ with the milestones, and plan legs again if it's put back. Its actual milestones
 A route's `via` doesn't order the legs. Only the carriers' times do, so if the estimate for one port
 slips past all the milestones for the next, those two ports are shown the wrong way round.
 
+Among actual milestones at one moment, the place where the shipment already was comes first, and one
+where it's next reported comes last. Dates alone can't always settle the order, as when it calls at two
+new ports on one date and nothing later is known. Its legs and stays may then have those the wrong way
+round. Carriers can avoid that by giving times.
+
 ## Stages and outlooks
 
 A *stage* is a kind and a place, such as discharged at SGSIN. Delivery isn't one. A shipment enters a

@@ -202,8 +202,9 @@ pub fn Journey.reopen(edit self) {
 }
 
 // Sorts by time. Feeds that only have dates give many ties, and those are put in the order that
-// keeps the journey from doubling back.
-pub fn Journey.in_order(self, milestones: [Milestone]) -> List<Milestone> {
+// keeps the journey from doubling back. A plan only leads away from the origin and on to the
+// destination, but an actual journey can pass through either like any port.
+pub fn Journey.in_order(self, milestones: [Milestone], is_plan: Bool = false) -> List<Milestone> {
   claim every milestone in result { milestones.has(milestone) }
   claim is_permutation(result, milestones) and is_by_time(result)
 
@@ -217,17 +218,29 @@ pub fn Journey.in_order(self, milestones: [Milestone]) -> List<Milestone> {
     invariant ordered.map(each => each.at)
       == moments[..at].flat_map(run => run).map(each => each.at)
 
-    previous = ordered.last()?.place
-    upcoming = Set.of((moments.get(at + 1) else []).map(milestone => milestone.place))
+    previous = ordered.last()?.place else @origin
+
+    // A delivery is last of all, so it doesn't show where the shipment went next.
+    upcoming = Set.of((moments.get(at + 1) else []).filter_map(next => if next.kind is :delivered {
+      none
+    } else {
+      next.place
+    }))
+
     by_place = tied.group_by(milestone => milestone.place)
     in_turn = tied.sorted_by(milestone => {
       place = milestone.place
-      turn =
-        turn_of(place == @destination, place == previous, place == @origin, upcoming.has(place))
+      (is_origin, is_destination) = (place == @origin, place == @destination)
+      turn = turn_of(
+        is_final: milestone.kind is :delivered or (is_plan and is_destination),
+        is_previous: place == previous,
+        is_upcoming: upcoming.has(place) and not (is_plan and is_origin),
+      )
 
-      // Failing that, it went from the place where it got furthest, as by sailing.
+      // Failing that, it went from its origin toward its destination, and otherwise from the place
+      // where it got furthest, as by sailing.
       furthest = by_place[place].last() else panic("no group is empty")
-      (Int(turn), -Int(furthest.kind), milestone.place[..])
+      (Int(turn), not is_origin, is_destination, -Int(furthest.kind), milestone.place[..])
     })
 
     prove every each in tied { each.at == tied[0].at }
@@ -248,15 +261,26 @@ pub spec fn is_by_time(milestones: [Milestone]) -> Bool {
   }
 }
 
-// The order of the places that are reported for one moment.
-type Turn = already_there | origin | passing | staying_on | destination
+// The order of the milestones at one moment.
+type Turn = already_there | passing | staying_on | final
 
-table turn_of(is_destination: Bool, is_previous: Bool, is_origin: Bool, is_upcoming: Bool) -> Turn {
-  true | _    | _    | _    => :destination
-  _    | true | _    | _    => :already_there
-  _    | _    | true | _    => :origin
-  _    | _    | _    | true => :staying_on
-  _    | _    | _    | _    => :passing
+table turn_of(is_final: Bool, is_previous: Bool, is_upcoming: Bool) -> Turn {
+  true | _    | _    => :final
+  _    | true | _    => :already_there
+  _    | _    | true => :staying_on
+  _    | _    | _    => :passing
+}
+
+// All its milestones by time. Ties go as in a plan, but the actual ones keep the order of the legs.
+pub fn Journey.listing(self) -> List<Milestone> {
+  var actuals = @in_order(@actuals).reversed()
+  @in_order(@milestones(), is_plan: true).map(milestone => {
+    if milestone.estimated {
+      milestone
+    } else {
+      actuals.pop() else panic("both have every actual one")
+    }
+  })
 }
 
 // Takes back a milestone that was sent by mistake.

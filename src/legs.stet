@@ -76,7 +76,7 @@ fn plan_after(actuals: [Milestone], journey: Journey, carriers: [Code]) -> List<
   ahead = journey.estimates.filter(
     estimate => carriers.has(estimate.carrier) and is_ahead(estimate, actuals, journey)
   )
-  visits = journey.in_order(ahead)
+  visits = journey.in_order(ahead, is_plan: true)
     .group_by(estimate => estimate.place)
     .values()
     .sorted_by(visit => (visit[0].place != here, visit[0].place == journey.destination))

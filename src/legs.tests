@@ -104,6 +104,17 @@ test "a crossing that's made within one day is one leg, in the right direction" 
   expect outline(crossing) == legs
 }
 
+test "a delivery doesn't pull the destination's earlier milestones after another port's" {
+  sent_on = [
+    actual(:loaded, "DOOR", 1),
+    actual(:sailed, "SHOP", 5),
+    actual(:discharged, "HUB", 5),
+    actual(:sailed, "HUB", 7),
+    actual(:delivered, "SHOP", 7),
+  ]
+  expect outline(sent_on) == "DOOR>SHOP completed, SHOP>HUB completed, HUB>SHOP completed"
+}
+
 fn drawn_journey(reports: [Report]) -> Journey {
   samples.journey_accepting(reports.map(report => report.milestone()))
 }

@@ -76,7 +76,7 @@ pub fn shipment(seen: Seen) -> ShipmentView {
     delivered_at: journey.delivery(),
     closed_at: journey.closed_at,
     legs: legs.assemble(journey, seen.shipment.carriers).map(leg => leg_view(leg)),
-    milestones: journey.in_order(journey.milestones()).map(saved => milestone(saved)),
+    milestones: journey.listing().map(saved => milestone(saved)),
   }
 }
 
