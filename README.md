@@ -72,13 +72,21 @@ default is 50, 80 and 95. One that the data doesn't reach has `"status":"not_yet
 Only the estimates of a shipment's present carriers plan its legs. A former carrier's are still listed
 with the milestones, and plan legs again if it's put back. Its actual milestones go on counting.
 
-A route's `via` doesn't order the legs. Only the carriers' times do, so if the estimate for one port
-slips past all the milestones for the next, those two ports are shown the wrong way round.
+Legs leave out the estimates for a place that the shipment has sailed from, whatever is reported there
+afterward. A route's `via` doesn't order the legs. Only the carriers' times do, which has some limits:
+
+- If the estimate for one port slips past all the milestones for the next, those two ports are shown
+  the wrong way round.
+- Of two carriers' estimates for an arrival, the earlier ends the leg, even if it's long past and the
+  other is newer. Only an actual milestone overtakes it.
+- A ship that's early can be planned back to a port that it has passed, if its call there was never
+  reported and that port's estimates are still ahead.
 
 Among actual milestones at one moment, the place where the shipment already was comes first, and one
 where it's next reported comes last. Dates alone can't always settle the order, as when it calls at two
 new ports on one date and nothing later is known. Its legs and stays may then have those the wrong way
-round. Carriers can avoid that by giving times.
+round. Carriers can avoid that by giving times. Likewise, a delivery that only has a date gets 409 if
+another milestone is timed later that day, and the shipment stays underway until that's corrected.
 
 ## Stages and outlooks
 
@@ -100,7 +108,10 @@ underway, the two give the same percentiles.
 - A milestone that's never reported lengthens the stay before it. If a sailing is left out, the whole
   crossing counts as time in the port, which slows that stage and can make the shipment look overdue.
 - A shipment enters each stage only once. One that's loaded, discharged and loaded again in one port
-  stays at discharged until it sails.
+  stays at discharged until it sails. If it had already sailed from there once, it's shown as still
+  there until it's reported at a new stage.
+- If over a fifth of a stage's shipments are stuck, its 80th percentile can't be estimated, so none of
+  them is overdue, and the stages don't say which to chase.
 - A sailing may come with only its date, so stays ignore a discharge, transfer or loading that's later
   than an actual sailing from the same place by less than 24 hours. It still counts in legs and transit
   times. The limit is that a container that really does come back within a day is shown as sailed.
@@ -123,6 +134,8 @@ reports have stopped, and never because it's late. Check the `closed` count when
 - Its carriers post and withdraw as before. An actual delivery, or any actual milestone that's later
   than the closing, cancels the closing for good. So if that milestone is withdrawn, the shipment is
   underway until it's closed again. Other milestones and estimates leave it closed.
+- It stays closed if all its actual milestones are withdrawn. Until it has one again it's counted under
+  `closed`, but isn't in the curve. Changing its route then reopens it.
 
 Data from earlier versions opens with all its milestones, but any closing that's earlier than one of its
 shipment's actual milestones is canceled. Those versions can't read the data once this one has opened
@@ -135,7 +148,8 @@ no account has and no admin has ever had, or nobody is added. The new admin can 
 ones, whose tokens and passwords then stop working at once and for good.
 
 - The accounts that a removed admin made stay. They chose those passwords, so look through
-  `GET /accounts`, and remove any that they could still log in to.
+  `GET /accounts`, and remove any that they could still log in to. That list doesn't show who made an
+  account, or whether its password has been changed.
 - Admins who were added by a version that couldn't remove them count as added together. It takes a
   new admin to remove one.
 
