@@ -1,9 +1,13 @@
 # Notes
 
-## Open question for the owner
-Should withdrawing all of a closed shipment's actual milestones reopen it? It stays closed, so that
-a carrier who corrects its only milestone doesn't undo the closing. Until it has one again it's
-counted under `closed`, but isn't in the curve. Changing its route then does reopen it.
+## Open questions for the owner
+1. Should withdrawing all of a closed shipment's actual milestones reopen it? It stays closed, so that
+   a carrier who corrects its only milestone doesn't undo the closing. Until it has one again it's
+   counted under `closed`, but isn't in the curve. Changing its route then does reopen it.
+2. Should a milestone that stays ignore still settle their order? It does, since stays follow the order
+   of the legs, where it counts. So if a port's first report is a sailing, on the same date as the next
+   port's discharge, and its loading is then timed later that day, the shipment is shown as sailed from
+   the first port and not as waiting in the second.
 
 ## Rules that must always hold
 1. An estimated milestone never counts as an actual arrival, and never moves a transit time.

@@ -186,8 +186,7 @@ that fails or times out, and all of them trust the store's tables and indexes.
 - A shipment that has set out and isn't delivered or closed contributes exactly the time from its
   first actual milestone until now, and is counted as at risk for just that long.
 - A closed one is never an arrival. It's at risk from that milestone until its closing, or until
-  `as_of` if that's earlier, and its remaining time has no percentiles. If it's closed before that
-  milestone it counts for 0 days, however long its carriers went on reporting.
+  `as_of` if that's earlier, and its remaining time has no percentiles.
 - A delivered one contributes exactly the time from that milestone to its delivery, with or without
   a loading. So no shipment that has set out is left out of its route's curve.
 - Each shipment counts once for its route and once for its lane, and for no other. The counts of
@@ -204,8 +203,9 @@ that fails or times out, and all of them trust the store's tables and indexes.
 - It has one stay for each stage that it entered while it was observed. A stay runs from its earliest
   actual milestone of that kind and place until the next stay begins. The last one runs until its
   delivery, its closing or `as_of`, whichever is first.
-- A closed shipment's last stay is counted under `closed`, and no other stay is. One that's closed
-  before its first milestone has no stay, so no stage counts it.
+- A discharge, transfer or loading is left out of that just when it's later than an actual sailing from
+  the same place by less than 24 hours.
+- A closed shipment's last stay is counted under `closed`, and no other stay is.
 - A closed shipment is never overdue or an arrival in another's outlook, and its own outlook has no
   percentiles.
 - No estimate changes a stay, or an outlook's days or `overdue`.
@@ -224,14 +224,21 @@ an entry, and the `status` and `stage` that a waiting shipment's outlook shows a
   nothing. A repeat is recognized, and is never recorded.
 - Recording one loses no other, except the estimate that it revises. Withdrawing takes just that one.
 - Each leg joins reported milestones in different places, and starts where the last one ended. It's
-  completed just when both ends are actual. The order of the legs, that none is missing, and which
-  overtaken estimates they leave out are only tested.
-- No leg starts or ends with a former carrier's estimate. That such an estimate has no other effect
-  on the legs is only tested.
+  completed just when both ends are actual.
+- No leg starts or ends with a former carrier's estimate, or with an estimate for a place that the
+  shipment has sailed from.
+
+That those estimates have no other effect on the legs, which other estimates are left out, the order of
+the legs and of the listed milestones, and that no leg is missing are only tested.
 
 **Proved of closing:**
-- It's accepted just when its time isn't in the future and the shipment is underway or already closed.
-  An accepted actual delivery cancels it, and no other milestone or withdrawal does.
+- A closed shipment has no actual milestone that's later than its closing.
+- A closing is accepted just when the shipment is underway or already closed, and its time isn't in the
+  future, before 2000 or earlier than an actual milestone. A refused one changes nothing.
+- An accepted actual milestone cancels it just when that's a delivery or is later than the closing. No
+  estimate or withdrawal does.
+- Upgrading an older version's shipment keeps its milestones, and cancels its closing just when that's
+  earlier than an actual one. That the server opens such data is only tested, on test/early_closings.
 - Closing and reopening set or clear `closed_at`, and leave the milestones alone. Whatever is posted or
   withdrawn in between, a reopened shipment has just the milestones that it would have had with no
   closing. That every reply is then the same too is only tested.
@@ -239,7 +246,7 @@ an entry, and the `status` and `stage` that a waiting shipment's outlook shows a
 **Proved of every request that saves,** handlers included, and also checked at every change:
 - Only an admin gives or takes away a sales, carrier or customer role.
 - Only staff plan routes, and book, amend or close shipments. Only they reopen one, unless its carrier
-  posts its delivery.
+  posts its delivery, or an actual milestone that's later than the closing.
 - No shipment is removed. It has its route's origin and destination, and keeps its route while it has
   an actual milestone. A route that has shipments never changes.
 - Only a shipment's carriers add milestones, each in its own name. Only the sender or an admin
@@ -259,8 +266,9 @@ show how long those took (see "Reading the times"). That they name none of them 
 acknowledged milestone, withdrawal or closing survives crashes and disk faults. Drawn histories of
 milestones, repeats, withdrawals, closings, reopenings and changes of the clock are played on the server
 and on a plain model (src/model.tests), and every curve, lane, stage, remaining time and outlook has to
-agree. The legs have to retrace drawn voyages. Scenes are played with and without a secret, and an
-outsider has to get the same replies. The curve is also compared with a published one.
+agree. The legs have to retrace drawn voyages, including ones that turn back, wherever the dates settle
+the order. Scenes are played with and without a secret, and an outsider has to get the same replies. The
+curve is also compared with a published one.
 
 Which admin can remove which, that one is always left, and that a removed one can do nothing are only
 tested, with drawn histories, races and crashes. The server library enforces them, and package.stet
