@@ -83,7 +83,8 @@
   origin is first and the destination last, then a place where it got further, as by sailing, is
   earlier, and then the order is alphabetical.
 - Tied estimates go the same way, except that the destination is always last, and the origin never
-  moves for being next reported. So does an estimate that's listed beside an actual milestone.
+  moves for being next reported. A shipment's milestones are listed in that order, but the actual ones
+  keep the order of the legs among themselves.
 - A carrier isn't told who a shipment's customer is. Someone else's shipment gets 404.
 - Codes have 1 to 64 letters, digits, hyphens or underscores, and their case matters. A place has no
   small letters. A company is just its code, so a shipment can be booked before it has an account.

@@ -221,12 +221,8 @@ pub fn Journey.in_order(self, milestones: [Milestone], is_plan: Bool = false) ->
     previous = ordered.last()?.place else @origin
 
     // A delivery is last of all, so it doesn't show where the shipment went next.
-    upcoming = Set.of((moments.get(at + 1) else []).filter_map(next => if next.kind is :delivered {
-      none
-    } else {
-      next.place
-    }))
-
+    next = (moments.get(at + 1) else []).filter(milestone => milestone.kind is not :delivered)
+    upcoming = Set.of(next.map(milestone => milestone.place))
     by_place = tied.group_by(milestone => milestone.place)
     in_turn = tied.sorted_by(milestone => {
       place = milestone.place
