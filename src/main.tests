@@ -587,20 +587,20 @@ test "a customer's remaining time allows for how long their shipment has been un
   })
 }
 
-// The start of a day in 2026, which is given as "09-21".
-fn date(month_and_day: Str) -> Moment { json.decode<Moment>("\"2026-{month_and_day}T00:00:00Z\"") }
+// The start of a day in UTC, which is given as "2026-09-21".
+fn date(day: Str) -> Moment { json.decode<Moment>("\"{day}T00:00:00Z\"") }
 
 // Books a shipment on the direct route, whose first milestone is at CNSHA on 1 September.
 fn deliver(sam: TestClient, blue: TestClient, reference: Str, first_kind: Str, delivered: Moment) {
   expect book(sam, reference).status() == 201
-  expect report(blue, reference, first_kind, "CNSHA", date("09-01")).status() == 201
+  expect report(blue, reference, first_kind, "CNSHA", date("2026-09-01")).status() == 201
   expect report(blue, reference, "delivered", "NLRTM", delivered).status() == 201
 }
 
 // A arrives after 20 days. B, C and D have no loading, and are delivered 60 days after they sail.
 fn deliver_one_fast_and_three_slow(sam: TestClient, blue: TestClient) {
-  deliver(sam, blue, "A", "loaded", date("09-21"))
-  for reference in ["B", "C", "D"] { deliver(sam, blue, reference, "sailed", date("10-31")) }
+  deliver(sam, blue, "A", "loaded", date("2026-09-21"))
+  for reference in ["B", "C", "D"] { deliver(sam, blue, reference, "sailed", date("2026-10-31")) }
 }
 
 // The days of each percentile in a reply, as JSON.
@@ -630,7 +630,7 @@ test "a delivery with no loading took at least as long as it was seen to, until 
       expect lane.json_at("routes.0.{field}") == route.json_at(field)
     }
 
-    loading = report(blue, "B", "loaded", "CNSHA", date("08-30")).text_at("id")
+    loading = report(blue, "B", "loaded", "CNSHA", date("2026-08-30")).text_at("id")
     loaded = sam.get(path)
     expect days_in(loaded) == ["20", "62", "62", "62"]
     expect loaded.int_at("shipments.arrived") == 2 and loaded.int_at("shipments.missing_start") == 2
@@ -661,10 +661,10 @@ test "a delivery with no loading goes into others' remaining times, and has none
 test "a delivery with no loading is still at risk when another arrives after just as long" {
   with_server(() => {
     (sam, blue) = (open_office(), new_account("cal", "carrier", "blue"))
-    deliver(sam, blue, "F", "loaded", date("09-21"))
-    deliver(sam, blue, "G", "sailed", date("09-21"))
+    deliver(sam, blue, "F", "loaded", date("2026-09-21"))
+    deliver(sam, blue, "G", "sailed", date("2026-09-21"))
     _ = book(sam, "H")
-    _ = report(blue, "H", "delivered", "NLRTM", date("09-21"))
+    _ = report(blue, "H", "delivered", "NLRTM", date("2026-09-21"))
 
     reply = sam.get("/routes/direct/curve")
     expect reply.int_at("shipments.missing_start") == 2 and reply.int_at("curve.0.at_risk") == 2
@@ -677,10 +677,10 @@ test "a carrier's estimates plan no legs while it's off the shipment" {
     (sam, ann) = (open_office(), new_account("ann", "customer", "acme"))
     (blue, red) = (new_account("cal", "carrier", "blue"), new_account("ed", "carrier", "red"))
     _ = sam.patch("/shipments/S1", `{"carriers":["blue","red"]}`)
-    loading = report(red, "S1", "loaded", "CNSHA", date("12-01"))
-    _ = report(red, "S1", "discharged", "LKCMB", date("12-09"), estimated: true)
-    _ = report(red, "S1", "delivered", "NLRTM", date("12-24"), estimated: true)
-    due = report(blue, "S1", "delivered", "NLRTM", date("12-24") + 20 * 24h, estimated: true)
+    loading = report(red, "S1", "loaded", "CNSHA", date("2026-12-01"))
+    _ = report(red, "S1", "discharged", "LKCMB", date("2026-12-09"), estimated: true)
+    _ = report(red, "S1", "delivered", "NLRTM", date("2026-12-24"), estimated: true)
+    due = report(blue, "S1", "delivered", "NLRTM", date("2026-12-24") + 20 * 24h, estimated: true)
     with_red = ann.get("/shipments/S1")
     expect with_red.text_at("legs.0.to") == "LKCMB"
 
@@ -754,13 +754,14 @@ fn with_hub(scene: fn(TestClient, TestClient)) {
   })
 }
 
-// A line for each of the hub route's stages: how many ended and are waiting, the percentiles, and
-// who's overdue.
-fn hub_stages(staff: TestClient, query: Str = "") -> List<Text> {
-  reply = staff.get("/routes/hub/stages{query}")
+// A line for each of a route's stages: how many stays have ended, are waiting and were closed, the
+// percentiles, and who's overdue.
+fn stages_of(staff: TestClient, route: Str, query: Str = "") -> List<Text> {
+  reply = staff.get("/routes/{route}/stages{query}")
   List.filled_by(reply.int_at("stages.size"), at => {
     name = ["kind", "place"].map(field => reply.text_at("stages.{at}.{field}")).join(" ")
-    counts = ["ended", "waiting"].map(field => reply.json_at("stages.{at}.{field}")).join("+")
+    counts =
+      ["ended", "waiting", "closed"].map(field => reply.json_at("stages.{at}.{field}")).join("+")
     days = days_in(reply, "stages.{at}.percentiles").join(" ")
     "{name}: {counts}, {days}, {reply.json_at("stages.{at}.overdue")}"
   })
@@ -781,9 +782,9 @@ fn outlook_of(client: TestClient, reference: Str) -> Text {
 const usual_outlook = "underway: discharged SGSIN, 1.50, false, 23 32 32"
 
 const usual_stages: List<Text> = [
-  "loaded CNSHA: 5+0, 8 8 8, []",
-  "discharged SGSIN: 4+1, 3 10 10, []",
-  "sailed SGSIN: 4+0, 21 23 23, []",
+  "loaded CNSHA: 5+0+0, 8 8 8, []",
+  "discharged SGSIN: 4+1+0, 3 10 10, []",
+  "sailed SGSIN: 4+0+0, 21 23 23, []",
 ]
 
 test "each stage is timed by itself, whatever the estimates say" {
@@ -793,7 +794,7 @@ test "each stage is timed by itself, whatever the estimates say" {
       expect report(blue, "E", "delivered", "NLRTM", days_ago(-1), estimated: true).status() == 201
     }
 
-    expect hub_stages(sam) == usual_stages
+    expect stages_of(sam, "hub") == usual_stages
     reply = sam.get("/routes/hub/stages")
     expect reply.text_at("route") == "hub"
     expect reply.text_at("stages.1.percentiles.0.message") == "50% move on within 3 days."
@@ -804,7 +805,7 @@ test "each stage is timed by itself, whatever the estimates say" {
 test "a shipment that has waited longer than most isn't yet overdue" {
   with_hub((sam, blue) => {
     travel(sam, blue, "F", stuck_at("SGSIN", 5))
-    expect hub_stages(sam)[1] == "discharged SGSIN: 4+2, 4 10 10, []"
+    expect stages_of(sam, "hub")[1] == "discharged SGSIN: 4+2+0, 4 10 10, []"
     expect outlook_of(sam, "F") == "underway: discharged SGSIN, 5.50, false, 28 28 28"
     expect days_in(sam.get("/shipments/F/remaining")) == ["19", "28", "28"]
   })
@@ -813,8 +814,8 @@ test "a shipment that has waited longer than most isn't yet overdue" {
 test "a shipment that's stuck is overdue, whichever percentiles are asked for" {
   with_hub((sam, blue) => {
     travel(sam, blue, "G", stuck_at("SGSIN", 40))
-    expect hub_stages(sam)[1] == `discharged SGSIN: 4+2, 4 10 null, ["G"]`
-    expect hub_stages(sam, "?percentile=50")[1] == `discharged SGSIN: 4+2, 4, ["G"]`
+    expect stages_of(sam, "hub")[1] == `discharged SGSIN: 4+2+0, 4 10 null, ["G"]`
+    expect stages_of(sam, "hub", "?percentile=50")[1] == `discharged SGSIN: 4+2+0, 4, ["G"]`
     expect outlook_of(sam, "G") == "underway: discharged SGSIN, 40.50, true, null null null"
     expect sam.get("/shipments/G/outlook?percentile=50").json_at("overdue") == "true"
     expect outlook_of(sam, "E") == "underway: discharged SGSIN, 1.50, false, 25 32 null"
@@ -828,10 +829,10 @@ test "a shipment with no loading counts in full at the stages that it has" {
       ("sailed", "SGSIN", 80 * 24h),
       ("delivered", "NLRTM", 50 * 24h),
     ])
-    expect hub_stages(sam) == [
-      "loaded CNSHA: 5+0, 8 8 8, []",
-      "discharged SGSIN: 5+1, 4 10 12, []",
-      "sailed SGSIN: 5+0, 22 23 30, []",
+    expect stages_of(sam, "hub") == [
+      "loaded CNSHA: 5+0+0, 8 8 8, []",
+      "discharged SGSIN: 5+1+0, 4 10 12, []",
+      "sailed SGSIN: 5+0+0, 22 23 30, []",
     ]
     expect outlook_of(sam, "E") == "underway: discharged SGSIN, 1.50, false, 25 32 41"
     expect days_in(sam.get("/shipments/E/remaining")) == ["25", "32", "null"]
@@ -842,23 +843,23 @@ test "a second report of a stage changes nothing, and a stay can last no time" {
   with_hub((sam, blue) => {
     green = new_account("di", "carrier", "green")
     expect report(green, "E", "discharged", "SGSIN", days_ago(1)).status() == 201
-    expect hub_stages(sam) == usual_stages and outlook_of(sam, "E") == usual_outlook
+    expect stages_of(sam, "hub") == usual_stages and outlook_of(sam, "E") == usual_outlook
 
     discharged = json.decode<Moment>(sam.get("/shipments/E").json_at("milestones.1.at"))
     sailing = report(blue, "E", "sailed", "SGSIN", discharged)
-    expect hub_stages(sam)[1..]
-      == ["discharged SGSIN: 5+0, 3 4 10, []", "sailed SGSIN: 4+1, 21 23 23, []"]
+    expect stages_of(sam, "hub")[1..]
+      == ["discharged SGSIN: 5+0+0, 3 4 10, []", "sailed SGSIN: 4+1+0, 21 23 23, []"]
     expect outlook_of(sam, "E") == "underway: sailed SGSIN, 1.50, false, 20 22 22"
 
     expect blue.delete("/shipments/E/milestones/{sailing.text_at("id")}").status() == 204
-    expect hub_stages(sam) == usual_stages and outlook_of(sam, "E") == usual_outlook
+    expect stages_of(sam, "hub") == usual_stages and outlook_of(sam, "E") == usual_outlook
   })
 }
 
 test "nothing can be estimated where only a diverted shipment has been" {
   with_hub((sam, blue) => {
     travel(sam, blue, "J", stuck_at("LKCMB", 1))
-    expect hub_stages(sam)[3] == "discharged LKCMB: 0+1, null null null, null"
+    expect stages_of(sam, "hub")[3] == "discharged LKCMB: 0+1+0, null null null, null"
     expect outlook_of(sam, "J") == "underway: discharged LKCMB, 1.50, null, null null null"
     expect days_in(sam.get("/shipments/J/remaining")) == ["23", "32", "32"]
   })
@@ -904,11 +905,12 @@ test "an outlook agrees with the stages when a delivery is later than the reply'
     wait(1m)
     expect report(blue, "G", "delivered", "NLRTM", Clock.now() - 1s).status() == 201
     move_clock(-5s)
-    expect hub_stages(sam)[1].ends_with(`["G"]`)
+    expect stages_of(sam, "hub")[1].ends_with(`["G"]`)
     expect outlook_of(sam, "G") == "underway: discharged SGSIN, 40.50, true, null null null"
 
     wait(5s)
-    expect hub_stages(sam)[1].ends_with("[]") and outlook_of(sam, "G").starts_with("delivered")
+    expect stages_of(sam, "hub")[1].ends_with("[]")
+      and outlook_of(sam, "G").starts_with("delivered")
   })
 }
 
@@ -1039,17 +1041,15 @@ test "a closed shipment is at risk until its closing, and has no forecast of its
   })
 }
 
-// The hub route's times, the stage discharged at SGSIN and how many stays were closed there, and
-// the percentiles of E's outlook.
+// The hub route's times, its stage discharged at SGSIN, and the percentiles of E's outlook.
 fn hub_summary(staff: TestClient) -> List<Text> {
-  closed = staff.get("/routes/hub/stages").int_at("stages.1.closed")
   outlook = days_in(staff.get("/shipments/E/outlook")).join(" ")
-  [hub_times(staff), "{hub_stages(staff)[1]}, {closed} closed", outlook]
+  [hub_times(staff), stages_of(staff, "hub")[1], outlook]
 }
 
 const while_g_is_open: List<Text> = [
   "4+2+0, 34 41 null",
-  `discharged SGSIN: 4+2, 4 10 null, ["G"], 0 closed`,
+  `discharged SGSIN: 4+2+0, 4 10 null, ["G"]`,
   "25 32 null",
 ]
 
@@ -1063,7 +1063,7 @@ test "a closed shipment's last stay runs until its closing and isn't overdue, ev
     }
 
     expect hub_summary(sam)
-      == ["4+1+1, 32 41 41", "discharged SGSIN: 4+1, 4 10 10, [], 1 closed", "23 32 32"]
+      == ["4+1+1, 32 41 41", "discharged SGSIN: 4+1+1, 4 10 10, []", "23 32 32"]
     expect days_in(sam.get("/shipments/E/remaining")) == ["23", "32", "32"]
     expect sam.get("/routes/hub/stages").int_at("stages.0.closed") == 0
   })
@@ -1074,7 +1074,7 @@ test "closing a shipment again replaces the time, and reopening it undoes both" 
     before = sam.get("/shipments/G").body
     for at in [days_ago(38), days_ago(12) - 12h] { expect close(sam, "G", at).status() == 200 }
     expect hub_summary(sam)
-      == ["4+1+1, 34 41 41", "discharged SGSIN: 4+1, 4 10 null, [], 1 closed", "25 32 32"]
+      == ["4+1+1, 34 41 41", "discharged SGSIN: 4+1+1, 4 10 null, []", "25 32 32"]
 
     for _ in 0..2 {
       reply = reopen(sam, "G")
@@ -1088,8 +1088,7 @@ test "a delivery cancels a closing, which doesn't come back if the delivery is w
     expect close(sam, "G", days_ago(38)).status() == 200
     delivery = report(blue, "G", "delivered", "NLRTM", days_ago(4)).text_at("id")
     expect sam.get("/shipments/G").text_at("status") == "delivered" and is_nothing_closed(sam)
-    expect hub_summary(sam)[..2]
-      == ["5+1+0, 34 41 45", "discharged SGSIN: 5+1, 4 10 37, [], 0 closed"]
+    expect hub_summary(sam)[..2] == ["5+1+0, 34 41 45", "discharged SGSIN: 5+1+0, 4 10 37, []"]
 
     expect blue.delete("/shipments/G/milestones/{delivery}").status() == 204
     expect hub_summary(sam) == while_g_is_open and is_nothing_closed(sam)
@@ -1102,7 +1101,7 @@ test "a closed shipment isn't overdue when its closing is later than the reply's
     expect close(sam, "G", Clock.now() - 1s).status() == 200
     move_clock(-5s)
     expect hub_summary(sam)
-      == ["4+1+1, 34 41 null", "discharged SGSIN: 4+1, 4 10 null, [], 1 closed", "25 32 null"]
+      == ["4+1+1, 34 41 null", "discharged SGSIN: 4+1+1, 4 10 null, []", "25 32 null"]
     expect outlook_of(sam, "G") == "closed: null, null, null, "
   })
 }
@@ -1252,7 +1251,7 @@ const early_closings: [(Str, [u8])] = embed "../test/early_closings/"
 test "older data opens, without the closings that were earlier than an actual milestone" {
   scenarios.run(main, autostart: false, files: early_closings, () => {
     admin = add_admin("second").client
-    closings = [none, none, some(date("12-29"))]
+    closings = [none, none, some(date("2026-12-29"))]
     expect ["B", "C", "D"].map(reference => closed_at(admin, reference)) == closings
     expect ["A", "B", "C", "D"].all(
       reference => admin.get("/shipments/{reference}").int_at("milestones.size") == 2
@@ -1282,7 +1281,8 @@ test "a ship whose loading is timed hours after its sailing is at sea, and still
     sailed = 7 * 24h + 12h
     travel(sam, blue, "T", [("sailed", "CNSHA", sailed), ("loaded", "CNSHA", sailed - 9h)])
     expect outlook_of(sam, "T") == "underway: sailed CNSHA, 7.50, false, 23 23 23"
-    expect hub_stages(sam) == ["loaded CNSHA: 9+0, 1 1 1, []", "sailed CNSHA: 9+1, 30 30 30, []"]
+    expect stages_of(sam, "hub")
+      == ["loaded CNSHA: 9+0+0, 1 1 1, []", "sailed CNSHA: 9+1+0, 30 30 30, []"]
 
     expect report(blue, "T", "delivered", "NLRTM", Clock.now() - 6h).status() == 201
     route = sam.get("/routes/hub/curve?percentile=10")
@@ -1311,9 +1311,6 @@ test "a discharge is a stage again from 24 hours after the sailing, or once that
   })
 }
 
-// The start of a day in January 2027.
-fn january(day: Int) -> Moment { date("12-31") + day * 24h }
-
 fn legs_of(client: TestClient, reference: Str) -> List<Text> {
   reply = client.get("/shipments/{reference}")
   List.filled_by(reply.int_at("legs.size"), at => {
@@ -1326,16 +1323,17 @@ test "an old estimate for a port stays out of the legs, whatever is reported aft
   with_empty_hub((sam, blue) => {
     travel(sam, blue, "S", [])
     for (kind, place, at, estimated) in [
-      ("loaded", "CNSHA", date("12-20"), false),
-      ("transferred", "SGSIN", january(10), true),
-      ("discharged", "MYPKG", january(9), true),
-      ("delivered", "NLRTM", january(28), true),
-      ("sailed", "SGSIN", january(7), false),
+      ("loaded", "CNSHA", date("2026-12-20"), false),
+      ("transferred", "SGSIN", date("2027-01-10"), true),
+      ("discharged", "MYPKG", date("2027-01-09"), true),
+      ("delivered", "NLRTM", date("2027-01-28"), true),
+      ("sailed", "SGSIN", date("2027-01-07"), false),
     ] {
       expect report(blue, "S", kind, place, at, estimated).status() == 201
     }
 
-    (loaded, stage) = each((january(7) + 9h, "sailed"), (january(8) + 30m, "loaded"))
+    (loaded, stage) =
+      each((date("2027-01-07") + 9h, "sailed"), (date("2027-01-08") + 30m, "loaded"))
     green = new_account("di", "carrier", "green")
     expect report(green, "S", "loaded", "SGSIN", loaded).status() == 201
     expect legs_of(sam, "S")
@@ -1355,10 +1353,10 @@ test "a shipment that leaves its destination on a one-day crossing waits where i
   with_empty_hub((sam, blue) => {
     travel(sam, blue, "S", [])
     report_all(blue, [
-      ("loaded", "CNSHA", date("12-01")),
-      ("discharged", "NLRTM", date("12-29")),
-      ("sailed", "NLRTM", date("12-30")),
-      ("discharged", "BEANR", date("12-30")),
+      ("loaded", "CNSHA", date("2026-12-01")),
+      ("discharged", "NLRTM", date("2026-12-29")),
+      ("sailed", "NLRTM", date("2026-12-30")),
+      ("discharged", "BEANR", date("2026-12-30")),
     ])
 
     so_far: List<Text> = ["CNSHA>NLRTM completed", "NLRTM>BEANR completed"]
@@ -1366,17 +1364,17 @@ test "a shipment that leaves its destination on a one-day crossing waits where i
     expect outlook_of(sam, "S").starts_with("underway: discharged BEANR,")
 
     (sailed, delivered, wait_days, crossing) = each(
-      (january(4), january(5), "5 5 5", "1 1 1"),
-      (date("12-30"), date("12-30"), "0 0 0", "0 0 0"),
+      (date("2027-01-04"), date("2027-01-05"), "5 5 5", "1 1 1"),
+      (date("2026-12-30"), date("2026-12-30"), "0 0 0", "0 0 0"),
     )
     report_all(blue, [("sailed", "BEANR", sailed), ("delivered", "NLRTM", delivered)])
     expect legs_of(sam, "S") == so_far + ["BEANR>NLRTM completed"]
-    expect hub_stages(sam) == [
-      "loaded CNSHA: 1+0, 28 28 28, []",
-      "discharged BEANR: 1+0, {wait_days}, []",
-      "sailed BEANR: 1+0, {crossing}, []",
-      "discharged NLRTM: 1+0, 1 1 1, []",
-      "sailed NLRTM: 1+0, 0 0 0, []",
+    expect stages_of(sam, "hub") == [
+      "loaded CNSHA: 1+0+0, 28 28 28, []",
+      "discharged BEANR: 1+0+0, {wait_days}, []",
+      "sailed BEANR: 1+0+0, {crossing}, []",
+      "discharged NLRTM: 1+0+0, 1 1 1, []",
+      "sailed NLRTM: 1+0+0, 0 0 0, []",
     ]
   })
 }
@@ -1385,12 +1383,12 @@ test "a shipment that's sent back to its origin within one date gets there last"
   with_empty_hub((sam, blue) => {
     travel(sam, blue, "S", [])
     report_all(blue, [
-      ("loaded", "CNSHA", date("12-01")),
-      ("sailed", "KRPUS", date("12-05")),
-      ("discharged", "CNNGB", date("12-08")),
-      ("sailed", "CNNGB", date("12-08")),
-      ("discharged", "CNSHA", date("12-08")),
-      ("loaded", "CNSHA", date("12-12")),
+      ("loaded", "CNSHA", date("2026-12-01")),
+      ("sailed", "KRPUS", date("2026-12-05")),
+      ("discharged", "CNNGB", date("2026-12-08")),
+      ("sailed", "CNNGB", date("2026-12-08")),
+      ("discharged", "CNSHA", date("2026-12-08")),
+      ("loaded", "CNSHA", date("2026-12-12")),
     ])
 
     expect legs_of(sam, "S") == [
