@@ -1,4 +1,4 @@
-import ./samples { Report, actual, closed_journey, day, estimate, journey_of }
+import ./samples { Report, actual, closed_journey, day, drawn_journey, estimate, journey_of }
 
 test "an estimate replaces its own carrier's last one, and nothing else" {
   loading = actual(:loaded, "DOOR", 1)
@@ -118,7 +118,7 @@ test "tied estimates still have the origin early and the destination last" {
 test "every milestone is listed by time, and the actual ones as in the legs" (
   reports: List<Report>,
 ) {
-  journey = samples.journey_accepting(reports.map(report => report.milestone()))
+  journey = drawn_journey(reports)
   listed = journey.listing()
   expect listed.map(each => each.at).is_sorted()
   expect listed.sorted_by(each => each.id[..])

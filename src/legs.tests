@@ -1,6 +1,6 @@
 import ./journey { Kind }
 import ./routes { Place }
-import ./samples { Day, Report, Stop, actual, estimate, journey_of }
+import ./samples { Day, Report, Stop, actual, drawn_journey, estimate, journey_of }
 
 // All the sample milestones are blue's.
 fn legs_of(journey: Journey) -> List<Leg> { assemble(journey, ["blue"]) }
@@ -113,10 +113,6 @@ test "a delivery doesn't pull the destination's earlier milestones after another
     actual(:delivered, "SHOP", 7),
   ]
   expect outline(sent_on) == "DOOR>SHOP completed, SHOP>HUB completed, HUB>SHOP completed"
-}
-
-fn drawn_journey(reports: [Report]) -> Journey {
-  samples.journey_accepting(reports.map(report => report.milestone()))
 }
 
 test "the legs don't depend on the order in which actual milestones came" (reports: List<Report>) {

@@ -15,15 +15,18 @@ pub fn estimate(kind: Kind, place: Place, on_day: Int) -> Milestone {
   Milestone { ..milestone, id: "{milestone.id}?", estimated: true }
 }
 
+// Journeys are put together long afterward, so that nothing is refused for being in the future.
+const recorded_at = day(100)
+
 pub fn journey_of(milestones: [Milestone]) -> Journey {
   var journey = Journey("DOOR", "SHOP")
-  for milestone in milestones { journey.record(milestone, now: day(100)) }
+  for milestone in milestones { journey.record(milestone, now: recorded_at) }
   journey
 }
 
 pub fn closed_journey(milestones: [Milestone], on_day: Int) -> Journey {
   var journey = journey_of(milestones)
-  journey.close(day(on_day), now: day(100))
+  journey.close(day(on_day), now: recorded_at)
   journey
 }
 
@@ -32,7 +35,7 @@ pub fn journey_accepting(milestones: [Milestone]) -> Journey {
   var journey = Journey("DOOR", "SHOP")
   for milestone in milestones {
     if journey.repeat_of(milestone) is none {
-      journey.record(milestone, day(9)) catch _ {}
+      journey.record(milestone, now: recorded_at) catch _ {}
     }
   }
 
@@ -52,4 +55,8 @@ pub data Report { kind: Kind, stop: Stop, day: Day, estimated: Bool }
 
 pub fn Report.milestone(self) -> Milestone {
   if @estimated { estimate(@kind, @stop.code, @day) } else { actual(@kind, @stop.code, @day) }
+}
+
+pub fn drawn_journey(reports: [Report]) -> Journey {
+  journey_accepting(reports.map(report => report.milestone()))
 }

@@ -1,6 +1,6 @@
 import ./legs
 import ./routes { Place }
-import ./samples { Day, Report, actual, closed_journey, day, estimate, journey_of }
+import ./samples { Day, Report, actual, closed_journey, day, drawn_journey, estimate, journey_of }
 
 // Each stay's stage and days, with a + if it's waiting, or an x if it's closed.
 fn outline(milestones: [Milestone], today: Int, closed_on: Int? = none) -> Text {
@@ -75,10 +75,6 @@ test "a closing ends the stay that the shipment was in" {
 test "a closed shipment's stages at one moment keep the order of the legs" {
   voyage = [actual(:loaded, "PORT", 1), actual(:loaded, "HUB", 1), actual(:sailed, "HUB", 5)]
   expect outline(voyage, today: 9, closed_on: 6) == "loaded PORT 0, loaded HUB 4, sailed HUB 1x"
-}
-
-fn drawn_journey(reports: [Report]) -> Journey {
-  samples.journey_accepting(reports.map(report => report.milestone()))
 }
 
 test "stays add up to the time observed, whatever the estimates, and one waits while it's underway" (

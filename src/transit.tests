@@ -1,5 +1,5 @@
 import ./journey { Milestone }
-import ./samples { Day, Report, actual, closed_journey, day, estimate, journey_of }
+import ./samples { Day, Report, actual, closed_journey, day, drawn_journey, estimate, journey_of }
 
 test "a delivered shipment counts from door to door, however long ago that was" {
   journey = journey_of([
@@ -56,7 +56,7 @@ test "no closing that's accepted hides a day that a carrier has reported" (
   reports: List<Report>,
   closed_on: Day,
 ) {
-  var journey = samples.journey_accepting(reports.map(report => report.milestone()))
+  var journey = drawn_journey(reports)
   journey.close(day(closed_on), now: day(9)) catch _ {}
   counted = standing(journey, day(9)).observation()?.time else 0s
   for first in journey.actuals {
