@@ -247,43 +247,59 @@ test "a token lasts 30 days" {
   })
 }
 
-fn book(staff: TestClient, reference: Str, customer: Str = "acme", route: Str = "direct") -> Reply {
+fn plan_route(
+  staff: TestClient,
+  code: Str,
+  origin: Str = "CNSHA",
+  via: List<Text> = [],
+  destination: Str = "NLRTM",
+) -> Reply {
+  route = json.object().put("code", code).put("origin", origin).put("via", via)
+  staff.post("/routes", route.put("destination", destination).finish())
+}
+
+// The shipment's carriers are blue and green.
+fn book(staff: TestClient, reference: Str, route: Str, customer: Str = "acme") -> Reply {
   booking = json.object().put("reference", reference).put("customer", customer).put("route", route)
   staff.post("/shipments", booking.put("carriers", ["blue", "green"]).finish())
 }
 
-// Returns a member of sales, who has booked S1 for acme on the direct route, with blue and green.
-fn open_office() -> TestClient {
-  sam = new_account("sam", "sales")
-  expect sam.post("/routes", direct).status() == 201
-  expect book(sam, "S1").status() == 201
-  sam
+// There are no shipments, and two routes from CNSHA to NLRTM: "direct", and "hub" via SGSIN. The
+// scene gets Sam, who's in sales, and Cal, who works for the carrier blue.
+fn with_office(scene: fn(TestClient, TestClient)) {
+  with_server(() => {
+    sam = new_account("sam", "sales")
+    expect plan_route(sam, "direct").status() == 201
+    expect plan_route(sam, "hub", via: ["SGSIN"]).status() == 201
+    scene(sam, new_account("cal", "carrier", "blue"))
+  })
 }
 
 test "a booking needs a new reference and a known route, which then stays" {
-  with_server(() => {
-    sam = open_office()
-    expect book(sam, "S1", "other").text_at("error") == "taken"
-    expect book(sam, "S2", route: "nowhere").text_at("error") == "unknown_route"
+  with_office((sam, _) => {
+    expect book(sam, "S1", "direct").status() == 201
+    expect book(sam, "S1", "direct", "other").text_at("error") == "taken"
+    expect book(sam, "S2", "nowhere").text_at("error") == "unknown_route"
     expect sam.delete("/routes/direct").text_at("error") == "in_use"
 
-    expect sam.post("/routes", direct.replace("direct", "north").replace("NLRTM", "DEHAM")).status()
-      == 201
+    expect plan_route(sam, "north", destination: "DEHAM").status() == 201
     expect sam.patch("/shipments/S1", `{"route":"north"}`).text_at("destination") == "DEHAM"
     expect sam.delete("/routes/direct").status() == 204
   })
 }
 
 test "a shipment is seen by its customer and its carriers, until it's amended" {
-  with_server(() => {
-    sam = open_office()
-    insiders = [new_account("ann", "customer", "acme"), new_account("cal", "carrier", "blue")]
+  with_office((sam, blue) => {
+    expect book(sam, "S1", "direct").status() == 201
+    insiders = [new_account("ann", "customer", "acme"), blue]
 
     // A customer and a carrier are different companies, even if they have the same code.
     outsiders = [new_account("bo", "customer", "blue"), new_account("di", "carrier", "acme")]
     expect insiders[0].get("/shipments/S1").text_at("customer") == "acme"
     expect not insiders[1].get("/shipments/S1").contains("acme")
-    expect insiders.all(client => sees_only_s1(client) and book(client, "S2").status() == 403)
+    expect insiders.all(
+      client => sees_only_s1(client) and book(client, "S2", "direct").status() == 403
+    )
     expect outsiders.all(client => sees_nothing(client))
 
     amendment = `{"customer":"blue","carriers":["acme","acme"]}`
@@ -303,9 +319,8 @@ fn sees_nothing(client: TestClient) -> Bool {
 }
 
 test "shipments are listed in pages" {
-  with_server(() => {
-    sam = open_office()
-    for reference in ["S2", "S3"] { _ = book(sam, reference) }
+  with_office((sam, _) => {
+    for reference in ["S1", "S2", "S3"] { _ = book(sam, reference, "direct") }
     first = sam.get("/shipments?limit=2")
     second = sam.get("/shipments?limit=2&from={first.text_at("next")}")
     expect first.int_at("items.size") == 2 and second.text_at("items.0.reference") == "S3"
@@ -328,10 +343,10 @@ fn report(
 fn days_ago(days: Int) -> Moment { Clock.now() - days * 24h }
 
 test "only a shipment's carriers post its milestones, and only the sender or an admin withdraws one" {
-  with_server(() => {
-    (sam, ann) = (open_office(), new_account("ann", "customer", "acme"))
-    (blue, green) = (new_account("cal", "carrier", "blue"), new_account("di", "carrier", "green"))
-    red = new_account("ed", "carrier", "red")
+  with_office((sam, blue) => {
+    expect book(sam, "S1", "direct").status() == 201
+    ann = new_account("ann", "customer", "acme")
+    (green, red) = (new_account("di", "carrier", "green"), new_account("ed", "carrier", "red"))
     expect [sam, ann, red].map(
       client => report(client, "S1", "loaded", "CNSHA", days_ago(3)).status()
     ) == [403, 403, 404]
@@ -347,8 +362,8 @@ test "only a shipment's carriers post its milestones, and only the sender or an 
 }
 
 test "a milestone has to say whether it's an estimate, and has to be possible" {
-  with_server(() => {
-    (sam, blue) = (open_office(), new_account("cal", "carrier", "blue"))
+  with_office((sam, blue) => {
+    expect book(sam, "S1", "direct").status() == 201
     unsaid = `{"kind":"delivered","place":"NLRTM","at":"2027-02-01T00:00:00Z"}`
     expect blue.post("/shipments/S1/milestones", unsaid).status() == 400
     expect report(blue, "S1", "delivered", "NLRTM", days_ago(-1)).text_at("error") == "in_future"
@@ -361,9 +376,9 @@ test "a milestone has to say whether it's an estimate, and has to be possible" {
 }
 
 test "of two carriers who contradict each other at once, only one is believed" {
-  with_server(() => {
-    sam = open_office()
-    carriers = [new_account("cal", "carrier", "blue"), new_account("di", "carrier", "green")]
+  with_office((sam, blue) => {
+    expect book(sam, "S1", "direct").status() == 201
+    carriers = [blue, new_account("di", "carrier", "green")]
     statuses = simulate(only: [], () => tasks.map_index(2, i => {
       report(carriers[i], "S1", "delivered", "NLRTM", days_ago(i + 1)).status()
     }))
@@ -374,19 +389,18 @@ test "of two carriers who contradict each other at once, only one is believed" {
 }
 
 test "a shipment that's moved just as it sets out keeps its milestone, and counts on one route" {
-  with_server(() => {
-    (sam, blue) = (open_office(), new_account("cal", "carrier", "blue"))
-    _ = sam.post("/routes", direct.replace("direct", "spare"))
+  with_office((sam, blue) => {
+    expect book(sam, "S1", "direct").status() == 201
     [posted, moved] = simulate(only: [], () => tasks.map_index(2, i => {
       if i == 0 {
         return report(blue, "S1", "loaded", "CNSHA", days_ago(3)).status()
       }
 
-      sam.patch("/shipments/S1", `{"route":"spare"}`).status()
+      sam.patch("/shipments/S1", `{"route":"hub"}`).status()
     })) else panic("there are two")
 
     expect posted == 201 and moved is 200 | 409
-    unfinished = ["direct", "spare"].map(
+    unfinished = ["direct", "hub"].map(
       route => sam.get("/routes/{route}/curve").int_at("shipments.unfinished")
     )
     expect unfinished == if moved == 200 { [0, 1] } else { [1, 0] }
@@ -394,8 +408,8 @@ test "a shipment that's moved just as it sets out keeps its milestone, and count
 }
 
 test "whatever fails, an acknowledged withdrawal stays, and takes no other milestone with it" {
-  with_server(() => {
-    (sam, blue) = (open_office(), new_account("cal", "carrier", "blue"))
+  with_office((sam, blue) => {
+    expect book(sam, "S1", "direct").status() == 201
     [kept, wrong] = ["P1", "P2"].map(
       place => report(blue, "S1", "sailed", place, days_ago(2)).text_at("id")
     ) else panic("there are two")
@@ -412,8 +426,8 @@ test "whatever fails, an acknowledged withdrawal stays, and takes no other miles
 }
 
 test "a milestone is saved once, if it's sent three times at once or again after a restart" {
-  with_server(() => {
-    (sam, blue) = (open_office(), new_account("cal", "carrier", "blue"))
+  with_office((sam, blue) => {
+    expect book(sam, "S1", "direct").status() == 201
     path = "/shipments/S1/milestones"
     body = `{"kind":"loaded","place":"CNSHA","at":"2027-02-01T08:00:00.123456Z","estimated":false}`
     replies = simulate(only: [], () => tasks.map_index(3, _ => blue.post(path, body)))
@@ -430,8 +444,8 @@ test "a milestone is saved once, if it's sent three times at once or again after
 
 // This runs many times, each with a different crash, power loss or disk fault inside `simulate`.
 test "whatever fails, an acknowledged milestone is kept and a retry doesn't save it twice" {
-  with_server(() => {
-    (sam, blue) = (open_office(), new_account("cal", "carrier", "blue"))
+  with_office((sam, blue) => {
+    expect book(sam, "S1", "direct").status() == 201
     at = days_ago(1)
     replies = simulate(() => tasks.map_index(3, i => report(blue, "S1", "sailed", "P{i}", at)))
     saved = sam.get("/shipments/S1")
@@ -449,9 +463,9 @@ test "whatever fails, an acknowledged milestone is kept and a retry doesn't save
 }
 
 test "a customer sees the legs, and no delivery until there's an actual one" {
-  with_server(() => {
-    _ = open_office()
-    (ann, blue) = (new_account("ann", "customer", "acme"), new_account("cal", "carrier", "blue"))
+  with_office((sam, blue) => {
+    expect book(sam, "S1", "direct").status() == 201
+    ann = new_account("ann", "customer", "acme")
     _ = report(blue, "S1", "delivered", "NLRTM", days_ago(1), estimated: true)
     expect ann.get("/shipments/S1").text_at("status") == "booked"
 
@@ -477,7 +491,7 @@ fn ship(
   took: Int? = none,
 ) {
   loaded = days_ago(age)
-  expect book(sam, reference, route: route).status() == 201
+  expect book(sam, reference, route).status() == 201
   expect report(blue, reference, "loaded", "CNSHA", loaded).status() == 201
   if took is some(days) {
     expect report(blue, reference, "delivered", "NLRTM", loaded + days * 24h).status() == 201
@@ -485,8 +499,8 @@ fn ship(
 }
 
 test "shipments still underway slow a route down, whatever their estimates say" {
-  with_server(() => {
-    (sam, blue) = (open_office(), new_account("cal", "carrier", "blue"))
+  with_office((sam, blue) => {
+    expect book(sam, "S1", "direct").status() == 201
     for took in [20, 22, 30] { ship(sam, blue, "D{took}", "direct", age: 60, took: took) }
     for age in [10, 40, 41] {
       ship(sam, blue, "U{age}", "direct", age)
@@ -514,11 +528,11 @@ test "shipments still underway slow a route down, whatever their estimates say" 
 
 // A reply is also as of an earlier time if the delivery is saved just after the clock was read.
 test "a delivery that's later than a reply's time doesn't outweigh the rest of its ship" {
-  with_server(() => {
-    (sam, blue) = (open_office(), new_account("cal", "carrier", "blue"))
+  with_office((sam, blue) => {
+    expect book(sam, "S1", "direct").status() == 201
     loaded = days_ago(20)
     for number in 0..4 {
-      _ = book(sam, "K{number}")
+      _ = book(sam, "K{number}", "direct")
       _ = report(blue, "K{number}", "loaded", "CNSHA", loaded)
     }
 
@@ -535,11 +549,10 @@ test "a delivery that's later than a reply's time doesn't outweigh the rest of i
 }
 
 test "sales staff compare the routes of one lane" {
-  with_server(() => {
-    (sam, blue) = (open_office(), new_account("cal", "carrier", "blue"))
-    _ = sam.post("/routes", `{"code":"hub","origin":"CNSHA","via":["SGSIN"],"destination":"NLRTM"}`)
-    _ = sam.post("/routes", `{"code":"new","origin":"CNSHA","destination":"NLRTM"}`)
-    _ = sam.post("/routes", `{"code":"back","origin":"NLRTM","destination":"CNSHA"}`)
+  with_office((sam, blue) => {
+    expect book(sam, "S1", "direct").status() == 201
+    _ = plan_route(sam, "new")
+    _ = plan_route(sam, "back", origin: "NLRTM", destination: "CNSHA")
     ship(sam, blue, "D1", "direct", age: 60, took: 25)
     for took in [35, 38] { ship(sam, blue, "H{took}", "hub", age: 60, took: took) }
 
@@ -562,8 +575,8 @@ test "sales staff compare the routes of one lane" {
 }
 
 test "a customer's remaining time allows for how long their shipment has been underway" {
-  with_server(() => {
-    (sam, blue) = (open_office(), new_account("cal", "carrier", "blue"))
+  with_office((sam, blue) => {
+    expect book(sam, "S1", "direct").status() == 201
     ann = new_account("ann", "customer", "acme")
     for took in [10, 12, 14, 30, 40] { ship(sam, blue, "D{took}", "direct", age: 60, took: took) }
     expect ann.get("/shipments/S1/remaining").int_at("percentiles.0.days") == 14
@@ -592,7 +605,7 @@ fn date(day: Str) -> Moment { json.decode<Moment>("\"{day}T00:00:00Z\"") }
 
 // Books a shipment on the direct route, whose first milestone is at CNSHA on 1 September.
 fn deliver(sam: TestClient, blue: TestClient, reference: Str, first_kind: Str, delivered: Moment) {
-  expect book(sam, reference).status() == 201
+  expect book(sam, reference, "direct").status() == 201
   expect report(blue, reference, first_kind, "CNSHA", date("2026-09-01")).status() == 201
   expect report(blue, reference, "delivered", "NLRTM", delivered).status() == 201
 }
@@ -609,8 +622,8 @@ fn days_in(reply: Reply, field: Str = "percentiles") -> List<Text> {
 }
 
 test "a delivery with no loading took at least as long as it was seen to, until that's posted" {
-  with_server(() => {
-    (sam, blue) = (open_office(), new_account("cal", "carrier", "blue"))
+  with_office((sam, blue) => {
+    expect book(sam, "S1", "direct").status() == 201
     deliver_one_fast_and_three_slow(sam, blue)
     query = "percentile=25&percentile=50&percentile=80&percentile=95"
     path = "/routes/direct/curve?{query}"
@@ -645,11 +658,11 @@ test "a delivery with no loading took at least as long as it was seen to, until 
 }
 
 test "a delivery with no loading goes into others' remaining times, and has none of its own" {
-  with_server(() => {
-    (sam, blue) = (open_office(), new_account("cal", "carrier", "blue"))
+  with_office((sam, blue) => {
+    expect book(sam, "S1", "direct").status() == 201
     ann = new_account("ann", "customer", "acme")
     deliver_one_fast_and_three_slow(sam, blue)
-    _ = book(sam, "E")
+    _ = book(sam, "E", "direct")
     _ = report(blue, "E", "loaded", "CNSHA", days_ago(10) - 12h)
     expect days_in(ann.get("/shipments/E/remaining?percentile=25&percentile=50")) == ["10", "null"]
 
@@ -659,11 +672,11 @@ test "a delivery with no loading goes into others' remaining times, and has none
 }
 
 test "a delivery with no loading is still at risk when another arrives after just as long" {
-  with_server(() => {
-    (sam, blue) = (open_office(), new_account("cal", "carrier", "blue"))
+  with_office((sam, blue) => {
+    expect book(sam, "S1", "direct").status() == 201
     deliver(sam, blue, "F", "loaded", date("2026-09-21"))
     deliver(sam, blue, "G", "sailed", date("2026-09-21"))
-    _ = book(sam, "H")
+    _ = book(sam, "H", "direct")
     _ = report(blue, "H", "delivered", "NLRTM", date("2026-09-21"))
 
     reply = sam.get("/routes/direct/curve")
@@ -673,9 +686,9 @@ test "a delivery with no loading is still at risk when another arrives after jus
 }
 
 test "a carrier's estimates plan no legs while it's off the shipment" {
-  with_server(() => {
-    (sam, ann) = (open_office(), new_account("ann", "customer", "acme"))
-    (blue, red) = (new_account("cal", "carrier", "blue"), new_account("ed", "carrier", "red"))
+  with_office((sam, blue) => {
+    expect book(sam, "S1", "direct").status() == 201
+    (ann, red) = (new_account("ann", "customer", "acme"), new_account("ed", "carrier", "red"))
     _ = sam.patch("/shipments/S1", `{"carriers":["blue","red"]}`)
     loading = report(red, "S1", "loaded", "CNSHA", date("2026-12-01"))
     _ = report(red, "S1", "discharged", "LKCMB", date("2026-12-09"), estimated: true)
@@ -698,8 +711,8 @@ test "a carrier's estimates plan no legs while it's off the shipment" {
 }
 
 test "a carrier's actual milestones still count once it's off the shipment" {
-  with_server(() => {
-    (sam, blue) = (open_office(), new_account("cal", "carrier", "blue"))
+  with_office((sam, blue) => {
+    expect book(sam, "S1", "direct").status() == 201
     ship(sam, blue, "D1", "direct", age: 60, took: 25)
     expect sam.patch("/shipments/D1", `{"carriers":["red"]}`).text_at("legs.0.progress")
       == "completed"
@@ -710,7 +723,7 @@ test "a carrier's actual milestones still count once it's off the shipment" {
 // Books a shipment for acme on the hub route. Each milestone has its kind, its place and its age.
 fn travel(sam: TestClient, blue: TestClient, reference: Str, milestones: [(Str, Str, Duration)]) {
   now = Clock.now()
-  expect book(sam, reference, route: "hub").status() == 201
+  expect book(sam, reference, "hub").status() == 201
   for (kind, place, age) in milestones {
     expect report(blue, reference, kind, place, now - age).status() == 201
   }
@@ -723,18 +736,9 @@ fn stuck_at(place: Str, days: Int) -> List<(Str, Str, Duration)> {
   [("loaded", "CNSHA", waited + 8 * 24h), ("discharged", place, waited)]
 }
 
-// The scene gets a member of sales and the carrier blue.
-fn with_empty_hub(scene: fn(TestClient, TestClient)) {
-  with_server(() => {
-    (sam, blue) = (open_office(), new_account("cal", "carrier", "blue"))
-    _ = sam.post("/routes", `{"code":"hub","origin":"CNSHA","via":["SGSIN"],"destination":"NLRTM"}`)
-    scene(sam, blue)
-  })
-}
-
 // A to D have been delivered through SGSIN, where E has waited for a day and a half.
 fn with_hub(scene: fn(TestClient, TestClient)) {
-  with_empty_hub((sam, blue) => {
+  with_office((sam, blue) => {
     for (reference, sailed, delivered) in [
       ("A", 90, 70),
       ("B", 89, 68),
@@ -867,6 +871,7 @@ test "nothing can be estimated where only a diverted shipment has been" {
 
 test "a route where nothing has set out has no stages" {
   with_hub((sam, blue) => {
+    expect book(sam, "S1", "direct").status() == 201
     expect report(blue, "S1", "loaded", "CNSHA", days_ago(1), estimated: true).status() == 201
     expect sam.get("/routes/direct/stages").json_at("stages") == "[]"
   })
@@ -989,6 +994,7 @@ test "a shipment's customer and carrier see that it's closed, and nothing else a
 
 test "only staff close or reopen a shipment, and only one that has set out and isn't delivered" {
   with_g_stuck((sam, blue) => {
+    expect book(sam, "S1", "direct").status() == 201
     expect report(blue, "S1", "loaded", "CNSHA", days_ago(2), estimated: true).status() == 201
     expect ["A", "S1"].all(reference => close(sam, reference, days_ago(1)).status() == 409)
     expect ["G", "A"].all(reference => close(sam, reference, days_ago(-1)).status() == 400)
@@ -1107,17 +1113,16 @@ test "a closed shipment isn't overdue when its closing is later than the reply's
 }
 
 test "a closed shipment whose milestones are all withdrawn stays closed until it's rerouted" {
-  with_server(() => {
-    (sam, blue) = (open_office(), new_account("cal", "carrier", "blue"))
+  with_office((sam, blue) => {
+    expect book(sam, "S1", "direct").status() == 201
     loading = report(blue, "S1", "loaded", "CNSHA", days_ago(9)).text_at("id")
     expect close(sam, "S1", days_ago(3)).status() == 200
     expect blue.delete("/shipments/S1/milestones/{loading}").status() == 204
     route = sam.get("/routes/direct/curve")
     expect route.int_at("shipments.closed") == 1 and route.int_at("curve.size") == 0
 
-    _ = sam.post("/routes", direct.replace("direct", "spare"))
     expect sam.patch("/shipments/S1", `{"customer":"zeta"}`).text_at("status") == "closed"
-    expect sam.patch("/shipments/S1", `{"route":"spare"}`).text_at("status") == "booked"
+    expect sam.patch("/shipments/S1", `{"route":"hub"}`).text_at("status") == "booked"
   })
 }
 
@@ -1151,8 +1156,8 @@ test "a shipment that's closed just as a later milestone is posted ends up under
 }
 
 test "whatever fails, an acknowledged closing stays, and so does a milestone that came with it" {
-  with_server(() => {
-    (sam, blue) = (open_office(), new_account("cal", "carrier", "blue"))
+  with_office((sam, blue) => {
+    expect book(sam, "S1", "direct").status() == 201
     expect report(blue, "S1", "loaded", "CNSHA", days_ago(9)).status() == 201
     replies = simulate(() => tasks.map_index(2, i => {
       if i == 0 { return close(sam, "S1", days_ago(3)) }
@@ -1166,8 +1171,8 @@ test "whatever fails, an acknowledged closing stays, and so does a milestone tha
 }
 
 test "a closing at the start of 2000 is kept as it was given, and none is earlier" {
-  with_server(() => {
-    (sam, blue) = (open_office(), new_account("cal", "carrier", "blue"))
+  with_office((sam, blue) => {
+    expect book(sam, "S1", "direct").status() == 201
     oldest = json.decode<Moment>(`"2000-01-01T00:00:00Z"`)
     expect report(blue, "S1", "loaded", "CNSHA", oldest).status() == 201
     expect close(sam, "S1", oldest).status() == 200
@@ -1197,7 +1202,7 @@ fn closed_at(client: TestClient, reference: Str) -> Moment? {
 }
 
 test "a closing can't be earlier than an actual milestone, or than 2000" {
-  with_empty_hub((sam, blue) => {
+  with_office((sam, blue) => {
     load_four(sam, blue)
     landed = days_ago(10)
     for reference in ["B", "C", "D"] {
@@ -1222,7 +1227,7 @@ test "a closing can't be earlier than an actual milestone, or than 2000" {
 }
 
 test "an actual milestone that's later than a closing cancels it for good, and no other does" {
-  with_empty_hub((sam, blue) => {
+  with_office((sam, blue) => {
     load_four(sam, blue)
     closing = days_ago(60)
     expect ["B", "C", "D"].all(reference => close(sam, reference, closing).status() == 200)
@@ -1269,7 +1274,7 @@ test "older data opens, without the closings that were earlier than an actual mi
 }
 
 test "a ship whose loading is timed hours after its sailing is at sea, and still arrives" {
-  with_empty_hub((sam, blue) => {
+  with_office((sam, blue) => {
     for number in 0..9 {
       travel(sam, blue, "N{number}", [
         ("loaded", "CNSHA", 70 * 24h),
@@ -1292,7 +1297,7 @@ test "a ship whose loading is timed hours after its sailing is at sea, and still
 }
 
 test "a discharge is a stage again from 24 hours after the sailing, or once that's withdrawn" {
-  with_empty_hub((sam, blue) => {
+  with_office((sam, blue) => {
     sailed = 7 * 24h + 12h
     for (reference, gap) in [("U", 24h), ("V", 24h - 1s)] {
       travel(sam, blue, reference, [
@@ -1320,7 +1325,7 @@ fn legs_of(client: TestClient, reference: Str) -> List<Text> {
 }
 
 test "an old estimate for a port stays out of the legs, whatever is reported after the sailing" {
-  with_empty_hub((sam, blue) => {
+  with_office((sam, blue) => {
     travel(sam, blue, "S", [])
     for (kind, place, at, estimated) in [
       ("loaded", "CNSHA", date("2026-12-20"), false),
@@ -1350,7 +1355,7 @@ fn report_all(carrier: TestClient, milestones: [(Str, Str, Moment)]) {
 }
 
 test "a shipment that leaves its destination on a one-day crossing waits where it went" {
-  with_empty_hub((sam, blue) => {
+  with_office((sam, blue) => {
     travel(sam, blue, "S", [])
     report_all(blue, [
       ("loaded", "CNSHA", date("2026-12-01")),
@@ -1380,7 +1385,7 @@ test "a shipment that leaves its destination on a one-day crossing waits where i
 }
 
 test "a shipment that's sent back to its origin within one date gets there last" {
-  with_empty_hub((sam, blue) => {
+  with_office((sam, blue) => {
     travel(sam, blue, "S", [])
     report_all(blue, [
       ("loaded", "CNSHA", date("2026-12-01")),
@@ -1403,16 +1408,13 @@ test "a shipment that's sent back to its origin within one date gets there last"
 
 test "the server agrees with a plain model after each step of a history" (history: History) {
   set_time_limit(5m)
-  with_server(() => {
-    sam = new_account("sam", "sales")
-    for code in ["direct", "hub"] { _ = sam.post("/routes", direct.replace("direct", code)) }
-    blue = new_account("cal", "carrier", "blue")
+  with_office((sam, blue) => {
     _ = new_account("di", "carrier", "green")
     _ = new_account("ann", "customer", "acme")
 
     // This one is on another lane, so it mustn't count.
-    _ = sam.post("/routes", direct.replace("direct", "north").replace("NLRTM", "DEHAM"))
-    expect book(sam, "X1", "other", route: "north").status() == 201
+    _ = plan_route(sam, "north", destination: "DEHAM")
+    expect book(sam, "X1", "north", "other").status() == 201
     expect report(blue, "X1", "loaded", "CNSHA", days_ago(2)).status() == 201
 
     history.play(() => Cast {
@@ -1423,22 +1425,14 @@ test "the server agrees with a plain model after each step of a history" (histor
   })
 }
 
-// The staff and the routes are the forwarder's, and serve every customer.
-fn with_office(scene: fn()) {
-  with_server(() => {
-    sam = new_account("sam", "sales")
-    for code in ["direct", "spare"] { _ = sam.post("/routes", direct.replace("direct", code)) }
-    scene()
-  })
-}
-
 // A customer with a delivered shipment and one that's underway, and a carrier of its own.
 fn set_up_customer(name: Str) -> Customer {
   (admin, sam) = (log_in("admin"), log_in("sam"))
-  _ = sam.post(
-    "/routes",
-    direct.replace("direct", "extra{sam.get("/routes").int_at("items.size")}"),
-  )
+
+  // The test copies this request. Routes serve every customer, so the code leaves out `name`.
+  number = access_test.names.find(name) else panic("there's no other name")
+  _ = plan_route(sam, "extra{number}", via: ["SGSIN", "LKCMB"])
+
   change =
     json.object().put("old_password", "{name} password").put("new_password", "{name} password")
   customer =
@@ -1472,7 +1466,7 @@ fn set_up_customer(name: Str) -> Customer {
 // This finds each route by itself, and fails if one customer can see or change another's data.
 test "each route keeps customers apart" {
   set_time_limit(5m)
-  access_test.run(with_office, set_up_customer)
+  access_test.run(scene => with_office((_, _) => scene()), set_up_customer)
 }
 
 // Bo's own shipment is B1, on the direct route. Its carrier is red.
@@ -1489,7 +1483,7 @@ fn try_removals(outsiders: [TestClient]) {
   listed = log_in("admin").get("/accounts")
   (admin, sales) = (listed.text_at("items.0.id"), listed.text_at("items.1.id"))
   for outsider in outsiders {
-    for path in ["/routes/spare", "/accounts/{admin}", "/accounts/{sales}"] {
+    for path in ["/routes/hub", "/accounts/{admin}", "/accounts/{sales}"] {
       _ = outsider.delete(path)
     }
   }
@@ -1497,70 +1491,79 @@ fn try_removals(outsiders: [TestClient]) {
 
 test "outsiders can't tell that acme has a shipment on a route that they don't use" {
   set_time_limit(5m)
-  two_worlds.run(with_office, worlds => {
-    (ann, blue) = (new_account("ann", "customer", "acme"), new_account("cal", "carrier", "blue"))
-    (sam, outsiders) = (log_in("sam"), outsiders_with_b1())
-    _ = worlds.secretly(owner: ann, outsiders, () => {
-      ship(sam, blue, "A1", "spare", age: 30, took: 20)
-      sam.get("/shipments/A1")
-    })
+  two_worlds.run(
+    scene => with_office((_, _) => scene()),
+    worlds => {
+      (ann, blue) = (new_account("ann", "customer", "acme"), log_in("cal"))
+      (sam, outsiders) = (log_in("sam"), outsiders_with_b1())
+      _ = worlds.secretly(owner: ann, outsiders, () => {
+        ship(sam, blue, "A1", "hub", age: 30, took: 20)
+        sam.get("/shipments/A1")
+      })
 
-    try_removals(outsiders)
-    worlds.also_get([
-      "/shipments?limit=1", "/shipments/A1", "/shipments/A1/remaining", "/shipments/A1/outlook",
-    ])
-  })
+      try_removals(outsiders)
+      worlds.also_get([
+        "/shipments?limit=1", "/shipments/A1", "/shipments/A1/remaining", "/shipments/A1/outlook",
+      ])
+    },
+  )
 }
 
 // On a route that they share, its time goes into Bo's estimates, and so does whether it stayed
 // longer at the stage where Bo's is waiting. Here it did in both worlds. Nothing else may show.
 test "outsiders on the same route can't tell whose a shipment is, or when and how it went" {
   set_time_limit(5m)
-  two_worlds.run(with_office, worlds => {
-    (ann, blue) = (new_account("ann", "customer", "acme"), new_account("cal", "carrier", "blue"))
-    (sam, outsiders) = (log_in("sam"), outsiders_with_b1())
-    _ = worlds.secretly_either(
-      owner: ann,
-      outsiders,
-      () => {
-        ship(sam, blue, "A1", "direct", age: 30, took: 20)
-        report(blue, "A1", "transferred", "SGSIN", days_ago(25))
-      },
-      () => {
-        ship(sam, blue, "Z1", "direct", age: 50, took: 20)
-        sam.patch("/shipments/Z1", `{"customer":"zeta"}`)
-      },
-    )
+  two_worlds.run(
+    scene => with_office((_, _) => scene()),
+    worlds => {
+      (ann, blue) = (new_account("ann", "customer", "acme"), log_in("cal"))
+      (sam, outsiders) = (log_in("sam"), outsiders_with_b1())
+      _ = worlds.secretly_either(
+        owner: ann,
+        outsiders,
+        () => {
+          ship(sam, blue, "A1", "direct", age: 30, took: 20)
+          report(blue, "A1", "transferred", "SGSIN", days_ago(25))
+        },
+        () => {
+          ship(sam, blue, "Z1", "direct", age: 50, took: 20)
+          sam.patch("/shipments/Z1", `{"customer":"zeta"}`)
+        },
+      )
 
-    try_removals(outsiders)
-    worlds.also_get(["/shipments?limit=1", "/shipments/B1/remaining", "/shipments/B1/outlook"])
-  })
+      try_removals(outsiders)
+      worlds.also_get(["/shipments?limit=1", "/shipments/B1/remaining", "/shipments/B1/outlook"])
+    },
+  )
 }
 
 test "a shipment's carrier can't tell who its customer is" {
   set_time_limit(5m)
-  two_worlds.run(with_office, worlds => {
-    (ann, blue) = (new_account("ann", "customer", "acme"), new_account("cal", "carrier", "blue"))
-    sam = log_in("sam")
-    _ = worlds.secretly_either(
-      owner: ann,
-      outsiders: [blue],
-      () => book(sam, "S1", "acme"),
-      () => book(sam, "S1", "zeta"),
-    )
-    expect report(blue, "S1", "loaded", "CNSHA", days_ago(3)).status() == 201
-    try_removals([blue])
-  })
+  two_worlds.run(
+    scene => with_office((_, _) => scene()),
+    worlds => {
+      (ann, blue) = (new_account("ann", "customer", "acme"), log_in("cal"))
+      sam = log_in("sam")
+      _ = worlds.secretly_either(
+        owner: ann,
+        outsiders: [blue],
+        () => book(sam, "S1", "direct", "acme"),
+        () => book(sam, "S1", "direct", "zeta"),
+      )
+      expect report(blue, "S1", "loaded", "CNSHA", days_ago(3)).status() == 201
+      try_removals([blue])
+    },
+  )
 }
 
 // This fails if a generated request breaks a rule in state.stet, causes a panic or gets a 500.
 test "no sequence of requests breaks a rule" (seed: request_search.Seed) {
-  request_search.run(with_office, seed, set_up_customer)
+  request_search.run(scene => with_office((_, _) => scene()), seed, set_up_customer)
 }
 
 test "times at the ends of the calendar are handled" {
-  with_server(() => {
-    (sam, blue) = (open_office(), new_account("cal", "carrier", "blue"))
+  with_office((sam, blue) => {
+    expect book(sam, "S1", "direct").status() == 201
     path = "/shipments/S1/milestones"
     far = `{"kind":"delivered","place":"NLRTM","at":"9999-12-31T23:59:59-23:59","estimated":true}`
     expect blue.post(path, far).text_at("error") == "bad_year"
@@ -1574,14 +1577,13 @@ test "times at the ends of the calendar are handled" {
 }
 
 test "each limit in NOTES.md can be reached, and not passed" {
-  with_server(() => {
-    (sam, over) = (open_office(), each(0, 1))
+  with_office((sam, _) => {
+    expect book(sam, "S1", "direct").status() == 201
+    over = each(0, 1)
     names = List.filled_by(20 + over, number => "P{number}")
-    route =
-      json.object().put("code", "long").put("origin", "A").put("destination", "B").put("via", names)
     statuses = [
-      sam.post("/routes", route.finish()).status(),
-      book(sam, "S".repeat(64 + over)).status(),
+      plan_route(sam, "long", origin: "A", via: names, destination: "B").status(),
+      book(sam, "S".repeat(64 + over), "direct").status(),
       sam.patch("/shipments/S1", json.object().put("carriers", names).finish()).status(),
       sam.get("/routes/direct/curve?{List.filled(100 + over, "percentile=5").join("&")}").status(),
     ]
