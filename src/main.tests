@@ -480,30 +480,30 @@ test "a customer sees the legs, and no delivery until there's an actual one" {
   })
 }
 
-// Books a shipment for acme that was loaded `age` days ago, and delivered after `took` days if
-// ever.
-fn ship(
-  sam: TestClient,
-  blue: TestClient,
-  reference: Str,
-  route: Str,
-  age: Int,
-  took: Int? = none,
-) {
-  loaded = days_ago(age)
-  expect book(sam, reference, route).status() == 201
-  expect report(blue, reference, "loaded", "CNSHA", loaded).status() == 201
-  if took is some(days) {
-    expect report(blue, reference, "delivered", "NLRTM", loaded + days * 24h).status() == 201
+// An actual milestone's kind, place and time.
+type Actual = (Str, Str, Moment)
+
+// Books a shipment for acme, and has the carrier post its milestones.
+fn ship(staff: TestClient, carrier: TestClient, reference: Str, route: Str, milestones: [Actual]) {
+  expect book(staff, reference, route).status() == 201
+  for (kind, place, at) in milestones {
+    expect report(carrier, reference, kind, place, at).status() == 201
   }
+}
+
+// A loading `age` days ago, and a delivery after `took` days if there is one.
+fn voyage(age: Int, took: Int? = none) -> List<Actual> {
+  loading = ("loaded", "CNSHA", days_ago(age))
+  days = took else return [loading]
+  [loading, ("delivered", "NLRTM", days_ago(age - days))]
 }
 
 test "shipments still underway slow a route down, whatever their estimates say" {
   with_office((sam, blue) => {
     expect book(sam, "S1", "direct").status() == 201
-    for took in [20, 22, 30] { ship(sam, blue, "D{took}", "direct", age: 60, took: took) }
+    for took in [20, 22, 30] { ship(sam, blue, "D{took}", "direct", voyage(age: 60, took)) }
     for age in [10, 40, 41] {
-      ship(sam, blue, "U{age}", "direct", age)
+      ship(sam, blue, "U{age}", "direct", voyage(age))
       _ = report(blue, "U{age}", "delivered", "NLRTM", days_ago(1), estimated: true)
     }
 
@@ -553,8 +553,8 @@ test "sales staff compare the routes of one lane" {
     expect book(sam, "S1", "direct").status() == 201
     _ = plan_route(sam, "new")
     _ = plan_route(sam, "back", origin: "NLRTM", destination: "CNSHA")
-    ship(sam, blue, "D1", "direct", age: 60, took: 25)
-    for took in [35, 38] { ship(sam, blue, "H{took}", "hub", age: 60, took: took) }
+    ship(sam, blue, "D1", "direct", voyage(age: 60, took: 25))
+    for took in [35, 38] { ship(sam, blue, "H{took}", "hub", voyage(age: 60, took)) }
 
     lane = sam.get("/lanes/CNSHA/NLRTM?percentile=60")
     expect lane.int_at("routes.size") == 3 and lane.text_at("routes.1.via.0") == "SGSIN"
@@ -578,7 +578,7 @@ test "a customer's remaining time allows for how long their shipment has been un
   with_office((sam, blue) => {
     expect book(sam, "S1", "direct").status() == 201
     ann = new_account("ann", "customer", "acme")
-    for took in [10, 12, 14, 30, 40] { ship(sam, blue, "D{took}", "direct", age: 60, took: took) }
+    for took in [10, 12, 14, 30, 40] { ship(sam, blue, "D{took}", "direct", voyage(age: 60, took)) }
     expect ann.get("/shipments/S1/remaining").int_at("percentiles.0.days") == 14
 
     // Only the two slow ones were still underway after 20 days.
@@ -603,17 +603,17 @@ test "a customer's remaining time allows for how long their shipment has been un
 // The start of a day in UTC, which is given as "2026-09-21".
 fn date(day: Str) -> Moment { json.decode<Moment>("\"{day}T00:00:00Z\"") }
 
-// Books a shipment on the direct route, whose first milestone is at CNSHA on 1 September.
-fn deliver(sam: TestClient, blue: TestClient, reference: Str, first_kind: Str, delivered: Moment) {
-  expect book(sam, reference, "direct").status() == 201
-  expect report(blue, reference, first_kind, "CNSHA", date("2026-09-01")).status() == 201
-  expect report(blue, reference, "delivered", "NLRTM", delivered).status() == 201
+// A first milestone at CNSHA on 1 September 2026, and a delivery on the day that's given.
+fn autumn_voyage(first_kind: Str, delivered: Str) -> List<Actual> {
+  [(first_kind, "CNSHA", date("2026-09-01")), ("delivered", "NLRTM", date(delivered))]
 }
 
 // A arrives after 20 days. B, C and D have no loading, and are delivered 60 days after they sail.
-fn deliver_one_fast_and_three_slow(sam: TestClient, blue: TestClient) {
-  deliver(sam, blue, "A", "loaded", date("2026-09-21"))
-  for reference in ["B", "C", "D"] { deliver(sam, blue, reference, "sailed", date("2026-10-31")) }
+fn ship_one_fast_and_three_slow(sam: TestClient, blue: TestClient, route: Str) {
+  ship(sam, blue, "A", route, autumn_voyage("loaded", "2026-09-21"))
+  for reference in ["B", "C", "D"] {
+    ship(sam, blue, reference, route, autumn_voyage("sailed", "2026-10-31"))
+  }
 }
 
 // The days of each percentile in a reply, as JSON.
@@ -624,7 +624,7 @@ fn days_in(reply: Reply, field: Str = "percentiles") -> List<Text> {
 test "a delivery with no loading took at least as long as it was seen to, until that's posted" {
   with_office((sam, blue) => {
     expect book(sam, "S1", "direct").status() == 201
-    deliver_one_fast_and_three_slow(sam, blue)
+    ship_one_fast_and_three_slow(sam, blue, "direct")
     query = "percentile=25&percentile=50&percentile=80&percentile=95"
     path = "/routes/direct/curve?{query}"
     (route, lane) = (sam.get(path), sam.get("/lanes/CNSHA/NLRTM?{query}"))
@@ -661,7 +661,7 @@ test "a delivery with no loading goes into others' remaining times, and has none
   with_office((sam, blue) => {
     expect book(sam, "S1", "direct").status() == 201
     ann = new_account("ann", "customer", "acme")
-    deliver_one_fast_and_three_slow(sam, blue)
+    ship_one_fast_and_three_slow(sam, blue, "direct")
     _ = book(sam, "E", "direct")
     _ = report(blue, "E", "loaded", "CNSHA", days_ago(10) - 12h)
     expect days_in(ann.get("/shipments/E/remaining?percentile=25&percentile=50")) == ["10", "null"]
@@ -674,8 +674,8 @@ test "a delivery with no loading goes into others' remaining times, and has none
 test "a delivery with no loading is still at risk when another arrives after just as long" {
   with_office((sam, blue) => {
     expect book(sam, "S1", "direct").status() == 201
-    deliver(sam, blue, "F", "loaded", date("2026-09-21"))
-    deliver(sam, blue, "G", "sailed", date("2026-09-21"))
+    ship(sam, blue, "F", "direct", autumn_voyage("loaded", "2026-09-21"))
+    ship(sam, blue, "G", "direct", autumn_voyage("sailed", "2026-09-21"))
     _ = book(sam, "H", "direct")
     _ = report(blue, "H", "delivered", "NLRTM", date("2026-09-21"))
 
@@ -713,27 +713,16 @@ test "a carrier's estimates plan no legs while it's off the shipment" {
 test "a carrier's actual milestones still count once it's off the shipment" {
   with_office((sam, blue) => {
     expect book(sam, "S1", "direct").status() == 201
-    ship(sam, blue, "D1", "direct", age: 60, took: 25)
+    ship(sam, blue, "D1", "direct", voyage(age: 60, took: 25))
     expect sam.patch("/shipments/D1", `{"carriers":["red"]}`).text_at("legs.0.progress")
       == "completed"
     expect days_in(sam.get("/routes/direct/curve")) == ["25", "25", "25"]
   })
 }
 
-// Books a shipment for acme on the hub route. Each milestone has its kind, its place and its age.
-fn travel(sam: TestClient, blue: TestClient, reference: Str, milestones: [(Str, Str, Duration)]) {
-  now = Clock.now()
-  expect book(sam, reference, "hub").status() == 201
-  for (kind, place, age) in milestones {
-    expect report(blue, reference, kind, place, now - age).status() == 201
-  }
-}
-
-// The milestones of a shipment that was discharged 8 days after its loading, and has been there for
-// `days` and a half.
-fn stuck_at(place: Str, days: Int) -> List<(Str, Str, Duration)> {
-  waited = days * 24h + 12h
-  [("loaded", "CNSHA", waited + 8 * 24h), ("discharged", place, waited)]
+// A loading, and 8 days later a discharge at `place`, which was `days` and a half ago.
+fn stuck_at(place: Str, days: Int) -> List<Actual> {
+  [("loaded", "CNSHA", days_ago(days + 8) - 12h), ("discharged", place, days_ago(days) - 12h)]
 }
 
 // A to D have been delivered through SGSIN, where E has waited for a day and a half.
@@ -745,15 +734,15 @@ fn with_hub(scene: fn(TestClient, TestClient)) {
       ("C", 88, 66),
       ("D", 82, 59),
     ] {
-      travel(sam, blue, reference, [
-        ("loaded", "CNSHA", 100 * 24h),
-        ("discharged", "SGSIN", 92 * 24h),
-        ("sailed", "SGSIN", sailed * 24h),
-        ("delivered", "NLRTM", delivered * 24h),
+      ship(sam, blue, reference, "hub", [
+        ("loaded", "CNSHA", days_ago(100)),
+        ("discharged", "SGSIN", days_ago(92)),
+        ("sailed", "SGSIN", days_ago(sailed)),
+        ("delivered", "NLRTM", days_ago(delivered)),
       ])
     }
 
-    travel(sam, blue, "E", stuck_at("SGSIN", 1))
+    ship(sam, blue, "E", "hub", stuck_at("SGSIN", 1))
     scene(sam, blue)
   })
 }
@@ -808,7 +797,7 @@ test "each stage is timed by itself, whatever the estimates say" {
 
 test "a shipment that has waited longer than most isn't yet overdue" {
   with_hub((sam, blue) => {
-    travel(sam, blue, "F", stuck_at("SGSIN", 5))
+    ship(sam, blue, "F", "hub", stuck_at("SGSIN", 5))
     expect stages_of(sam, "hub")[1] == "discharged SGSIN: 4+2+0, 4 10 10, []"
     expect outlook_of(sam, "F") == "underway: discharged SGSIN, 5.50, false, 28 28 28"
     expect days_in(sam.get("/shipments/F/remaining")) == ["19", "28", "28"]
@@ -817,7 +806,7 @@ test "a shipment that has waited longer than most isn't yet overdue" {
 
 test "a shipment that's stuck is overdue, whichever percentiles are asked for" {
   with_hub((sam, blue) => {
-    travel(sam, blue, "G", stuck_at("SGSIN", 40))
+    ship(sam, blue, "G", "hub", stuck_at("SGSIN", 40))
     expect stages_of(sam, "hub")[1] == `discharged SGSIN: 4+2+0, 4 10 null, ["G"]`
     expect stages_of(sam, "hub", "?percentile=50")[1] == `discharged SGSIN: 4+2+0, 4, ["G"]`
     expect outlook_of(sam, "G") == "underway: discharged SGSIN, 40.50, true, null null null"
@@ -828,10 +817,10 @@ test "a shipment that's stuck is overdue, whichever percentiles are asked for" {
 
 test "a shipment with no loading counts in full at the stages that it has" {
   with_hub((sam, blue) => {
-    travel(sam, blue, "H", [
-      ("discharged", "SGSIN", 92 * 24h),
-      ("sailed", "SGSIN", 80 * 24h),
-      ("delivered", "NLRTM", 50 * 24h),
+    ship(sam, blue, "H", "hub", [
+      ("discharged", "SGSIN", days_ago(92)),
+      ("sailed", "SGSIN", days_ago(80)),
+      ("delivered", "NLRTM", days_ago(50)),
     ])
     expect stages_of(sam, "hub") == [
       "loaded CNSHA: 5+0+0, 8 8 8, []",
@@ -862,7 +851,7 @@ test "a second report of a stage changes nothing, and a stay can last no time" {
 
 test "nothing can be estimated where only a diverted shipment has been" {
   with_hub((sam, blue) => {
-    travel(sam, blue, "J", stuck_at("LKCMB", 1))
+    ship(sam, blue, "J", "hub", stuck_at("LKCMB", 1))
     expect stages_of(sam, "hub")[3] == "discharged LKCMB: 0+1+0, null null null, null"
     expect outlook_of(sam, "J") == "underway: discharged LKCMB, 1.50, null, null null null"
     expect days_in(sam.get("/shipments/J/remaining")) == ["23", "32", "32"]
@@ -897,7 +886,7 @@ test "a route's stages are refused just as its curve is" {
 
 test "a shipment that isn't underway has no stage, and the percentiles of its remaining time" {
   with_hub((sam, blue) => {
-    travel(sam, blue, "K", [])
+    ship(sam, blue, "K", "hub", [])
     expect report(blue, "K", "loaded", "CNSHA", days_ago(1), estimated: true).status() == 201
     expect outlook_of(sam, "K") == "booked: null, null, null, 32 41 41"
     expect outlook_of(sam, "A") == "delivered: null, null, null, "
@@ -906,7 +895,7 @@ test "a shipment that isn't underway has no stage, and the percentiles of its re
 
 test "an outlook agrees with the stages when a delivery is later than the reply's time" {
   with_hub((sam, blue) => {
-    travel(sam, blue, "G", stuck_at("SGSIN", 40))
+    ship(sam, blue, "G", "hub", stuck_at("SGSIN", 40))
     wait(1m)
     expect report(blue, "G", "delivered", "NLRTM", Clock.now() - 1s).status() == 201
     move_clock(-5s)
@@ -960,7 +949,7 @@ fn reopen(staff: TestClient, reference: Str) -> Reply {
 // The same as `with_hub`, but G has also been at SGSIN for 40 days and a half.
 fn with_g_stuck(scene: fn(TestClient, TestClient)) {
   with_hub((sam, blue) => {
-    travel(sam, blue, "G", stuck_at("SGSIN", 40))
+    ship(sam, blue, "G", "hub", stuck_at("SGSIN", 40))
     scene(sam, blue)
   })
 }
@@ -1187,9 +1176,9 @@ test "a closing at the start of 2000 is kept as it was given, and none is earlie
 }
 
 // A arrived after 20 days. B, C and D were loaded with it, 70 days ago.
-fn load_four(sam: TestClient, blue: TestClient) {
-  ship(sam, blue, "A", "hub", age: 70, took: 20)
-  for reference in ["B", "C", "D"] { ship(sam, blue, reference, "hub", age: 70) }
+fn ship_four_together(sam: TestClient, blue: TestClient, route: Str) {
+  ship(sam, blue, "A", route, voyage(age: 70, took: 20))
+  for reference in ["B", "C", "D"] { ship(sam, blue, reference, route, voyage(age: 70)) }
 }
 
 // When a shipment was closed, which its status has to agree with. It mustn't be booked or
@@ -1203,7 +1192,7 @@ fn closed_at(client: TestClient, reference: Str) -> Moment? {
 
 test "a closing can't be earlier than an actual milestone, or than 2000" {
   with_office((sam, blue) => {
-    load_four(sam, blue)
+    ship_four_together(sam, blue, "hub")
     landed = days_ago(10)
     for reference in ["B", "C", "D"] {
       expect report(blue, reference, "discharged", "NLRTM", landed).status() == 201
@@ -1228,7 +1217,7 @@ test "a closing can't be earlier than an actual milestone, or than 2000" {
 
 test "an actual milestone that's later than a closing cancels it for good, and no other does" {
   with_office((sam, blue) => {
-    load_four(sam, blue)
+    ship_four_together(sam, blue, "hub")
     closing = days_ago(60)
     expect ["B", "C", "D"].all(reference => close(sam, reference, closing).status() == 200)
     expect report(blue, "B", "sailed", "CNSHA", closing).status() == 201
@@ -1276,15 +1265,15 @@ test "older data opens, without the closings that were earlier than an actual mi
 test "a ship whose loading is timed hours after its sailing is at sea, and still arrives" {
   with_office((sam, blue) => {
     for number in 0..9 {
-      travel(sam, blue, "N{number}", [
-        ("loaded", "CNSHA", 70 * 24h),
-        ("sailed", "CNSHA", 69 * 24h),
-        ("delivered", "NLRTM", 39 * 24h),
+      ship(sam, blue, "N{number}", "hub", [
+        ("loaded", "CNSHA", days_ago(70)),
+        ("sailed", "CNSHA", days_ago(69)),
+        ("delivered", "NLRTM", days_ago(39)),
       ])
     }
 
-    sailed = 7 * 24h + 12h
-    travel(sam, blue, "T", [("sailed", "CNSHA", sailed), ("loaded", "CNSHA", sailed - 9h)])
+    sailed = days_ago(7) - 12h
+    ship(sam, blue, "T", "hub", [("sailed", "CNSHA", sailed), ("loaded", "CNSHA", sailed + 9h)])
     expect outlook_of(sam, "T") == "underway: sailed CNSHA, 7.50, false, 23 23 23"
     expect stages_of(sam, "hub")
       == ["loaded CNSHA: 9+0+0, 1 1 1, []", "sailed CNSHA: 9+1+0, 30 30 30, []"]
@@ -1298,12 +1287,12 @@ test "a ship whose loading is timed hours after its sailing is at sea, and still
 
 test "a discharge is a stage again from 24 hours after the sailing, or once that's withdrawn" {
   with_office((sam, blue) => {
-    sailed = 7 * 24h + 12h
+    sailed = days_ago(7) - 12h
     for (reference, gap) in [("U", 24h), ("V", 24h - 1s)] {
-      travel(sam, blue, reference, [
-        ("loaded", "CNSHA", sailed + 24h),
+      ship(sam, blue, reference, "hub", [
+        ("loaded", "CNSHA", sailed - 24h),
         ("sailed", "CNSHA", sailed),
-        ("discharged", "CNSHA", sailed - gap),
+        ("discharged", "CNSHA", sailed + gap),
       ])
     }
 
@@ -1326,7 +1315,7 @@ fn legs_of(client: TestClient, reference: Str) -> List<Text> {
 
 test "an old estimate for a port stays out of the legs, whatever is reported after the sailing" {
   with_office((sam, blue) => {
-    travel(sam, blue, "S", [])
+    ship(sam, blue, "S", "hub", [])
     for (kind, place, at, estimated) in [
       ("loaded", "CNSHA", date("2026-12-20"), false),
       ("transferred", "SGSIN", date("2027-01-10"), true),
@@ -1347,17 +1336,9 @@ test "an old estimate for a port stays out of the legs, whatever is reported aft
   })
 }
 
-// Posts actual milestones for S, each with its kind, its place and its time.
-fn report_all(carrier: TestClient, milestones: [(Str, Str, Moment)]) {
-  for (kind, place, at) in milestones {
-    expect report(carrier, "S", kind, place, at).status() == 201
-  }
-}
-
 test "a shipment that leaves its destination on a one-day crossing waits where it went" {
   with_office((sam, blue) => {
-    travel(sam, blue, "S", [])
-    report_all(blue, [
+    ship(sam, blue, "S", "hub", [
       ("loaded", "CNSHA", date("2026-12-01")),
       ("discharged", "NLRTM", date("2026-12-29")),
       ("sailed", "NLRTM", date("2026-12-30")),
@@ -1372,7 +1353,8 @@ test "a shipment that leaves its destination on a one-day crossing waits where i
       (date("2027-01-04"), date("2027-01-05"), "5 5 5", "1 1 1"),
       (date("2026-12-30"), date("2026-12-30"), "0 0 0", "0 0 0"),
     )
-    report_all(blue, [("sailed", "BEANR", sailed), ("delivered", "NLRTM", delivered)])
+    expect report(blue, "S", "sailed", "BEANR", sailed).status() == 201
+    expect report(blue, "S", "delivered", "NLRTM", delivered).status() == 201
     expect legs_of(sam, "S") == so_far + ["BEANR>NLRTM completed"]
     expect stages_of(sam, "hub") == [
       "loaded CNSHA: 1+0+0, 28 28 28, []",
@@ -1386,8 +1368,7 @@ test "a shipment that leaves its destination on a one-day crossing waits where i
 
 test "a shipment that's sent back to its origin within one date gets there last" {
   with_office((sam, blue) => {
-    travel(sam, blue, "S", [])
-    report_all(blue, [
+    ship(sam, blue, "S", "hub", [
       ("loaded", "CNSHA", date("2026-12-01")),
       ("sailed", "KRPUS", date("2026-12-05")),
       ("discharged", "CNNGB", date("2026-12-08")),
@@ -1497,7 +1478,7 @@ test "outsiders can't tell that acme has a shipment on a route that they don't u
       (ann, blue) = (new_account("ann", "customer", "acme"), log_in("cal"))
       (sam, outsiders) = (log_in("sam"), outsiders_with_b1())
       _ = worlds.secretly(owner: ann, outsiders, () => {
-        ship(sam, blue, "A1", "hub", age: 30, took: 20)
+        ship(sam, blue, "A1", "hub", voyage(age: 30, took: 20))
         sam.get("/shipments/A1")
       })
 
@@ -1522,11 +1503,11 @@ test "outsiders on the same route can't tell whose a shipment is, or when and ho
         owner: ann,
         outsiders,
         () => {
-          ship(sam, blue, "A1", "direct", age: 30, took: 20)
+          ship(sam, blue, "A1", "direct", voyage(age: 30, took: 20))
           report(blue, "A1", "transferred", "SGSIN", days_ago(25))
         },
         () => {
-          ship(sam, blue, "Z1", "direct", age: 50, took: 20)
+          ship(sam, blue, "Z1", "direct", voyage(age: 50, took: 20))
           sam.patch("/shipments/Z1", `{"customer":"zeta"}`)
         },
       )
