@@ -6,24 +6,22 @@ import server/request_search
 import server/scenarios { Reply, TestClient, anonymous, as_user, kill, move_clock, start, wait }
 import server/two_worlds
 import ./histories { Cast, History }
+import ./scenes/helpers {
+  Admin, accounts_in, add_admin, autumn_voyage, book, closed_at, date, days_ago, days_in, legs_of,
+  log_in, new_account, outlook_of, plan_route, report, restart_with_admin, ship,
+  ship_one_fast_and_three_slow, stages_of, stuck_at, try_login, voyage, with_hub, with_office,
+}
 
 with scenarios
 
-fn with_server(scene: fn()) {
+// The server starts on an empty disk, and its one account is "admin".
+pub fn with_server(scene: fn()) {
   scenarios.run(main, settings: ["ADMIN_NAME=admin", "ADMIN_PASSWORD=admin password"], scene)
 }
 
-fn try_login(name: Str) -> Reply {
-  anonymous().post("/login", "name={name}&password={name}+password", :form)
-}
-
-fn log_in(name: Str) -> TestClient { as_user(name).with_login(try_login(name)) }
-
-// Has the admin make an account, and logs in to it.
-fn new_account(name: Str, role: Str, company: Str? = none) -> TestClient {
-  body = json.object().put("name", name).put("password", "{name} password").put("role", role)
-  expect log_in("admin").post("/accounts", body.put("company", company).finish()).status() == 201
-  log_in(name)
+// The disk has these files, and the scene starts the server itself.
+pub fn with_stopped_server(files: [(Str, [u8])], scene: fn()) {
+  scenarios.run(main, autostart: false, files: files, scene)
 }
 
 const direct = `{"code":"direct","origin":"CNSHA","destination":"NLRTM"}`
@@ -91,29 +89,8 @@ test "a new password or a removal ends an account's sessions" {
   })
 }
 
-fn restart_with_admin(name: Str) {
-  start(["ADMIN_NAME={name}", "ADMIN_PASSWORD={name} password"])
-}
-
-// `path` is that of their account.
-data Admin { name: Text, path: Text, client: TestClient }
-
-fn add_admin(name: Str) -> Admin {
-  restart_with_admin(name)
-  login = try_login(name)
-  Admin { name, path: "/accounts/{login.text_at("id")}", client: as_user(name).with_login(login) }
-}
-
-// The name, role and company of each account on a page.
-fn accounts_in(page: Reply) -> List<Text> {
-  List.filled_by(page.int_at("items.size"), at => {
-    account = json.parse(page.json_at("items.{at}"))
-    ["name", "role", "company"].filter_map(field => account.at(field).opt_text()).join(" ")
-  })
-}
-
 test "an admin is removed for good by one who was added later" {
-  scenarios.run(main, autostart: false, () => {
+  with_stopped_server(files: [], () => {
     (first, second) = (add_admin("first"), add_admin("second"))
     expect first.client.delete(second.path).status() == 403
     expect [first, second].all(admin => admin.client.delete(admin.path).status() == 403)
@@ -247,34 +224,6 @@ test "a token lasts 30 days" {
   })
 }
 
-fn plan_route(
-  staff: TestClient,
-  code: Str,
-  origin: Str = "CNSHA",
-  via: List<Text> = [],
-  destination: Str = "NLRTM",
-) -> Reply {
-  route = json.object().put("code", code).put("origin", origin).put("via", via)
-  staff.post("/routes", route.put("destination", destination).finish())
-}
-
-// The shipment's carriers are blue and green.
-fn book(staff: TestClient, reference: Str, route: Str, customer: Str = "acme") -> Reply {
-  booking = json.object().put("reference", reference).put("customer", customer).put("route", route)
-  staff.post("/shipments", booking.put("carriers", ["blue", "green"]).finish())
-}
-
-// There are no shipments, and two routes from CNSHA to NLRTM: "direct", and "hub" via SGSIN. The
-// scene gets Sam, who's in sales, and Cal, who works for the carrier blue.
-fn with_office(scene: fn(TestClient, TestClient)) {
-  with_server(() => {
-    sam = new_account("sam", "sales")
-    expect plan_route(sam, "direct").status() == 201
-    expect plan_route(sam, "hub", via: ["SGSIN"]).status() == 201
-    scene(sam, new_account("cal", "carrier", "blue"))
-  })
-}
-
 test "a booking needs a new reference and a known route, which then stays" {
   with_office((sam, _) => {
     expect book(sam, "S1", "direct").status() == 201
@@ -327,20 +276,6 @@ test "shipments are listed in pages" {
     expect second.json_at("next") == "null"
   })
 }
-
-fn report(
-  carrier: TestClient,
-  reference: Str,
-  kind: Str,
-  place: Str,
-  at: Moment,
-  estimated: Bool = false,
-) -> Reply {
-  body = json.object().put("kind", kind).put("place", place).put("at", "{at}")
-  carrier.post("/shipments/{reference}/milestones", body.put("estimated", estimated).finish())
-}
-
-fn days_ago(days: Int) -> Moment { Clock.now() - days * 24h }
 
 test "only a shipment's carriers post its milestones, and only the sender or an admin withdraws one" {
   with_office((sam, blue) => {
@@ -480,24 +415,6 @@ test "a customer sees the legs, and no delivery until there's an actual one" {
   })
 }
 
-// An actual milestone's kind, place and time.
-type Actual = (Str, Str, Moment)
-
-// Books a shipment for acme, and has the carrier post its milestones.
-fn ship(staff: TestClient, carrier: TestClient, reference: Str, route: Str, milestones: [Actual]) {
-  expect book(staff, reference, route).status() == 201
-  for (kind, place, at) in milestones {
-    expect report(carrier, reference, kind, place, at).status() == 201
-  }
-}
-
-// A loading `age` days ago, and a delivery after `took` days if there is one.
-fn voyage(age: Int, took: Int? = none) -> List<Actual> {
-  loading = ("loaded", "CNSHA", days_ago(age))
-  days = took else return [loading]
-  [loading, ("delivered", "NLRTM", days_ago(age - days))]
-}
-
 test "shipments still underway slow a route down, whatever their estimates say" {
   with_office((sam, blue) => {
     expect book(sam, "S1", "direct").status() == 201
@@ -600,27 +517,6 @@ test "a customer's remaining time allows for how long their shipment has been un
   })
 }
 
-// The start of a day in UTC, which is given as "2026-09-21".
-fn date(day: Str) -> Moment { json.decode<Moment>("\"{day}T00:00:00Z\"") }
-
-// A first milestone at CNSHA on 1 September 2026, and a delivery on the day that's given.
-fn autumn_voyage(first_kind: Str, delivered: Str) -> List<Actual> {
-  [(first_kind, "CNSHA", date("2026-09-01")), ("delivered", "NLRTM", date(delivered))]
-}
-
-// A arrives after 20 days. B, C and D have no loading, and are delivered 60 days after they sail.
-fn ship_one_fast_and_three_slow(sam: TestClient, blue: TestClient, route: Str) {
-  ship(sam, blue, "A", route, autumn_voyage("loaded", "2026-09-21"))
-  for reference in ["B", "C", "D"] {
-    ship(sam, blue, reference, route, autumn_voyage("sailed", "2026-10-31"))
-  }
-}
-
-// The days of each percentile in a reply, as JSON.
-fn days_in(reply: Reply, field: Str = "percentiles") -> List<Text> {
-  List.filled_by(reply.int_at("{field}.size"), at => reply.json_at("{field}.{at}.days"))
-}
-
 test "a delivery with no loading took at least as long as it was seen to, until that's posted" {
   with_office((sam, blue) => {
     expect book(sam, "S1", "direct").status() == 201
@@ -718,58 +614,6 @@ test "a carrier's actual milestones still count once it's off the shipment" {
       == "completed"
     expect days_in(sam.get("/routes/direct/curve")) == ["25", "25", "25"]
   })
-}
-
-// A loading, and 8 days later a discharge at `place`, which was `days` and a half ago.
-fn stuck_at(place: Str, days: Int) -> List<Actual> {
-  [("loaded", "CNSHA", days_ago(days + 8) - 12h), ("discharged", place, days_ago(days) - 12h)]
-}
-
-// A to D have been delivered through SGSIN, where E has waited for a day and a half.
-fn with_hub(scene: fn(TestClient, TestClient)) {
-  with_office((sam, blue) => {
-    for (reference, sailed, delivered) in [
-      ("A", 90, 70),
-      ("B", 89, 68),
-      ("C", 88, 66),
-      ("D", 82, 59),
-    ] {
-      ship(sam, blue, reference, "hub", [
-        ("loaded", "CNSHA", days_ago(100)),
-        ("discharged", "SGSIN", days_ago(92)),
-        ("sailed", "SGSIN", days_ago(sailed)),
-        ("delivered", "NLRTM", days_ago(delivered)),
-      ])
-    }
-
-    ship(sam, blue, "E", "hub", stuck_at("SGSIN", 1))
-    scene(sam, blue)
-  })
-}
-
-// A line for each of a route's stages: how many stays have ended, are waiting and were closed, the
-// percentiles, and who's overdue.
-fn stages_of(staff: TestClient, route: Str, query: Str = "") -> List<Text> {
-  reply = staff.get("/routes/{route}/stages{query}")
-  List.filled_by(reply.int_at("stages.size"), at => {
-    name = ["kind", "place"].map(field => reply.text_at("stages.{at}.{field}")).join(" ")
-    counts =
-      ["ended", "waiting", "closed"].map(field => reply.json_at("stages.{at}.{field}")).join("+")
-    days = days_in(reply, "stages.{at}.percentiles").join(" ")
-    "{name}: {counts}, {days}, {reply.json_at("stages.{at}.overdue")}"
-  })
-}
-
-// A shipment's status, stage, days waited, whether it's overdue, and the percentiles.
-fn outlook_of(client: TestClient, reference: Str) -> Text {
-  reply = client.get("/shipments/{reference}/outlook")
-  var stage = reply.json_at("stage")
-  if stage != "null" {
-    stage = "{reply.text_at("stage.kind")} {reply.text_at("stage.place")}"
-  }
-
-  waiting = "{stage}, {reply.json_at("days_waited")}, {reply.json_at("overdue")}"
-  "{reply.text_at("status")}: {waiting}, {days_in(reply).join(" ")}"
 }
 
 const usual_outlook = "underway: discharged SGSIN, 1.50, false, 23 32 32"
@@ -1181,15 +1025,6 @@ fn ship_four_together(sam: TestClient, blue: TestClient, route: Str) {
   for reference in ["B", "C", "D"] { ship(sam, blue, reference, route, voyage(age: 70)) }
 }
 
-// When a shipment was closed, which its status has to agree with. It mustn't be booked or
-// delivered.
-fn closed_at(client: TestClient, reference: Str) -> Moment? {
-  shown = client.get("/shipments/{reference}")
-  at = json.decode<Moment?>(shown.json_at("closed_at"))
-  expect shown.text_at("status") == if at is none { "underway" } else { "closed" }
-  at
-}
-
 test "a closing can't be earlier than an actual milestone, or than 2000" {
   with_office((sam, blue) => {
     ship_four_together(sam, blue, "hub")
@@ -1243,7 +1078,7 @@ test "an actual milestone that's later than a closing cancels it for good, and n
 const early_closings: [(Str, [u8])] = embed "../test/early_closings/"
 
 test "older data opens, without the closings that were earlier than an actual milestone" {
-  scenarios.run(main, autostart: false, files: early_closings, () => {
+  with_stopped_server(files: early_closings, () => {
     admin = add_admin("second").client
     closings = [none, none, some(date("2026-12-29"))]
     expect ["B", "C", "D"].map(reference => closed_at(admin, reference)) == closings
@@ -1302,14 +1137,6 @@ test "a discharge is a stage again from 24 hours after the sailing, or once that
     sailing = sam.get("/shipments/V").text_at("milestones.1.id")
     expect blue.delete("/shipments/V/milestones/{sailing}").status() == 204
     expect outlook_of(sam, "V") == "underway: discharged CNSHA, 6.50, null, null null null"
-  })
-}
-
-fn legs_of(client: TestClient, reference: Str) -> List<Text> {
-  reply = client.get("/shipments/{reference}")
-  List.filled_by(reply.int_at("legs.size"), at => {
-    leg = json.parse(reply.json_at("legs.{at}"))
-    "{leg.at("from").text()}>{leg.at("to").opt_text() else "?"} {leg.at("progress").text()}"
   })
 }
 
