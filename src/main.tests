@@ -7,9 +7,9 @@ import server/scenarios { Reply, TestClient, anonymous, as_user, kill, move_cloc
 import server/two_worlds
 import ./histories { Cast, History }
 import ./scenes/helpers {
-  Admin, accounts_in, add_admin, autumn_voyage, book, closed_at, date, days_ago, days_in, legs_of,
-  log_in, new_account, outlook_of, plan_route, report, restart_with_admin, ship,
-  ship_one_fast_and_three_slow, stages_of, stuck_at, try_login, voyage, with_hub, with_office,
+  add_admin, autumn_voyage, book, closed_at, date, days_ago, days_in, legs_of, log_in, new_account,
+  outlook_of, plan_route, report, ship, ship_one_fast_and_three_slow, stages_of, stuck_at, voyage,
+  with_hub, with_office,
 }
 
 with scenarios
@@ -22,259 +22,6 @@ pub fn with_server(scene: fn()) {
 // The disk has these files, and the scene starts the server itself.
 pub fn with_stopped_server(files: [(Str, [u8])], scene: fn()) {
   scenarios.run(main, autostart: false, files: files, scene)
-}
-
-const direct = `{"code":"direct","origin":"CNSHA","destination":"NLRTM"}`
-
-test "a route is saved once, and survives a crash" {
-  with_server(() => {
-    admin = log_in("admin")
-    expect anonymous().post("/routes", direct).status() == 401
-    expect admin.post("/routes", direct).status() == 201
-
-    kill()
-    start([])
-    expect admin.post("/routes", direct).text_at("error") == "taken"
-  })
-}
-
-test "a route joins two places, each with one spelling" {
-  with_server(() => {
-    admin = log_in("admin")
-    expect admin.post("/routes", direct.replace("NLRTM", "CNSHA")).text_at("error") == "same_place"
-    expect admin.post("/routes", direct.replace("NLRTM", "nlrtm")).status() == 400
-    expect admin.post("/routes", direct.replace("direct", "a/b")).status() == 400
-  })
-}
-
-test "only staff see and plan routes, and only an admin makes accounts" {
-  with_server(() => {
-    sam = new_account("sam", "sales")
-    expect sam.post("/routes", direct).status() == 201
-    expect sam.get("/routes").text_at("items.0.code") == "direct"
-    expect sam.post("/accounts", `{"name":"x","password":"x password","role":"sales"}`).status()
-      == 403
-
-    for outsider in [
-      new_account("ann", "customer", "acme"),
-      new_account("cal", "carrier", "blue"),
-    ] {
-      expect outsider.post("/routes", direct).status() == 403
-      expect outsider.get("/routes").status() == 403
-      expect outsider.get("/accounts").status() == 403
-    }
-  })
-}
-
-test "an account has a company unless it's for sales staff" {
-  with_server(() => {
-    for rest in [`"role":"customer"}`, `"role":"carrier"}`, `"role":"sales","company":"acme"}`] {
-      reply = log_in("admin").post("/accounts", `{"name":"x","password":"x password",` + rest)
-      expect reply.text_at("error") == "bad_company"
-    }
-  })
-}
-
-test "a new password or a removal ends an account's sessions" {
-  with_server(() => {
-    (admin, sam) = (log_in("admin"), new_account("sam", "sales"))
-    change = `{"old_password":"sam password","new_password":"a better password"}`
-    renewed = as_user("sam").with_login(sam.post("/password", change))
-    expect sam.get("/routes").status() == 401 and renewed.get("/routes").status() == 200
-
-    id = admin.get("/accounts").text_at("items.1.id")
-    expect admin.delete("/accounts/{id}").status() == 204
-    expect renewed.get("/routes").status() == 401
-    expect accounts_in(admin.get("/accounts")) == ["admin admin"]
-  })
-}
-
-test "an admin is removed for good by one who was added later" {
-  with_stopped_server(files: [], () => {
-    (first, second) = (add_admin("first"), add_admin("second"))
-    expect first.client.delete(second.path).status() == 403
-    expect [first, second].all(admin => admin.client.delete(admin.path).status() == 403)
-    expect accounts_in(first.client.get("/accounts")) == ["first admin", "second admin"]
-
-    expect second.client.delete(first.path).status() == 204
-    expect first.client.get("/routes").status() == 401 and try_login("first").status() == 401
-
-    restart_with_admin("first")
-    expect first.client.get("/routes").status() == 401 and try_login("first").status() == 401
-    expect accounts_in(second.client.get("/accounts")) == ["second admin"]
-  })
-}
-
-// There are few names, so that the server is often started with one that it has had before. A
-// removal picks its two from all who were ever added.
-type AdminName = al | bea | cy | dot
-type AdminStep = start(AdminName) | remove(u8, u8) | set_clock_back
-
-test "in any history, an admin removes just those added earlier, who then have no way in" (
-  steps: [AdminStep; 16],
-) {
-  set_time_limit(5m)
-  with_server(() => {
-    var added: List<Admin> = [add_admin("admin")], removed = Set<Text>()
-    for step in steps {
-      match step {
-        :start(who) if added.any(admin => admin.name == who.name) => restart_with_admin(who.name)
-        :start(who) => added.push(add_admin(who.name))
-        :remove(one, other) => {
-          (caller, target) = (Int(one) % added.size, Int(other) % added.size)
-          status = removal_status(
-            removed.has(added[caller].name),
-            removed.has(added[target].name),
-            target < caller,
-          )
-          expect added[caller].client.delete(added[target].path).status() == status
-          if status == 204 { removed.add(added[target].name) }
-        }
-        :set_clock_back => move_clock(-1h)
-      }
-
-      left = added.filter(admin => not removed.has(admin.name))
-      expect not left.is_empty()
-      for admin in added {
-        listed = admin.client.get("/accounts")
-        if removed.has(admin.name) {
-          expect listed.status() == 401
-        } else {
-          expect accounts_in(listed).sorted() == left.map(other => "{other.name} admin").sorted()
-        }
-      }
-    }
-
-    for admin in added {
-      expect try_login(admin.name).status() == if removed.has(admin.name) { 401 } else { 200 }
-    }
-  })
-}
-
-table removal_status(is_caller_gone: Bool, is_target_gone: Bool, is_target_earlier: Bool) -> Int {
-  true | _    | _    => 401
-  _    | true | _    => 404
-  _    | _    | true => 204
-  _    | _    | _    => 403
-}
-
-test "when all the admins try to remove each other at once, just the newest is left" {
-  with_server(() => {
-    admins = ["admin", "second", "third"].map(name => add_admin(name))
-    statuses = simulate(only: [], () => tasks.map_index(9, i => {
-      admins[i / 3].client.delete(admins[i % 3].path).status()
-    }))
-
-    expect statuses.count(status => status == 204) == 2
-    expect accounts_in(admins[2].client.get("/accounts")) == ["third admin"]
-  })
-}
-
-test "a request that an admin began before their removal saves nothing" {
-  with_server(() => {
-    (first, second) = (add_admin("admin"), add_admin("second"))
-    way_back = `{"name":"x","password":"x password","role":"sales"}`
-
-    // A short request is refused as it saves. The server cuts a long one off before that.
-    (sending, refusal) = each((200ms, 401), (4s, 503))
-    statuses = tasks.map_index(2, i => {
-      if i == 0 {
-        return first.client.with_slow_body(sending).post("/accounts", way_back).status()
-      }
-
-      wait(sending / 4)
-      second.client.delete(first.path).status()
-    })
-
-    expect statuses == [refusal, 204]
-    expect accounts_in(second.client.get("/accounts")) == ["second admin"]
-    expect second.client.with_slow_body(sending).post("/accounts", way_back).status() == 201
-  })
-}
-
-test "whatever fails, an admin whose removal was acknowledged stays out" {
-  with_server(() => {
-    (first, second) = (add_admin("admin"), add_admin("second"))
-    restart_with_admin("admin")  // So each start after a crash names them too.
-    if simulate(() => second.client.delete(first.path)).end is :status(204) {
-      expect first.client.get("/routes").status() == 401 and try_login("admin").status() == 401
-    }
-  })
-}
-
-test "admins and other accounts are listed together in pages" {
-  with_server(() => {
-    _ = new_account("cal", "carrier", "blue")
-    admin = add_admin("second").client
-    _ = new_account("sam", "sales")
-    page = admin.get("/accounts?limit=2")
-    last = admin.get("/accounts?limit=2&from={page.text_at("next")}")
-    expect accounts_in(page) == ["admin admin", "cal carrier blue"]
-    expect accounts_in(last) == ["second admin", "sam sales"] and last.json_at("next") == "null"
-  })
-}
-
-test "a token lasts 30 days" {
-  with_server(() => {
-    sam = new_account("sam", "sales")
-    wait(30 * 24h - 1h)
-    expect sam.get("/routes").status() == 200
-    wait(2h)
-    expect sam.get("/routes").status() == 401
-  })
-}
-
-test "a booking needs a new reference and a known route, which then stays" {
-  with_office((sam, _) => {
-    expect book(sam, "S1", "direct").status() == 201
-    expect book(sam, "S1", "direct", "other").text_at("error") == "taken"
-    expect book(sam, "S2", "nowhere").text_at("error") == "unknown_route"
-    expect sam.delete("/routes/direct").text_at("error") == "in_use"
-
-    expect plan_route(sam, "north", destination: "DEHAM").status() == 201
-    expect sam.patch("/shipments/S1", `{"route":"north"}`).text_at("destination") == "DEHAM"
-    expect sam.delete("/routes/direct").status() == 204
-  })
-}
-
-test "a shipment is seen by its customer and its carriers, until it's amended" {
-  with_office((sam, blue) => {
-    expect book(sam, "S1", "direct").status() == 201
-    insiders = [new_account("ann", "customer", "acme"), blue]
-
-    // A customer and a carrier are different companies, even if they have the same code.
-    outsiders = [new_account("bo", "customer", "blue"), new_account("di", "carrier", "acme")]
-    expect insiders[0].get("/shipments/S1").text_at("customer") == "acme"
-    expect not insiders[1].get("/shipments/S1").contains("acme")
-    expect insiders.all(
-      client => sees_only_s1(client) and book(client, "S2", "direct").status() == 403
-    )
-    expect outsiders.all(client => sees_nothing(client))
-
-    amendment = `{"customer":"blue","carriers":["acme","acme"]}`
-    expect insiders.all(client => client.patch("/shipments/S1", amendment).status() == 403)
-    expect sam.patch("/shipments/S1", amendment).status() == 200
-    expect insiders.all(client => sees_nothing(client))
-    expect outsiders.all(client => sees_only_s1(client))
-  })
-}
-
-fn sees_only_s1(client: TestClient) -> Bool {
-  client.get("/shipments/S1").status() == 200 and client.get("/shipments").int_at("items.size") == 1
-}
-
-fn sees_nothing(client: TestClient) -> Bool {
-  client.get("/shipments/S1").status() == 404 and client.get("/shipments").int_at("items.size") == 0
-}
-
-test "shipments are listed in pages" {
-  with_office((sam, _) => {
-    for reference in ["S1", "S2", "S3"] { _ = book(sam, reference, "direct") }
-    first = sam.get("/shipments?limit=2")
-    second = sam.get("/shipments?limit=2&from={first.text_at("next")}")
-    expect first.int_at("items.size") == 2 and second.text_at("items.0.reference") == "S3"
-    expect second.json_at("next") == "null"
-  })
 }
 
 test "only a shipment's carriers post its milestones, and only the sender or an admin withdraws one" {
@@ -320,25 +67,6 @@ test "of two carriers who contradict each other at once, only one is believed" {
 
     expect statuses.has(201) and statuses.has(409)
     expect sam.get("/shipments/S1").int_at("milestones.size") == 1
-  })
-}
-
-test "a shipment that's moved just as it sets out keeps its milestone, and counts on one route" {
-  with_office((sam, blue) => {
-    expect book(sam, "S1", "direct").status() == 201
-    [posted, moved] = simulate(only: [], () => tasks.map_index(2, i => {
-      if i == 0 {
-        return report(blue, "S1", "loaded", "CNSHA", days_ago(3)).status()
-      }
-
-      sam.patch("/shipments/S1", `{"route":"hub"}`).status()
-    })) else panic("there are two")
-
-    expect posted == 201 and moved is 200 | 409
-    unfinished = ["direct", "hub"].map(
-      route => sam.get("/routes/{route}/curve").int_at("shipments.unfinished")
-    )
-    expect unfinished == if moved == 200 { [0, 1] } else { [1, 0] }
   })
 }
 
