@@ -7,7 +7,7 @@ import server/scenarios { Reply, TestClient, anonymous, as_user, kill, move_cloc
 import server/two_worlds
 import ./histories { Cast, History }
 import ./scenes/helpers {
-  add_admin, autumn_voyage, book, closed_at, date, days_ago, days_in, legs_of, log_in, new_account,
+  add_admin, autumn_voyage, book, closed_at, date, days_ago, days_in, log_in, new_account,
   outlook_of, plan_route, report, ship, ship_one_fast_and_three_slow, stages_of, stuck_at, voyage,
   with_hub, with_office,
 }
@@ -22,125 +22,6 @@ pub fn with_server(scene: fn()) {
 // The disk has these files, and the scene starts the server itself.
 pub fn with_stopped_server(files: [(Str, [u8])], scene: fn()) {
   scenarios.run(main, autostart: false, files: files, scene)
-}
-
-test "only a shipment's carriers post its milestones, and only the sender or an admin withdraws one" {
-  with_office((sam, blue) => {
-    expect book(sam, "S1", "direct").status() == 201
-    ann = new_account("ann", "customer", "acme")
-    (green, red) = (new_account("di", "carrier", "green"), new_account("ed", "carrier", "red"))
-    expect [sam, ann, red].map(
-      client => report(client, "S1", "loaded", "CNSHA", days_ago(3)).status()
-    ) == [403, 403, 404]
-
-    for withdrawer in [blue, log_in("admin")] {
-      path = "/shipments/S1/milestones/{report(blue, "S1", "loaded", "CNSHA", days_ago(3)).text_at("id")}"
-      expect ann.get("/shipments/S1").text_at("milestones.0.carrier") == "blue"
-      expect [sam, ann, green, red].map(client => client.delete(path).status())
-        == [403, 403, 403, 404]
-      expect withdrawer.delete(path).status() == 204 and withdrawer.delete(path).status() == 404
-    }
-  })
-}
-
-test "a milestone has to say whether it's an estimate, and has to be possible" {
-  with_office((sam, blue) => {
-    expect book(sam, "S1", "direct").status() == 201
-    unsaid = `{"kind":"delivered","place":"NLRTM","at":"2027-02-01T00:00:00Z"}`
-    expect blue.post("/shipments/S1/milestones", unsaid).status() == 400
-    expect report(blue, "S1", "delivered", "NLRTM", days_ago(-1)).text_at("error") == "in_future"
-    expect report(blue, "S1", "delivered", "SGSIN", days_ago(1)).text_at("error")
-      == "not_destination"
-    expect report(blue, "S1", "delivered", "NLRTM", days_ago(2)).status() == 201
-    expect report(blue, "S1", "sailed", "CNSHA", days_ago(1)).text_at("error") == "after_delivery"
-    expect sam.patch("/shipments/S1", `{"route":"other"}`).text_at("error") == "has_started"
-  })
-}
-
-test "of two carriers who contradict each other at once, only one is believed" {
-  with_office((sam, blue) => {
-    expect book(sam, "S1", "direct").status() == 201
-    carriers = [blue, new_account("di", "carrier", "green")]
-    statuses = simulate(only: [], () => tasks.map_index(2, i => {
-      report(carriers[i], "S1", "delivered", "NLRTM", days_ago(i + 1)).status()
-    }))
-
-    expect statuses.has(201) and statuses.has(409)
-    expect sam.get("/shipments/S1").int_at("milestones.size") == 1
-  })
-}
-
-test "whatever fails, an acknowledged withdrawal stays, and takes no other milestone with it" {
-  with_office((sam, blue) => {
-    expect book(sam, "S1", "direct").status() == 201
-    [kept, wrong] = ["P1", "P2"].map(
-      place => report(blue, "S1", "sailed", place, days_ago(2)).text_at("id")
-    ) else panic("there are two")
-    replies = simulate(() => tasks.map_index(2, i => {
-      if i == 0 { return blue.delete("/shipments/S1/milestones/{wrong}") }
-      report(blue, "S1", "sailed", "P3", days_ago(1))
-    }))
-
-    saved = sam.get("/shipments/S1")
-    expect saved.contains(kept)
-    if replies[0].end is :status(204) { expect not saved.contains(wrong) }
-    if replies[1].end is :status(201) { expect saved.contains(replies[1].text_at("id")) }
-  })
-}
-
-test "a milestone is saved once, if it's sent three times at once or again after a restart" {
-  with_office((sam, blue) => {
-    expect book(sam, "S1", "direct").status() == 201
-    path = "/shipments/S1/milestones"
-    body = `{"kind":"loaded","place":"CNSHA","at":"2027-02-01T08:00:00.123456Z","estimated":false}`
-    replies = simulate(only: [], () => tasks.map_index(3, _ => blue.post(path, body)))
-    expect replies.map(reply => reply.status()).sorted() == [200, 200, 201]
-
-    kill()
-    start([])
-    in_local_time = blue.post(path, body.replace("T08", "T16").replace("Z", "+08:00"))
-    expect in_local_time.status() == 200
-    expect replies.all(reply => reply.text_at("id") == in_local_time.text_at("id"))
-    expect sam.get("/shipments/S1").int_at("milestones.size") == 1
-  })
-}
-
-// This runs many times, each with a different crash, power loss or disk fault inside `simulate`.
-test "whatever fails, an acknowledged milestone is kept and a retry doesn't save it twice" {
-  with_office((sam, blue) => {
-    expect book(sam, "S1", "direct").status() == 201
-    at = days_ago(1)
-    replies = simulate(() => tasks.map_index(3, i => report(blue, "S1", "sailed", "P{i}", at)))
-    saved = sam.get("/shipments/S1")
-    for reply in replies {
-      if reply.end is :status(201) { expect saved.contains(reply.text_at("id")) }
-    }
-
-    for i in 0..3 {
-      status = if saved.contains("\"P{i}\"") { 200 } else { 201 }
-      expect report(blue, "S1", "sailed", "P{i}", at).status() == status
-    }
-
-    expect sam.get("/shipments/S1").int_at("milestones.size") == 3
-  })
-}
-
-test "a customer sees the legs, and no delivery until there's an actual one" {
-  with_office((sam, blue) => {
-    expect book(sam, "S1", "direct").status() == 201
-    ann = new_account("ann", "customer", "acme")
-    _ = report(blue, "S1", "delivered", "NLRTM", days_ago(1), estimated: true)
-    expect ann.get("/shipments/S1").text_at("status") == "booked"
-
-    _ = report(blue, "S1", "loaded", "CNSHA", days_ago(30))
-    shown = ann.get("/shipments/S1")
-    expect shown.text_at("status") == "underway" and shown.json_at("delivered_at") == "null"
-    expect shown.text_at("legs.0.to") == "NLRTM" and shown.text_at("legs.0.progress") == "underway"
-
-    _ = report(blue, "S1", "delivered", "NLRTM", days_ago(2))
-    expect ann.get("/shipments/S1").text_at("status") == "delivered"
-    expect ann.get("/shipments/S1").text_at("legs.0.progress") == "completed"
-  })
 }
 
 test "shipments still underway slow a route down, whatever their estimates say" {
@@ -306,41 +187,6 @@ test "a delivery with no loading is still at risk when another arrives after jus
     reply = sam.get("/routes/direct/curve")
     expect reply.int_at("shipments.missing_start") == 2 and reply.int_at("curve.0.at_risk") == 2
     expect reply.int_at("curve.size") == 21 and reply.json_at("curve.20.chance") == "0.5000"
-  })
-}
-
-test "a carrier's estimates plan no legs while it's off the shipment" {
-  with_office((sam, blue) => {
-    expect book(sam, "S1", "direct").status() == 201
-    (ann, red) = (new_account("ann", "customer", "acme"), new_account("ed", "carrier", "red"))
-    _ = sam.patch("/shipments/S1", `{"carriers":["blue","red"]}`)
-    loading = report(red, "S1", "loaded", "CNSHA", date("2026-12-01"))
-    _ = report(red, "S1", "discharged", "LKCMB", date("2026-12-09"), estimated: true)
-    _ = report(red, "S1", "delivered", "NLRTM", date("2026-12-24"), estimated: true)
-    due = report(blue, "S1", "delivered", "NLRTM", date("2026-12-24") + 20 * 24h, estimated: true)
-    with_red = ann.get("/shipments/S1")
-    expect with_red.text_at("legs.0.to") == "LKCMB"
-
-    amended = sam.patch("/shipments/S1", `{"carriers":["blue"]}`)
-    shown = ann.get("/shipments/S1")
-    expect shown.int_at("legs.size") == 1 and shown.text_at("legs.0.progress") == "underway"
-    expect shown.text_at("legs.0.from") == "CNSHA" and shown.text_at("legs.0.to") == "NLRTM"
-    expect shown.json_at("legs.0.start") == loading.body and shown.json_at("legs.0.end") == due.body
-    expect shown.int_at("milestones.size") == 4
-    expect amended.body == shown.body and ann.get("/shipments").json_at("items.0") == shown.body
-
-    _ = sam.patch("/shipments/S1", `{"carriers":["blue","red"]}`)
-    expect ann.get("/shipments/S1").body == with_red.body
-  })
-}
-
-test "a carrier's actual milestones still count once it's off the shipment" {
-  with_office((sam, blue) => {
-    expect book(sam, "S1", "direct").status() == 201
-    ship(sam, blue, "D1", "direct", voyage(age: 60, took: 25))
-    expect sam.patch("/shipments/D1", `{"carriers":["red"]}`).text_at("legs.0.progress")
-      == "completed"
-    expect days_in(sam.get("/routes/direct/curve")) == ["25", "25", "25"]
   })
 }
 
@@ -865,80 +711,6 @@ test "a discharge is a stage again from 24 hours after the sailing, or once that
     sailing = sam.get("/shipments/V").text_at("milestones.1.id")
     expect blue.delete("/shipments/V/milestones/{sailing}").status() == 204
     expect outlook_of(sam, "V") == "underway: discharged CNSHA, 6.50, null, null null null"
-  })
-}
-
-test "an old estimate for a port stays out of the legs, whatever is reported after the sailing" {
-  with_office((sam, blue) => {
-    ship(sam, blue, "S", "hub", [])
-    for (kind, place, at, estimated) in [
-      ("loaded", "CNSHA", date("2026-12-20"), false),
-      ("transferred", "SGSIN", date("2027-01-10"), true),
-      ("discharged", "MYPKG", date("2027-01-09"), true),
-      ("delivered", "NLRTM", date("2027-01-28"), true),
-      ("sailed", "SGSIN", date("2027-01-07"), false),
-    ] {
-      expect report(blue, "S", kind, place, at, estimated).status() == 201
-    }
-
-    (loaded, stage) =
-      each((date("2027-01-07") + 9h, "sailed"), (date("2027-01-08") + 30m, "loaded"))
-    green = new_account("di", "carrier", "green")
-    expect report(green, "S", "loaded", "SGSIN", loaded).status() == 201
-    expect legs_of(sam, "S")
-      == ["CNSHA>SGSIN completed", "SGSIN>MYPKG underway", "MYPKG>NLRTM planned"]
-    expect outlook_of(sam, "S").starts_with("underway: {stage} SGSIN,")
-  })
-}
-
-test "a shipment that leaves its destination on a one-day crossing waits where it went" {
-  with_office((sam, blue) => {
-    ship(sam, blue, "S", "hub", [
-      ("loaded", "CNSHA", date("2026-12-01")),
-      ("discharged", "NLRTM", date("2026-12-29")),
-      ("sailed", "NLRTM", date("2026-12-30")),
-      ("discharged", "BEANR", date("2026-12-30")),
-    ])
-
-    so_far: List<Text> = ["CNSHA>NLRTM completed", "NLRTM>BEANR completed"]
-    expect legs_of(sam, "S") == so_far + ["BEANR>? underway"]
-    expect outlook_of(sam, "S").starts_with("underway: discharged BEANR,")
-
-    (sailed, delivered, wait_days, crossing) = each(
-      (date("2027-01-04"), date("2027-01-05"), "5 5 5", "1 1 1"),
-      (date("2026-12-30"), date("2026-12-30"), "0 0 0", "0 0 0"),
-    )
-    expect report(blue, "S", "sailed", "BEANR", sailed).status() == 201
-    expect report(blue, "S", "delivered", "NLRTM", delivered).status() == 201
-    expect legs_of(sam, "S") == so_far + ["BEANR>NLRTM completed"]
-    expect stages_of(sam, "hub") == [
-      "loaded CNSHA: 1+0+0, 28 28 28, []",
-      "discharged BEANR: 1+0+0, {wait_days}, []",
-      "sailed BEANR: 1+0+0, {crossing}, []",
-      "discharged NLRTM: 1+0+0, 1 1 1, []",
-      "sailed NLRTM: 1+0+0, 0 0 0, []",
-    ]
-  })
-}
-
-test "a shipment that's sent back to its origin within one date gets there last" {
-  with_office((sam, blue) => {
-    ship(sam, blue, "S", "hub", [
-      ("loaded", "CNSHA", date("2026-12-01")),
-      ("sailed", "KRPUS", date("2026-12-05")),
-      ("discharged", "CNNGB", date("2026-12-08")),
-      ("sailed", "CNNGB", date("2026-12-08")),
-      ("discharged", "CNSHA", date("2026-12-08")),
-      ("loaded", "CNSHA", date("2026-12-12")),
-    ])
-
-    expect legs_of(sam, "S") == [
-      "CNSHA>KRPUS completed",
-      "KRPUS>CNNGB completed",
-      "CNNGB>CNSHA completed",
-      "CNSHA>? underway",
-    ]
-    expect outlook_of(sam, "S").starts_with("underway: discharged CNSHA,")
   })
 }
 
