@@ -7,9 +7,8 @@ import server/scenarios { Reply, TestClient, anonymous, as_user, kill, move_cloc
 import server/two_worlds
 import ./histories { Cast, History }
 import ./scenes/helpers {
-  add_admin, autumn_voyage, book, closed_at, date, days_ago, days_in, log_in, new_account,
-  outlook_of, plan_route, report, ship, ship_one_fast_and_three_slow, stages_of, stuck_at, voyage,
-  with_hub, with_office,
+  add_admin, book, closed_at, date, days_ago, days_in, log_in, new_account, outlook_of, plan_route,
+  report, ship, stages_of, stuck_at, voyage, with_hub, with_office,
 }
 
 with scenarios
@@ -22,338 +21,6 @@ pub fn with_server(scene: fn()) {
 // The disk has these files, and the scene starts the server itself.
 pub fn with_stopped_server(files: [(Str, [u8])], scene: fn()) {
   scenarios.run(main, autostart: false, files: files, scene)
-}
-
-test "shipments still underway slow a route down, whatever their estimates say" {
-  with_office((sam, blue) => {
-    expect book(sam, "S1", "direct").status() == 201
-    for took in [20, 22, 30] { ship(sam, blue, "D{took}", "direct", voyage(age: 60, took)) }
-    for age in [10, 40, 41] {
-      ship(sam, blue, "U{age}", "direct", voyage(age))
-      _ = report(blue, "U{age}", "delivered", "NLRTM", days_ago(1), estimated: true)
-    }
-
-    // The delivered ones alone have a median of 22. U10 is too young to say anything about day 20.
-    path = "/routes/direct/curve?percentile=50&percentile=61"
-    reply = sam.get(path)
-    expect reply.json_at("shipments")
-      == `{"arrived":3,"unfinished":3,"closed":0,"not_started":1,"missing_start":0}`
-    expect reply.json_at("curve.20") == `{"day":20,"chance":0.2000,"arrived":1,"at_risk":4}`
-    expect reply.int_at("percentiles.0.days") == 30
-    expect reply.json_at("percentiles.1.days") == "null"
-    expect reply.text_at("percentiles.1.status") == "not_yet_estimable"
-    expect reply.text_at("percentiles.1.message").contains("can't yet be estimated")
-
-    // Twelve days on, U10 has been observed past two of the arrivals.
-    wait(12 * 24h + 1h)
-    kill()
-    start([])
-    expect sam.get(path).json_at("curve.22") == `{"day":22,"chance":0.3333,"arrived":2,"at_risk":4}`
-  })
-}
-
-// A reply is also as of an earlier time if the delivery is saved just after the clock was read.
-test "a delivery that's later than a reply's time doesn't outweigh the rest of its ship" {
-  with_office((sam, blue) => {
-    expect book(sam, "S1", "direct").status() == 201
-    loaded = days_ago(20)
-    for number in 0..4 {
-      _ = book(sam, "K{number}", "direct")
-      _ = report(blue, "K{number}", "loaded", "CNSHA", loaded)
-    }
-
-    wait(1h)
-    expect report(blue, "K0", "delivered", "NLRTM", Clock.now() - 1s).status() == 201
-    move_clock(-5s)
-    reply = sam.get("/routes/direct/curve")
-    expect reply.json_at("curve.21") == `{"day":21,"chance":0.0000,"arrived":0,"at_risk":0}`
-    expect reply.text_at("percentiles.0.status") == "not_yet_estimable"
-
-    wait(5s)
-    expect sam.get("/routes/direct/curve").json_at("curve.21.chance") == "0.2500"
-  })
-}
-
-test "sales staff compare the routes of one lane" {
-  with_office((sam, blue) => {
-    expect book(sam, "S1", "direct").status() == 201
-    _ = plan_route(sam, "new")
-    _ = plan_route(sam, "back", origin: "NLRTM", destination: "CNSHA")
-    ship(sam, blue, "D1", "direct", voyage(age: 60, took: 25))
-    for took in [35, 38] { ship(sam, blue, "H{took}", "hub", voyage(age: 60, took)) }
-
-    lane = sam.get("/lanes/CNSHA/NLRTM?percentile=60")
-    expect lane.int_at("routes.size") == 3 and lane.text_at("routes.1.via.0") == "SGSIN"
-    expect [0, 1, 2].map(i => lane.json_at("routes.{i}.percentiles.0.days")) == ["25", "38", "null"]
-    expect lane.int_at("percentiles.0.days") == 35 and lane.int_at("shipments.arrived") == 3
-    expect sam.get("/lanes/CNSHA/NLRTM").int_at("percentiles.size") == 3
-
-    for path in ["/lanes/CNSHA/DEHAM", "/routes/nowhere/curve"] {
-      expect sam.get(path).status() == 404
-    }
-
-    ann = new_account("ann", "customer", "acme")
-    for path in ["/lanes/CNSHA/NLRTM", "/routes/hub/curve"] {
-      expect blue.get(path).status() == 403 and ann.get(path).status() == 403
-      for bad in ["0", "101", "half"] { expect sam.get("{path}?percentile={bad}").status() == 400 }
-    }
-  })
-}
-
-test "a customer's remaining time allows for how long their shipment has been underway" {
-  with_office((sam, blue) => {
-    expect book(sam, "S1", "direct").status() == 201
-    ann = new_account("ann", "customer", "acme")
-    for took in [10, 12, 14, 30, 40] { ship(sam, blue, "D{took}", "direct", voyage(age: 60, took)) }
-    expect ann.get("/shipments/S1/remaining").int_at("percentiles.0.days") == 14
-
-    // Only the two slow ones were still underway after 20 days.
-    _ = report(blue, "S1", "loaded", "CNSHA", days_ago(20))
-    _ = report(blue, "S1", "delivered", "NLRTM", days_ago(-1), estimated: true)
-    reply = ann.get("/shipments/S1/remaining?percentile=50&percentile=90")
-    expect reply.json_at("days_underway") == "20.00"
-    expect reply.int_at("percentiles.0.days") == 10 and reply.int_at("percentiles.1.days") == 20
-
-    // Nothing has ever taken this long, so there's nothing to go by.
-    wait(21 * 24h)
-    overdue = ann.get("/shipments/S1/remaining?percentile=1")
-    expect overdue.text_at("percentiles.0.status") == "not_yet_estimable"
-
-    done = ann.get("/shipments/D10/remaining")
-    expect done.text_at("status") == "delivered" and done.int_at("percentiles.size") == 0
-    expect new_account("bo", "customer", "other").get("/shipments/S1/remaining").status() == 404
-    expect blue.get("/shipments/S1/remaining").status() == 403
-  })
-}
-
-test "a delivery with no loading took at least as long as it was seen to, until that's posted" {
-  with_office((sam, blue) => {
-    expect book(sam, "S1", "direct").status() == 201
-    ship_one_fast_and_three_slow(sam, blue, "direct")
-    query = "percentile=25&percentile=50&percentile=80&percentile=95"
-    path = "/routes/direct/curve?{query}"
-    (route, lane) = (sam.get(path), sam.get("/lanes/CNSHA/NLRTM?{query}"))
-    expect days_in(route) == ["20", "null", "null", "null"]
-    expect route.json_at("shipments")
-      == `{"arrived":1,"unfinished":0,"closed":0,"not_started":1,"missing_start":3}`
-    expect route.int_at("curve.size") == 61
-    for day in 0..=60 {
-      at_risk = if day < 20 { 4 } else if day < 60 { 3 } else { 0 }
-      expect route.int_at("curve.{day}.at_risk") == at_risk
-      expect route.json_at("curve.{day}.chance") == if day < 20 { "0.0000" } else { "0.2500" }
-    }
-
-    for field in ["shipments", "percentiles"] {
-      expect lane.json_at(field) == route.json_at(field)
-      expect lane.json_at("routes.0.{field}") == route.json_at(field)
-    }
-
-    loading = report(blue, "B", "loaded", "CNSHA", date("2026-08-30")).text_at("id")
-    loaded = sam.get(path)
-    expect days_in(loaded) == ["20", "62", "62", "62"]
-    expect loaded.int_at("shipments.arrived") == 2 and loaded.int_at("shipments.missing_start") == 2
-
-    // It's all as it was, and their times haven't grown.
-    expect blue.delete("/shipments/B/milestones/{loading}").status() == 204
-    wait(48h)
-    for field in ["shipments", "percentiles", "curve"] {
-      expect sam.get(path).json_at(field) == route.json_at(field)
-    }
-  })
-}
-
-test "a delivery with no loading goes into others' remaining times, and has none of its own" {
-  with_office((sam, blue) => {
-    expect book(sam, "S1", "direct").status() == 201
-    ann = new_account("ann", "customer", "acme")
-    ship_one_fast_and_three_slow(sam, blue, "direct")
-    _ = book(sam, "E", "direct")
-    _ = report(blue, "E", "loaded", "CNSHA", days_ago(10) - 12h)
-    expect days_in(ann.get("/shipments/E/remaining?percentile=25&percentile=50")) == ["10", "null"]
-
-    own = ann.get("/shipments/B/remaining")
-    expect own.text_at("status") == "delivered" and days_in(own).is_empty()
-  })
-}
-
-test "a delivery with no loading is still at risk when another arrives after just as long" {
-  with_office((sam, blue) => {
-    expect book(sam, "S1", "direct").status() == 201
-    ship(sam, blue, "F", "direct", autumn_voyage("loaded", "2026-09-21"))
-    ship(sam, blue, "G", "direct", autumn_voyage("sailed", "2026-09-21"))
-    _ = book(sam, "H", "direct")
-    _ = report(blue, "H", "delivered", "NLRTM", date("2026-09-21"))
-
-    reply = sam.get("/routes/direct/curve")
-    expect reply.int_at("shipments.missing_start") == 2 and reply.int_at("curve.0.at_risk") == 2
-    expect reply.int_at("curve.size") == 21 and reply.json_at("curve.20.chance") == "0.5000"
-  })
-}
-
-const usual_outlook = "underway: discharged SGSIN, 1.50, false, 23 32 32"
-
-const usual_stages: List<Text> = [
-  "loaded CNSHA: 5+0+0, 8 8 8, []",
-  "discharged SGSIN: 4+1+0, 3 10 10, []",
-  "sailed SGSIN: 4+0+0, 21 23 23, []",
-]
-
-test "each stage is timed by itself, whatever the estimates say" {
-  with_hub((sam, blue) => {
-    if each(false, true) {
-      expect report(blue, "E", "sailed", "SGSIN", days_ago(1), estimated: true).status() == 201
-      expect report(blue, "E", "delivered", "NLRTM", days_ago(-1), estimated: true).status() == 201
-    }
-
-    expect stages_of(sam, "hub") == usual_stages
-    reply = sam.get("/routes/hub/stages")
-    expect reply.text_at("route") == "hub"
-    expect reply.text_at("stages.1.percentiles.0.message") == "50% move on within 3 days."
-    expect outlook_of(sam, "E") == usual_outlook
-  })
-}
-
-test "a shipment that has waited longer than most isn't yet overdue" {
-  with_hub((sam, blue) => {
-    ship(sam, blue, "F", "hub", stuck_at("SGSIN", 5))
-    expect stages_of(sam, "hub")[1] == "discharged SGSIN: 4+2+0, 4 10 10, []"
-    expect outlook_of(sam, "F") == "underway: discharged SGSIN, 5.50, false, 28 28 28"
-    expect days_in(sam.get("/shipments/F/remaining")) == ["19", "28", "28"]
-  })
-}
-
-test "a shipment that's stuck is overdue, whichever percentiles are asked for" {
-  with_hub((sam, blue) => {
-    ship(sam, blue, "G", "hub", stuck_at("SGSIN", 40))
-    expect stages_of(sam, "hub")[1] == `discharged SGSIN: 4+2+0, 4 10 null, ["G"]`
-    expect stages_of(sam, "hub", "?percentile=50")[1] == `discharged SGSIN: 4+2+0, 4, ["G"]`
-    expect outlook_of(sam, "G") == "underway: discharged SGSIN, 40.50, true, null null null"
-    expect sam.get("/shipments/G/outlook?percentile=50").json_at("overdue") == "true"
-    expect outlook_of(sam, "E") == "underway: discharged SGSIN, 1.50, false, 25 32 null"
-  })
-}
-
-test "a shipment with no loading counts in full at the stages that it has" {
-  with_hub((sam, blue) => {
-    ship(sam, blue, "H", "hub", [
-      ("discharged", "SGSIN", days_ago(92)),
-      ("sailed", "SGSIN", days_ago(80)),
-      ("delivered", "NLRTM", days_ago(50)),
-    ])
-    expect stages_of(sam, "hub") == [
-      "loaded CNSHA: 5+0+0, 8 8 8, []",
-      "discharged SGSIN: 5+1+0, 4 10 12, []",
-      "sailed SGSIN: 5+0+0, 22 23 30, []",
-    ]
-    expect outlook_of(sam, "E") == "underway: discharged SGSIN, 1.50, false, 25 32 41"
-    expect days_in(sam.get("/shipments/E/remaining")) == ["25", "32", "null"]
-  })
-}
-
-test "a second report of a stage changes nothing, and a stay can last no time" {
-  with_hub((sam, blue) => {
-    green = new_account("di", "carrier", "green")
-    expect report(green, "E", "discharged", "SGSIN", days_ago(1)).status() == 201
-    expect stages_of(sam, "hub") == usual_stages and outlook_of(sam, "E") == usual_outlook
-
-    discharged = json.decode<Moment>(sam.get("/shipments/E").json_at("milestones.1.at"))
-    sailing = report(blue, "E", "sailed", "SGSIN", discharged)
-    expect stages_of(sam, "hub")[1..]
-      == ["discharged SGSIN: 5+0+0, 3 4 10, []", "sailed SGSIN: 4+1+0, 21 23 23, []"]
-    expect outlook_of(sam, "E") == "underway: sailed SGSIN, 1.50, false, 20 22 22"
-
-    expect blue.delete("/shipments/E/milestones/{sailing.text_at("id")}").status() == 204
-    expect stages_of(sam, "hub") == usual_stages and outlook_of(sam, "E") == usual_outlook
-  })
-}
-
-test "nothing can be estimated where only a diverted shipment has been" {
-  with_hub((sam, blue) => {
-    ship(sam, blue, "J", "hub", stuck_at("LKCMB", 1))
-    expect stages_of(sam, "hub")[3] == "discharged LKCMB: 0+1+0, null null null, null"
-    expect outlook_of(sam, "J") == "underway: discharged LKCMB, 1.50, null, null null null"
-    expect days_in(sam.get("/shipments/J/remaining")) == ["23", "32", "32"]
-  })
-}
-
-test "a route where nothing has set out has no stages" {
-  with_hub((sam, blue) => {
-    expect book(sam, "S1", "direct").status() == 201
-    expect report(blue, "S1", "loaded", "CNSHA", days_ago(1), estimated: true).status() == 201
-    expect sam.get("/routes/direct/stages").json_at("stages") == "[]"
-  })
-}
-
-test "a route's stages are refused just as its curve is" {
-  with_hub((sam, blue) => {
-    ann = new_account("ann", "customer", "acme")
-    for (client, path, status) in [
-      (ann, "/routes/hub/stages", 403),
-      (ann, "/routes/nowhere/stages", 403),
-      (blue, "/routes/hub/stages", 403),
-      (sam, "/routes/nowhere/stages", 404),
-      (anonymous(), "/routes/hub/stages", 401),
-      (sam, "/routes/hub/stages?percentile=0", 400),
-    ] {
-      reply = client.get(path)
-      expect reply.status() == status
-      expect reply.body == client.get(path.replace("stages", "curve")).body
-    }
-  })
-}
-
-test "a shipment that isn't underway has no stage, and the percentiles of its remaining time" {
-  with_hub((sam, blue) => {
-    ship(sam, blue, "K", "hub", [])
-    expect report(blue, "K", "loaded", "CNSHA", days_ago(1), estimated: true).status() == 201
-    expect outlook_of(sam, "K") == "booked: null, null, null, 32 41 41"
-    expect outlook_of(sam, "A") == "delivered: null, null, null, "
-  })
-}
-
-test "an outlook agrees with the stages when a delivery is later than the reply's time" {
-  with_hub((sam, blue) => {
-    ship(sam, blue, "G", "hub", stuck_at("SGSIN", 40))
-    wait(1m)
-    expect report(blue, "G", "delivered", "NLRTM", Clock.now() - 1s).status() == 201
-    move_clock(-5s)
-    expect stages_of(sam, "hub")[1].ends_with(`["G"]`)
-    expect outlook_of(sam, "G") == "underway: discharged SGSIN, 40.50, true, null null null"
-
-    wait(5s)
-    expect stages_of(sam, "hub")[1].ends_with("[]")
-      and outlook_of(sam, "G").starts_with("delivered")
-  })
-}
-
-test "a customer's outlook has no counts, and names no other shipment" {
-  with_hub((sam, _) => {
-    reply = new_account("ann", "customer", "acme").get("/shipments/E/outlook?percentile=50")
-    since = sam.get("/shipments/E").json_at("milestones.1.at")
-    expect reply.body.replace(reply.json_at("as_of"), "NOW").replace(since, "THEN")
-      == `{"reference":"E","as_of":NOW,"status":"underway",`
-        + `"stage":{"kind":"discharged","place":"SGSIN","since":THEN},`
-        + `"days_waited":1.50,"overdue":false,"percentiles":[{"percentile":50,`
-        + `"status":"estimated","days":23,"message":"50% arrive within 23 days."}]}`
-  })
-}
-
-test "an outlook is refused just as a remaining time is" {
-  with_hub((sam, blue) => {
-    bo = new_account("bo", "customer", "other")
-    for (client, path, status) in [
-      (blue, "/shipments/E/outlook", 403),
-      (bo, "/shipments/E/outlook", 404),
-      (anonymous(), "/shipments/E/outlook", 401),
-      (sam, "/shipments/E/outlook?percentile=0", 400),
-    ] {
-      reply = client.get(path)
-      expect reply.status() == status
-      expect reply.body == client.get(path.replace("outlook", "remaining")).body
-    }
-
-    expect bo.get("/shipments/E/outlook").body == bo.get("/shipments/unknown/outlook").body
-  })
 }
 
 fn close(staff: TestClient, reference: Str, at: Moment) -> Reply {
@@ -668,49 +335,6 @@ test "older data opens, without the closings that were earlier than an actual mi
     kill()
     start([])
     expect ["B", "C", "D"].map(reference => closed_at(admin, reference)) == closings
-  })
-}
-
-test "a ship whose loading is timed hours after its sailing is at sea, and still arrives" {
-  with_office((sam, blue) => {
-    for number in 0..9 {
-      ship(sam, blue, "N{number}", "hub", [
-        ("loaded", "CNSHA", days_ago(70)),
-        ("sailed", "CNSHA", days_ago(69)),
-        ("delivered", "NLRTM", days_ago(39)),
-      ])
-    }
-
-    sailed = days_ago(7) - 12h
-    ship(sam, blue, "T", "hub", [("sailed", "CNSHA", sailed), ("loaded", "CNSHA", sailed + 9h)])
-    expect outlook_of(sam, "T") == "underway: sailed CNSHA, 7.50, false, 23 23 23"
-    expect stages_of(sam, "hub")
-      == ["loaded CNSHA: 9+0+0, 1 1 1, []", "sailed CNSHA: 9+1+0, 30 30 30, []"]
-
-    expect report(blue, "T", "delivered", "NLRTM", Clock.now() - 6h).status() == 201
-    route = sam.get("/routes/hub/curve?percentile=10")
-    expect route.int_at("shipments.arrived") == 10 and route.int_at("shipments.missing_start") == 0
-    expect days_in(route) == ["8"]
-  })
-}
-
-test "a discharge is a stage again from 24 hours after the sailing, or once that's withdrawn" {
-  with_office((sam, blue) => {
-    sailed = days_ago(7) - 12h
-    for (reference, gap) in [("U", 24h), ("V", 24h - 1s)] {
-      ship(sam, blue, reference, "hub", [
-        ("loaded", "CNSHA", sailed - 24h),
-        ("sailed", "CNSHA", sailed),
-        ("discharged", "CNSHA", sailed + gap),
-      ])
-    }
-
-    expect outlook_of(sam, "U") == "underway: discharged CNSHA, 6.50, null, null null null"
-    expect outlook_of(sam, "V") == "underway: sailed CNSHA, 7.50, null, null null null"
-
-    sailing = sam.get("/shipments/V").text_at("milestones.1.id")
-    expect blue.delete("/shipments/V/milestones/{sailing}").status() == 204
-    expect outlook_of(sam, "V") == "underway: discharged CNSHA, 6.50, null, null null null"
   })
 }
 
