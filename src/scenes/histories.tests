@@ -1,8 +1,11 @@
 // Plays drawn histories on the server and on the model, and compares all that they answer.
 import json
 import server/scenarios { Reply, TestClient, kill, move_clock, start, wait }
-import ./journey { Kind }
-import ./model { Event, Model, Outlook, Point, Remaining, Stage, Times }
+import ../journey { Kind }
+import ../model { Event, Model, Outlook, Point, Remaining, Stage, Times }
+import ./helpers { book, days_ago, log_in, new_account, plan_route, with_office }
+
+with scenarios
 
 // There are few of each, so that times tie and steps meet on one shipment.
 type Number = Int where 0 <= it <= 5
@@ -36,23 +39,41 @@ type Step =
 data Opening { way: Way, first: First, age: Quarters, to_port: Quarters?, took: Quarters? }
 type First = loading | sailing | plan
 
-pub data History { openings: [Opening; 6], steps: [Step; 33] }
+data History { openings: [Opening; 6], steps: [Step; 33] }
 
 // `carriers` are blue and green, and `customer` is acme.
-pub data Cast { sales: TestClient, carriers: List<TestClient>, customer: TestClient }
+data Cast { sales: TestClient, carriers: List<TestClient>, customer: TestClient }
+
+fn Cast.log_in() -> Cast {
+  Cast { sales: log_in("sam"), carriers: [log_in("cal"), log_in("di")], customer: log_in("ann") }
+}
+
+test "the server agrees with a plain model after each step of a history" (history: History) {
+  set_time_limit(5m)
+  with_office((sam, blue) => {
+    _ = new_account("di", "carrier", "green")
+    _ = new_account("ann", "customer", "acme")
+
+    // This one is on another lane, so it mustn't count.
+    _ = plan_route(sam, "north", destination: "DEHAM")
+    expect book(sam, "X1", "north", "other").status() == 201
+    expect helpers.report(blue, "X1", "loaded", "CNSHA", days_ago(2)).status() == 201
+
+    history.play()
+  })
+}
 
 type Run { cast: Cast, began: Moment, model: Model = Model {}, sent: List<Report> = [] }
 
-// The routes "direct" and "hub" have to exist, with no shipments.
-pub fn History.play(self, log_in: fn() -> Cast) {
-  var run = Run { cast: log_in(), began: Clock.now() }
+fn History.play(self) {
+  var run = Run { cast: Cast.log_in(), began: Clock.now() }
   for number, opening in @openings { run.open(number, opening) }
   run.compare()
   for step in @steps {
     run.take_step(step)
 
     // A history can move the clock further, either way, than a session lasts.
-    if step is :wait(_) | :set_clock_back(_) { run.cast = log_in() }
+    if step is :wait(_) | :set_clock_back(_) { run.cast = Cast.log_in() }
     run.compare()
   }
 }
