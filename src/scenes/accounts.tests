@@ -1,5 +1,5 @@
 // Accounts, passwords and sessions.
-import server/scenarios { as_user, wait }
+import server/scenarios { anonymous, as_user, wait }
 import ../main { with_server }
 import ./helpers { accounts_in, add_admin, log_in, new_account }
 
@@ -33,6 +33,15 @@ test "a token lasts 30 days" {
     expect sam.get("/routes").status() == 200
     wait(2h)
     expect sam.get("/routes").status() == 401
+  })
+}
+
+test "logging out ends just that session, and the health check needs none" {
+  with_server(() => {
+    (first, second) = (new_account("sam", "sales"), log_in("sam"))
+    _ = first.post("/logout", "")
+    expect first.get("/routes").status() == 401 and second.get("/routes").status() == 200
+    expect anonymous().get("/healthz").status() == 200
   })
 }
 

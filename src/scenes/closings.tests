@@ -241,6 +241,26 @@ test "an actual milestone that's later than a closing cancels it for good, and n
   })
 }
 
+test "a delivery that's refused for its carrier's limit leaves a shipment closed" {
+  with_office((sam, blue) => {
+    (sailed, closing, delivered) = (days_ago(10), days_ago(5), days_ago(2))
+    ship(sam, blue, "S1", "hub", List.filled_by(100, number => ("sailed", "P{number}", sailed)))
+    first = sam.get("/shipments/S1").text_at("milestones.0.id")
+    expect close(sam, "S1", closing).status() == 200
+
+    refused = report(blue, "S1", "delivered", "NLRTM", delivered)
+    expect refused.status() == 409 and refused.text_at("error") == "too_many_milestones"
+    expect closed_at(sam, "S1") == closing
+
+    repeat = report(blue, "S1", "sailed", "P0", sailed)
+    expect repeat.status() == 200 and repeat.text_at("id") == first
+
+    expect blue.delete("/shipments/S1/milestones/{first}").status() == 204
+    expect report(blue, "S1", "delivered", "NLRTM", delivered).status() == 201
+    expect sam.get("/shipments/S1").text_at("status") == "delivered" and is_nothing_closed(sam)
+  })
+}
+
 test "a closed shipment whose milestones are all withdrawn stays closed until it's rerouted" {
   with_office((sam, blue) => {
     expect book(sam, "S1", "direct").status() == 201
@@ -252,6 +272,24 @@ test "a closed shipment whose milestones are all withdrawn stays closed until it
 
     expect sam.patch("/shipments/S1", `{"customer":"zeta"}`).text_at("status") == "closed"
     expect sam.patch("/shipments/S1", `{"route":"hub"}`).text_at("status") == "booked"
+  })
+}
+
+test "a carrier who corrects a closed shipment's only milestone doesn't undo the closing" {
+  with_office((sam, blue) => {
+    (wrong, right, closing) = (days_ago(9), days_ago(8), days_ago(3))
+    expect book(sam, "S1", "hub").status() == 201
+    loading = report(blue, "S1", "loaded", "CNSHA", wrong).text_at("id")
+    expect close(sam, "S1", closing).status() == 200
+    expect blue.delete("/shipments/S1/milestones/{loading}").status() == 204
+    expect report(blue, "S1", "loaded", "CNSHA", right).status() == 201
+    expect closed_at(sam, "S1") == closing
+
+    route = sam.get("/routes/hub/curve")
+    expect route.int_at("shipments.closed") == 1 and route.int_at("curve.size") == 6
+    for day in 0..=5 {
+      expect route.int_at("curve.{day}.at_risk") == if day < 5 { 1 } else { 0 }
+    }
   })
 }
 

@@ -35,6 +35,20 @@ test "shipments still underway slow a route down, whatever their estimates say" 
   })
 }
 
+test "percentiles come as they're asked for, rounded up to whole days" {
+  with_office((sam, blue) => {
+    ship(sam, blue, "S1", "hub", [
+      ("loaded", "CNSHA", days_ago(3)),
+      ("delivered", "NLRTM", days_ago(2) - 12h),
+    ])
+
+    reply = sam.get("/routes/hub/curve?percentile=95&percentile=5&percentile=95")
+    expect [0, 1, 2].map(at => reply.int_at("percentiles.{at}.percentile")) == [95, 5, 95]
+    expect days_in(reply) == ["1", "1", "1"]
+    expect reply.text_at("percentiles.0.message") == "95% arrive within 1 day."
+  })
+}
+
 // A reply is also as of an earlier time if the delivery is saved just after the clock was read.
 test "a delivery that's later than a reply's time doesn't outweigh the rest of its ship" {
   with_office((sam, blue) => {

@@ -1,4 +1,4 @@
-// What the scenes share: their settings, the requests that they send, and readers for the replies.
+// What the scenes share: their set-ups, the requests that they send, and readers for the replies.
 import json
 import server/scenarios { Reply, TestClient, anonymous, as_user, start }
 import ../main { with_server }
@@ -14,7 +14,8 @@ pub fn with_office(scene: fn(TestClient, TestClient)) {
   })
 }
 
-// A to D have been delivered through SGSIN, where E has waited for a day and a half.
+// The office, with five shipments on the hub route. A to D have been delivered through SGSIN, where
+// E has waited for a day and a half.
 pub fn with_hub(scene: fn(TestClient, TestClient)) {
   with_office((sam, blue) => {
     for (reference, sailed, delivered) in [
@@ -93,7 +94,7 @@ pub fn report(
 }
 
 // An actual milestone's kind, place and time.
-pub type Actual = (Str, Str, Moment)
+pub type Actual = (Text, Text, Moment)
 
 // Books a shipment for acme, and has the carrier post its milestones.
 pub fn ship(
@@ -111,7 +112,7 @@ pub fn ship(
 
 // A loading `age` days ago, and a delivery after `took` days if there is one.
 pub fn voyage(age: Int, took: Int? = none) -> List<Actual> {
-  loading = ("loaded", "CNSHA", days_ago(age))
+  loading: Actual = ("loaded", "CNSHA", days_ago(age))
   days = took else return [loading]
   [loading, ("delivered", "NLRTM", days_ago(age - days))]
 }

@@ -1,7 +1,9 @@
 // Posting and withdrawing milestones.
 import tasks
 import server/scenarios { kill, start }
-import ./helpers { book, days_ago, days_in, log_in, new_account, report, ship, voyage, with_office }
+import ./helpers {
+  book, days_ago, days_in, log_in, new_account, report, ship, try_login, voyage, with_office,
+}
 
 with scenarios
 
@@ -45,6 +47,21 @@ test "a carrier's actual milestones still count once it's off the shipment" {
     expect sam.patch("/shipments/D1", `{"carriers":["red"]}`).text_at("legs.0.progress")
       == "completed"
     expect days_in(sam.get("/routes/direct/curve")) == ["25", "25", "25"]
+  })
+}
+
+test "a milestone belongs to its company, and outlasts the account that sent it" {
+  with_office((sam, blue) => {
+    (colleague, loaded) = (new_account("di", "carrier", "blue"), days_ago(10))
+    expect book(sam, "S1", "hub").status() == 201
+    loading = report(blue, "S1", "loaded", "CNSHA", loaded).text_at("id")
+    expect log_in("admin").delete("/accounts/{try_login("cal").text_at("id")}").status() == 204
+    expect sam.get("/shipments/S1").text_at("status") == "underway"
+
+    repeat = report(colleague, "S1", "loaded", "CNSHA", loaded)
+    expect repeat.status() == 200 and repeat.text_at("id") == loading
+    expect colleague.delete("/shipments/S1/milestones/{loading}").status() == 204
+    expect sam.get("/shipments/S1").text_at("status") == "booked"
   })
 }
 

@@ -1,7 +1,7 @@
 // Booking, amending and listing shipments.
 import tasks
 import server/scenarios { TestClient }
-import ./helpers { book, days_ago, new_account, plan_route, report, with_office }
+import ./helpers { book, days_ago, new_account, plan_route, report, ship, voyage, with_office }
 
 with scenarios
 
@@ -15,6 +15,28 @@ test "a booking needs a new reference and a known route, which then stays" {
     expect plan_route(sam, "north", destination: "DEHAM").status() == 201
     expect sam.patch("/shipments/S1", `{"route":"north"}`).text_at("destination") == "DEHAM"
     expect sam.delete("/routes/direct").status() == 204
+  })
+}
+
+test "an amendment that has nothing new, or is refused, changes nothing" {
+  with_office((sam, blue) => {
+    ship(sam, blue, "S1", "hub", voyage(age: 10))
+    expect report(blue, "S1", "delivered", "NLRTM", days_ago(-20), estimated: true).status() == 201
+    before = sam.get("/shipments/S1")
+    expect before.text_at("customer") == "acme" and before.int_at("milestones.size") == 2
+
+    for (amendment, status) in [
+      (`{}`, 200),
+      (`{"route":"hub"}`, 200),
+      (`{"customer":null}`, 400),
+      (`{"carriers":[]}`, 400),
+    ] {
+      expect sam.patch("/shipments/S1", amendment).status() == status
+    }
+
+    moved = sam.patch("/shipments/S1", `{"customer":"zeta","route":"direct"}`)
+    expect moved.status() == 409 and moved.text_at("error") == "has_started"
+    expect sam.get("/shipments/S1").body == before.body
   })
 }
 

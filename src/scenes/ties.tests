@@ -54,3 +54,23 @@ test "a shipment that's sent back to its origin within one date gets there last"
     expect outlook_of(sam, "S").starts_with("underway: discharged CNSHA,")
   })
 }
+
+// README.md gives this as a limit.
+test "a loading that starts no stay still changes the order of a tie" {
+  with_office((sam, blue) => {
+    ship(sam, blue, "S", "hub", [
+      ("loaded", "CNSHA", date("2026-12-01")),
+      ("sailed", "SGSIN", date("2026-12-10")),
+      ("discharged", "MYPKG", date("2026-12-10")),
+    ])
+
+    expect legs_of(sam, "S")
+      == ["CNSHA>SGSIN completed", "SGSIN>MYPKG completed", "MYPKG>? underway"]
+    expect outlook_of(sam, "S").starts_with("underway: discharged MYPKG,")
+
+    expect report(blue, "S", "loaded", "SGSIN", date("2026-12-10") + 9h).status() == 201
+    expect legs_of(sam, "S")
+      == ["CNSHA>MYPKG completed", "MYPKG>SGSIN completed", "SGSIN>? underway"]
+    expect outlook_of(sam, "S").starts_with("underway: sailed SGSIN,")
+  })
+}
