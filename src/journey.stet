@@ -201,84 +201,6 @@ pub fn Journey.reopen(edit self) {
   @closed_at = none
 }
 
-// Sorts by time. Feeds that only have dates give many ties, and those are put in the order that
-// keeps the journey from doubling back. A plan only leads away from the origin and on to the
-// destination, but an actual journey can pass through either like any port.
-pub fn Journey.in_order(self, milestones: [Milestone], is_plan: Bool = false) -> List<Milestone> {
-  claim every milestone in result { milestones.has(milestone) }
-  claim is_permutation(result, milestones) and is_by_time(result)
-
-  by_time = milestones.sorted_by(milestone => (milestone.at, Int(milestone.kind)))
-  moments = by_time.chunks_by(milestone => milestone.at)
-  var ordered = List<Milestone>()
-  prove is_by_time(by_time)
-  prove identical(moments.flat_map(run => run), by_time)
-  for at, tied in moments {
-    invariant is_permutation(ordered, moments[..at].flat_map(run => run))
-    invariant ordered.map(each => each.at)
-      == moments[..at].flat_map(run => run).map(each => each.at)
-
-    previous = ordered.last()?.place else @origin
-
-    // A delivery is last of all, so it doesn't show where the shipment went next.
-    next = (moments.get(at + 1) else []).filter(milestone => milestone.kind is not :delivered)
-    upcoming = Set.of(next.map(milestone => milestone.place))
-    by_place = tied.group_by(milestone => milestone.place)
-    in_turn = tied.sorted_by(milestone => {
-      place = milestone.place
-      (is_origin, is_destination) = (place == @origin, place == @destination)
-      turn = turn_of(
-        is_final: milestone.kind is :delivered or (is_plan and is_destination),
-        is_previous: place == previous,
-        is_upcoming: upcoming.has(place) and not (is_plan and is_origin),
-      )
-
-      // Failing that, it went from its origin toward its destination, and otherwise from the place
-      // where it got furthest, as by sailing.
-      furthest = by_place[place].last() else panic("no group is empty")
-      (Int(turn), not is_origin, is_destination, -Int(furthest.kind), milestone.place[..])
-    })
-
-    prove every each in tied { each.at == tied[0].at }
-    prove every each in in_turn { each.at == tied[0].at }
-    prove in_turn.map(each => each.at) == tied.map(each => each.at)
-    ordered.append(in_turn)
-  }
-
-  prove ordered.map(each => each.at) == by_time.map(each => each.at)
-  prove every at, each in ordered { each.at == by_time[at].at }
-
-  ordered
-}
-
-pub spec fn is_by_time(milestones: [Milestone]) -> Bool {
-  every later in 0..milestones.size {
-    every earlier in 0..later { milestones[earlier].at <= milestones[later].at }
-  }
-}
-
-// The order of the milestones at one moment.
-type Turn = already_there | passing | staying_on | final
-
-table turn_of(is_final: Bool, is_previous: Bool, is_upcoming: Bool) -> Turn {
-  true | _    | _    => :final
-  _    | true | _    => :already_there
-  _    | _    | true => :staying_on
-  _    | _    | _    => :passing
-}
-
-// All its milestones by time. Ties go as in a plan, but the actual ones keep the order of the legs.
-pub fn Journey.listing(self) -> List<Milestone> {
-  var actuals = @in_order(@actuals).reversed()
-  @in_order(@milestones(), is_plan: true).map(milestone => {
-    if milestone.estimated {
-      milestone
-    } else {
-      actuals.pop() else panic("both have every actual one")
-    }
-  })
-}
-
 // Takes back a milestone that was sent by mistake.
 pub fn Journey.withdraw(edit self, wrong: Milestone) {
   // That one is gone, and every other stays as it was.

@@ -1,4 +1,4 @@
-import ./samples { Report, actual, closed_journey, day, drawn_journey, estimate, journey_of }
+import ./samples { actual, closed_journey, day, estimate, journey_of }
 
 test "an estimate replaces its own carrier's last one, and nothing else" {
   loading = actual(:loaded, "DOOR", 1)
@@ -88,40 +88,4 @@ test "of all that carriers can do, only an accepted delivery or later milestone 
 
   journey.record(news, day(9))
   expect journey == journey_of([news])
-}
-
-fn places_in(milestones: [Milestone]) -> Text { milestones.map(each => each.place).join(" ") }
-
-test "a tie that nothing settles goes from the origin toward the destination" {
-  tied = ["SHOP", "PORT", "DOOR"].map(place => actual(:discharged, place, 5))
-  expect places_in(journey_of(tied + [actual(:loaded, "HUB", 1)]).listing()) == "HUB DOOR PORT SHOP"
-}
-
-test "a shipment begins at its origin, even if that's where it's next reported" {
-  journey =
-    journey_of([actual(:sailed, "PORT", 1), actual(:loaded, "DOOR", 1), actual(:sailed, "DOOR", 2)])
-  expect places_in(journey.listing()) == "DOOR PORT DOOR"
-}
-
-test "tied estimates still have the origin early and the destination last" {
-  plan: List<Milestone> = [
-    estimate(:discharged, "SHOP", 1),
-    estimate(:sailed, "SHOP", 2),
-    estimate(:sailed, "PORT", 2),
-    estimate(:discharged, "HUB", 3),
-    estimate(:discharged, "DOOR", 3),
-    estimate(:sailed, "DOOR", 4),
-  ]
-  expect places_in(journey_of(plan).listing()) == "SHOP PORT SHOP DOOR HUB DOOR"
-}
-
-test "every milestone is listed by time, and the actual ones as in the legs" (
-  reports: List<Report>,
-) {
-  journey = drawn_journey(reports)
-  listed = journey.listing()
-  expect listed.map(each => each.at).is_sorted()
-  expect listed.sorted_by(each => each.id[..])
-    == journey.milestones().sorted_by(each => each.id[..])
-  expect listed.filter(each => not each.estimated) == journey.in_order(journey.actuals)
 }

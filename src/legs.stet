@@ -1,6 +1,7 @@
 // Assembles a journey's milestones into legs, each from one place to the next.
 import json { Json }
 import ./journey { Journey, Milestone }
+import ./ordering
 import ./routes { Code }
 
 // `start` is the last milestone in one place, and `end` is the first in the next, if one is known.
@@ -42,7 +43,7 @@ pub fn assemble(journey: Journey, carriers: [Code]) -> List<Leg> {
   }
 
   is_delivered = journey.delivery() is not none
-  var timeline = journey.in_order(journey.actuals)
+  var timeline = ordering.as_traveled(journey.actuals, journey)
   if not is_delivered { timeline.append(plan_after(timeline, journey, carriers)) }
 
   last = timeline.last() else return []
@@ -76,7 +77,7 @@ fn plan_after(actuals: [Milestone], journey: Journey, carriers: [Code]) -> List<
   ahead = journey.estimates.filter(
     estimate => carriers.has(estimate.carrier) and is_ahead(estimate, actuals, journey)
   )
-  visits = journey.in_order(ahead, is_plan: true)
+  visits = ordering.as_one_way(ahead, journey)
     .group_by(estimate => estimate.place)
     .values()
     .sorted_by(visit => (visit[0].place != here, visit[0].place == journey.destination))

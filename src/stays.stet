@@ -2,7 +2,8 @@
 part stays_specs
 
 import ./curve { Observation }
-import ./journey { Journey, Kind, Milestone, is_by_time }
+import ./journey { Journey, Kind, Milestone }
+import ./ordering { is_by_time }
 import ./routes { Place }
 import ./transit
 
@@ -131,7 +132,7 @@ fn entries_by(journey: Journey, now: Moment) -> List<Milestone> {
     }
   }
 
-  timeline = journey.in_order(journey.actuals.filter(actual => actual.at <= now))
+  timeline = ordering.as_traveled(journey.actuals.filter(actual => actual.at <= now), journey)
   var entries = List<Milestone>(), entered = Set<Stage>()
   for at, milestone in timeline {
     invariant every known: Stage {

@@ -3,6 +3,7 @@ import json { Json }
 import ./access { Seen }
 import ./journey { Kind, Milestone, Status }
 import ./legs { Leg, Progress }
+import ./ordering
 import ./routes { Code }
 
 pub data MilestoneView {
@@ -76,7 +77,7 @@ pub fn shipment(seen: Seen) -> ShipmentView {
     delivered_at: journey.delivery(),
     closed_at: journey.closed_at,
     legs: legs.assemble(journey, seen.shipment.carriers).map(leg => leg_view(leg)),
-    milestones: journey.listing().map(saved => milestone(saved)),
+    milestones: ordering.listing(journey).map(saved => milestone(saved)),
   }
 }
 
