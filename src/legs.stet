@@ -7,6 +7,10 @@ import ./routes { Code }
 // `start` is the last milestone in one place, and `end` is the first in the next, if one is known.
 pub data Leg { start: Milestone, end: Milestone? }
 
+spec fn Leg.ends(self) -> [Milestone] {
+  if @end is some(end) { [@start, end] } else { [@start] }
+}
+
 pub type Progress = planned | underway | completed
 pub Progress is Json
 
@@ -24,27 +28,25 @@ pub fn assemble(journey: Journey, carriers: [Code]) -> List<Leg> {
   claim every leg in result { leg.end?.place != leg.start.place }
   claim every at in 1..result.size { result[at - 1].end?.place == result[at].start.place }
 
-  // Both its ends were reported.
+  // Both its ends were reported. Neither is a former carrier's estimate, or an estimate for a place
+  // that the shipment has sailed from.
   claim every leg in result {
-    journey.milestones().has(leg.start)
-      and if leg.end is some(end) { journey.milestones().has(end) } else { true }
+    every end in leg.ends() { journey.milestones().has(end) }
   }
 
-  // Neither is a former carrier's estimate.
   claim every leg in result {
-    (not leg.start.estimated or carriers.has(leg.start.carrier))
-      and if leg.end is some(end) { not end.estimated or carriers.has(end.carrier) } else { true }
+    every end in leg.ends() { not end.estimated or carriers.has(end.carrier) }
   }
 
-  // Nor is either an estimate for a place that the shipment has sailed from.
   claim every leg in result {
-    not is_left_behind(leg.start, journey)
-      and if leg.end is some(end) { not is_left_behind(end, journey) } else { true }
+    every end in leg.ends() { not end.estimated or not has_sailed_from(journey, end.place) }
   }
 
   is_delivered = journey.delivery() is not none
   var timeline = ordering.as_traveled(journey.actuals, journey)
-  if not is_delivered { timeline.append(plan_after(timeline, journey, carriers)) }
+  if not is_delivered {
+    timeline.append(plan_after(timeline.last(), journey, carriers))
+  }
 
   last = timeline.last() else return []
   var legs = List<Leg>()
@@ -59,24 +61,27 @@ pub fn assemble(journey: Journey, carriers: [Code]) -> List<Leg> {
   legs
 }
 
-spec fn is_left_behind(milestone: Milestone, journey: Journey) -> Bool {
-  milestone.estimated
-    and any actual in journey.actuals { actual.kind is :sailed and actual.place == milestone.place }
+spec fn has_sailed_from(journey: Journey, place: Str) -> Bool {
+  any actual in journey.actuals { actual.kind is :sailed and actual.place == place }
 }
 
-// Returns the estimates that take the journey on from its actual milestones, which are in order.
-// Carriers revise them one at a time, so their times alone could send it back and forth.
-fn plan_after(actuals: [Milestone], journey: Journey, carriers: [Code]) -> List<Milestone> {
+// Returns the estimates that take the journey on from its latest actual milestone, if it has one.
+fn plan_after(latest: read Milestone?, journey: Journey, carriers: [Code]) -> List<Milestone> {
+  proved require (latest is none) == journey.actuals.is_empty()
   claim every estimate in result {
     journey.estimates.has(estimate)
       and carriers.has(estimate.carrier)
-      and every actual in actuals { actual.kind is not :sailed or actual.place != estimate.place }
+      and not has_sailed_from(journey, estimate.place)
   }
 
-  here = actuals.last()?.place else journey.origin
-  ahead = journey.estimates.filter(
-    estimate => carriers.has(estimate.carrier) and is_ahead(estimate, actuals, journey)
-  )
+  ahead = journey.estimates.filter(estimate => {
+    carriers.has(estimate.carrier)
+      and not (latest is some(actual) and is_overtaken(estimate, actual, journey))
+  })
+
+  // Carriers revise estimates one at a time, so their times alone could send the journey back and
+  // forth. It visits each place once, starting where it is, with the destination last.
+  here = latest?.place else journey.origin
   visits = ordering.as_one_way(ahead, journey)
     .group_by(estimate => estimate.place)
     .values()
@@ -97,23 +102,20 @@ fn plan_after(actuals: [Milestone], journey: Journey, carriers: [Code]) -> List<
   plan
 }
 
-// Returns false if the actual milestones, which are in order, have overtaken the estimate. It would
-// then send the journey backward.
-fn is_ahead(estimate: Milestone, actuals: [Milestone], journey: Journey) -> Bool {
-  latest = actuals.last() else return true
-  if estimate.at < latest.at or actuals.any(actual => actual.is_same_event(estimate)) {
-    return false
+// An estimate that the actual milestones have overtaken would send the journey backward.
+fn is_overtaken(estimate: Milestone, latest: Milestone, journey: Journey) -> Bool {
+  estimate.at < latest.at
+    or journey.actuals.any(actual => actual.is_same_event(estimate))
+    or is_done_with(estimate.place, here: latest.place, journey)
+}
+
+// A shipment is done with the place where it is once it has sailed from there. No plan takes it
+// back to another where it has been, which always includes its origin, or on from its destination.
+fn is_done_with(place: Str, here: Str, journey: Journey) -> Bool {
+  if place == here {
+    return journey.actuals.any(actual => actual.kind is :sailed and actual.place == here)
   }
 
-  // The sailing needn't be the latest thing that's reported there.
-  if actuals.any(actual => actual.kind is :sailed and actual.place == estimate.place) {
-    return false
-  }
-
-  if estimate.place == latest.place { return true }
-
-  // The origin is behind it, even if nothing was reported from there.
-  is_behind =
-    estimate.place == journey.origin or actuals.any(actual => actual.place == estimate.place)
-  not is_behind and latest.place != journey.destination
+  has_been_there = place == journey.origin or journey.actuals.any(actual => actual.place == place)
+  has_been_there or here == journey.destination
 }
