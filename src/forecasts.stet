@@ -1,5 +1,6 @@
 // The handlers that give transit times. Each has its own part, and this file has the percentiles,
-// counts and days that their replies share.
+// counts and days that their replies share. In each part, a handler such as `show_curve` checks the
+// request, and a function such as `curve_reply` works out the reply.
 part forecasts_curve, forecasts_lane, forecasts_outlook, forecasts_remaining, forecasts_stages
 
 import error
@@ -16,11 +17,11 @@ import ./stays { Stage, Stay }
 import ./transit { Standing }
 
 pub fn add_routes(edit router: http.Router<Text>) {
-  router.read("GET /routes/:code/curve", route_curve)
-  router.read("GET /routes/:code/stages", route_stages)
-  router.read("GET /lanes/:origin/:destination", compare_routes)
-  router.read("GET /shipments/:reference/remaining", remaining)
-  router.read("GET /shipments/:reference/outlook", outlook)
+  router.read("GET /routes/:code/curve", show_curve)
+  router.read("GET /routes/:code/stages", show_stages)
+  router.read("GET /lanes/:origin/:destination", show_lane)
+  router.read("GET /shipments/:reference/remaining", show_remaining)
+  router.read("GET /shipments/:reference/outlook", show_outlook)
 }
 
 type Percents = List<Percent> where it.size <= 100, "can be asked for at most 100 times"

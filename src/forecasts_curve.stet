@@ -1,7 +1,7 @@
 // The handler that gives a route's chance of arrival by each day.
 part of forecasts
 
-data RouteCurve is Json {
+data CurveReply is Json {
   route: Text,
   as_of: Moment,
   shipments: Counts,
@@ -9,16 +9,16 @@ data RouteCurve is Json {
   curve: List<Point>,
 }
 
-fn route_curve(caller: SignedIn<Text>, request: Request, code: Str, wanted: Wanted) -> RouteCurve {
+fn show_curve(caller: SignedIn<Text>, request: Request, code: Str, wanted: Wanted) -> CurveReply {
   now = Clock.now()
   database.read(request, state => {
     access.viewer_for(state, caller).permit(:compare)
     if not state.routes.has(code) { fail error.not_found() }
-    curve_of_route(state, code, wanted, now)
+    curve_reply(state, code, wanted, now)
   })
 }
 
-fn curve_of_route(state: State, code: Str, wanted: Wanted, now: Moment) -> RouteCurve {
+fn curve_reply(state: State, code: Str, wanted: Wanted, now: Moment) -> CurveReply {
   spec on_route = access.standings_on(state, code, now)
   claim result.shipments == count(on_route)
   claim result.curve == curve.estimate(transit.observations(on_route))
@@ -45,7 +45,7 @@ fn curve_of_route(state: State, code: Str, wanted: Wanted, now: Moment) -> Route
     one_standing_each(state, state.references_on(code), standings, point.day * 24h, now)
   }
 
-  RouteCurve {
+  CurveReply {
     route: code,
     as_of: now,
     shipments: count(standings),

@@ -8,7 +8,7 @@ data RouteTimes is Json {
   percentiles: List<Percentile>,
 }
 
-data Comparison is Json {
+data LaneReply is Json {
   origin: Text,
   destination: Text,
   as_of: Moment,
@@ -18,28 +18,28 @@ data Comparison is Json {
 }
 
 // Gives the times of the whole lane, and of each of its routes.
-fn compare_routes(
+fn show_lane(
   caller: SignedIn<Text>,
   request: Request,
   origin: Str,
   destination: Str,
   wanted: Wanted,
-) -> Comparison {
+) -> LaneReply {
   now = Clock.now()
   database.read(request, state => {
     access.viewer_for(state, caller).permit(:compare)
-    error.found(comparison(state, origin, destination, wanted, now))
+    error.found(lane_reply(state, origin, destination, wanted, now))
   })
 }
 
 // Returns none if no route serves the lane.
-fn comparison(
+fn lane_reply(
   state: State,
   origin: Str,
   destination: Str,
   wanted: Wanted,
   now: Moment,
-) -> Comparison? {
+) -> LaneReply? {
   spec codes = state.routes_on(origin, destination)
   spec on_lane = codes.flat_map(code => access.standings_on(state, code, now))
   claim (result is none) == codes.is_empty()
@@ -72,7 +72,7 @@ fn comparison(
 
   if routes.is_empty() { return none }
   percentiles = percentiles_of(whole_lane, wanted)
-  Comparison { origin, destination, as_of: now, shipments: count(whole_lane), percentiles, routes }
+  LaneReply { origin, destination, as_of: now, shipments: count(whole_lane), percentiles, routes }
 }
 
 fn percentiles_of(standings: [Standing], wanted: Wanted) -> List<Percentile> {

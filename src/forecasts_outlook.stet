@@ -4,7 +4,7 @@ part of forecasts
 data Whereabouts is Json { kind: Kind, place: Text, since: Moment }
 
 // A customer sees this, so it has no counts, and names no other shipment.
-data Outlook {
+data OutlookReply {
   reference: Text,
   as_of: Moment,
   status: Status,
@@ -14,31 +14,38 @@ data Outlook {
   percentiles: List<Percentile>,
 }
 
-Outlook is Json { writes_null = true }
+OutlookReply is Json { writes_null = true }
 
-fn outlook(caller: SignedIn<Text>, request: Request, reference: Str, wanted: Wanted) -> Outlook {
+fn show_outlook(
+  caller: SignedIn<Text>,
+  request: Request,
+  reference: Str,
+  wanted: Wanted,
+) -> OutlookReply {
   now = Clock.now()
   database.read(request, state => {
     viewer = access.viewer_for(state, caller)
     viewer.permit(:forecast)
     shipment = access.shipment(state, viewer, reference).shipment
-    outlook_of(state, reference, shipment, wanted, now)
+    outlook_reply(state, reference, shipment, wanted, now)
   })
 }
 
-fn outlook_of(
+// The outlook of any shipment, whether it's booked, underway, delivered or closed.
+fn outlook_reply(
   state: State,
   reference: Str,
   shipment: Shipment,
   wanted: Wanted,
   now: Moment,
-) -> Outlook {
+) -> OutlookReply {
   spec standing = transit.standing(shipment.journey, now)
   claim if standing is :unfinished(_) {
     stays.of(reference, shipment.journey, now).last() is some(stay)
       and not stay.here.arrived
       and not stay.is_closed
-      and result == outlook_from(stay, access.stays_on(state, shipment.route, now), wanted, now)
+      and result
+        == outlook_while_waiting(stay, access.stays_on(state, shipment.route, now), wanted, now)
   } else {
     result.stage is none and result.days_waited is none and result.overdue is none
   }
@@ -58,25 +65,32 @@ fn outlook_of(
   }
 
   match transit.standing(shipment.journey, now) {
-    :arrived(_) | :missing_start(_) => Outlook {
+    :arrived(_) | :missing_start(_) => OutlookReply {
       reference,
       as_of: now,
       status: :delivered,
       percentiles: [],
     }
-    :closed(_) => Outlook { reference, as_of: now, status: :closed, percentiles: [] }
+    :closed(_) => OutlookReply { reference, as_of: now, status: :closed, percentiles: [] }
     :not_started => {
       percentiles = percentiles_of(access.standings_on(state, shipment.route, now), wanted)
-      Outlook { reference, as_of: now, status: :booked, percentiles }
+      OutlookReply { reference, as_of: now, status: :booked, percentiles }
     }
     :unfinished(_) => {
       stay = stays.of(reference, shipment.journey, now).last() else panic("it has set out")
-      outlook_from(stay, access.stays_on(state, shipment.route, now), wanted, now)
+      outlook_while_waiting(stay, access.stays_on(state, shipment.route, now), wanted, now)
     }
   }
 }
 
-fn outlook_from(stay: Stay, on_route: [Stay], wanted: Wanted, now: Moment) -> Outlook {
+// The outlook of one that's underway. `stay` is its present one, and `on_route` has all of its
+// route's stays.
+fn outlook_while_waiting(
+  stay: Stay,
+  on_route: [Stay],
+  wanted: Wanted,
+  now: Moment,
+) -> OutlookReply {
   spec peers = on_route.filter(other => other.stage == stay.stage)
   spec waited = stay.here.time
   claim result.percentiles
@@ -94,7 +108,7 @@ fn outlook_from(stay: Stay, on_route: [Stay], wanted: Wanted, now: Moment) -> Ou
   claim result.percentiles.all(each => each.days != 0)
 
   at_stage = on_route.filter(other => other.stage == stay.stage)
-  Outlook {
+  OutlookReply {
     reference: stay.reference,
     as_of: now,
     status: :underway,

@@ -2,7 +2,7 @@
 part of forecasts
 
 // This has no counts, which would tell a customer how much the others ship.
-data Remaining {
+data RemainingReply {
   reference: Text,
   as_of: Moment,
   status: Status,
@@ -10,30 +10,30 @@ data Remaining {
   percentiles: List<Percentile>,
 }
 
-Remaining is Json { writes_null = true }
+RemainingReply is Json { writes_null = true }
 
-fn remaining(
+fn show_remaining(
   caller: SignedIn<Text>,
   request: Request,
   reference: Str,
   wanted: Wanted,
-) -> Remaining {
+) -> RemainingReply {
   now = Clock.now()
   database.read(request, state => {
     viewer = access.viewer_for(state, caller)
     viewer.permit(:forecast)
     shipment = access.shipment(state, viewer, reference).shipment
-    time_left(state, reference, shipment, wanted, now)
+    remaining_reply(state, reference, shipment, wanted, now)
   })
 }
 
-fn time_left(
+fn remaining_reply(
   state: State,
   reference: Str,
   shipment: Shipment,
   wanted: Wanted,
   now: Moment,
-) -> Remaining {
+) -> RemainingReply {
   spec on_route = transit.observations(access.standings_on(state, shipment.route, now))
   claim result.status == shipment.journey.status()
   claim if result.status is :delivered | :closed {
@@ -50,7 +50,7 @@ fn time_left(
   claim if result.days_underway is not none { result.percentiles.all(each => each.days != 0) }
 
   status = shipment.journey.status()
-  var reply = Remaining { reference, as_of: now, status, days_underway: none, percentiles: [] }
+  var reply = RemainingReply { reference, as_of: now, status, days_underway: none, percentiles: [] }
   if status is :delivered | :closed { return reply }
 
   var peers = transit.observations(access.standings_on(state, shipment.route, now))

@@ -15,21 +15,20 @@ StageTimes is Json { writes_null = true }
 
 spec fn StageTimes.stage(self) -> Stage { Stage { kind: @kind, place: @place } }
 
-data RouteStages is Json { route: Text, as_of: Moment, stages: List<StageTimes> }
+data StagesReply is Json { route: Text, as_of: Moment, stages: List<StageTimes> }
 
-fn route_stages(
-  caller: SignedIn<Text>,
-  request: Request,
-  code: Str,
-  wanted: Wanted,
-) -> RouteStages {
+fn show_stages(caller: SignedIn<Text>, request: Request, code: Str, wanted: Wanted) -> StagesReply {
   now = Clock.now()
   database.read(request, state => {
     access.viewer_for(state, caller).permit(:compare)
     route = error.found(state.routes.get(code))
-    on_route = access.stays_on(state, code, now)
-    RouteStages { route: code, as_of: now, stages: times_by_stage(on_route, route, wanted) }
+    stages_reply(state, code, route, wanted, now)
   })
+}
+
+fn stages_reply(state: State, code: Str, route: Route, wanted: Wanted, now: Moment) -> StagesReply {
+  on_route = access.stays_on(state, code, now)
+  StagesReply { route: code, as_of: now, stages: times_by_stage(on_route, route, wanted) }
 }
 
 fn times_by_stage(on_route: [Stay], route: Route, wanted: Wanted) -> List<StageTimes> {
