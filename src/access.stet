@@ -6,7 +6,7 @@ import error
 import server/http
 import server/private_rows { Private }
 import server/saved_state { Tx }
-import ./journey { Milestone }
+import ./journey { Journey, Milestone }
 import ./routes { Code }
 import ./paging { Page, Paging }
 import ./state { contents, Party, Shipment, State }
@@ -82,12 +82,18 @@ spec fn Seen.is_visible_in(self, state: State, party: Party) -> Bool {
     and @is_view_of(party, @reference, stored)
 }
 
+// This opens anyone's row, so it has to stay private. The claim in main.stet lists the functions
+// that may lead here.
+fn open(stored: Private<Shipment>) -> read Shipment {
+  stored.read(private_rows.read_as(stored.owner)) else panic("that's its owner")
+}
+
 // Returns none if the viewer may not see this shipment.
 pub fn read_shipment(viewer: Viewer, reference: Str, stored: Private<Shipment>) -> Seen? {
   claim (result is not none) == may_see(viewer.party, stored)
   claim if result is some(seen) { seen.is_view_of(viewer.party, reference, stored) }
 
-  shipment = stored.read(private_rows.read_as(stored.owner)) else panic("that's its owner")
+  shipment = open(stored)
   match viewer.party {
     :admin | :sales => Seen { reference, customer: stored.owner, shipment }
     :customer(company) if company == stored.owner => Seen {
@@ -145,12 +151,7 @@ pub fn standings_on(state: State, route: Str, now: Moment) -> List<Standing> {
   }
 
   state.references_on(route).map(reference => {
-    standing = state.shipments.read(reference, stored => {
-      shipment = stored.read(private_rows.read_as(stored.owner)) else panic("that's its owner")
-      transit.standing(shipment.journey, now)
-    })
-
-    standing else panic("the index has just found it")
+    read_journey(state, reference, journey => transit.standing(journey, now))
   })
 }
 
@@ -165,11 +166,13 @@ pub fn stays_on(state: State, route: Str, now: Moment) -> List<Stay> {
   })
 
   state.references_on(route).flat_map(reference => {
-    found = state.shipments.read(reference, stored => {
-      shipment = stored.read(private_rows.read_as(stored.owner)) else panic("that's its owner")
-      stays.of(reference, shipment.journey, now)
-    })
-
-    found else panic("the index has just found it")
+    read_journey(state, reference, journey => stays.of(reference, journey, now))
   })
+}
+
+// Reads a journey where it's stored, since copying each of a route's would be slow. Like `open`,
+// this doesn't ask who's looking, so it has to stay private.
+fn read_journey<T: Owned>(state: State, reference: Str, summarize: fn(Journey) -> T) -> T {
+  state.shipments.read(reference, stored => summarize(open(stored).journey))
+    else panic("the index has just found it")
 }
