@@ -7,8 +7,12 @@ part curve_steps, curve_survival
 import big { Integer }
 import json { Json }
 
-// A shipment either arrived after `time`, or was still underway when `time` had passed.
-pub data Observation { time: Duration, arrived: Bool } where time >= 0s
+// How long something was seen to last, such as a journey or a stay at one stage. If it's complete,
+// that's its whole length. Otherwise it lasted at least that long: it's still going on, its
+// tracking was closed, or its start was never reported.
+//
+// This module calls each complete observation an arrival. For a stay, that means moving on.
+pub data Observation { time: Duration, is_complete: Bool } where time >= 0s
 
 pub type Chance = Decimal(4) where 0 <= it <= 1
 pub type Percent = Int where 1 <= it <= 100
@@ -36,7 +40,7 @@ pub fn estimate(observations: [Observation]) -> List<Point> {
   claim every point in result { point.arrived > 0 or point.chance == 0 }
 
   all_times = sorted_times(observations)
-  arrival_times = sorted_times(observations.filter(each => each.arrived))
+  arrival_times = sorted_times(observations.filter(each => each.is_complete))
   longest = all_times.last() else return []
   last_day = longest.micros().ceil_div(24h.micros())
   chances = daily_chances(steps_of(observations), last_day)
@@ -61,7 +65,7 @@ pub fn estimate(observations: [Observation]) -> List<Point> {
 }
 
 spec fn is_counted(point: Point, observations: [Observation]) -> Bool {
-  point.arrived == observations.count(each => each.arrived and each.time <= point.day * 24h)
+  point.arrived == observations.count(each => each.is_complete and each.time <= point.day * 24h)
     and point.at_risk == observations.count(each => each.time > point.day * 24h)
 }
 
@@ -69,8 +73,8 @@ spec fn is_counted(point: Point, observations: [Observation]) -> Bool {
 // arrival for a shipment that has already been underway that long.
 pub fn beyond(observations: [Observation], elapsed: Duration) -> List<Observation> {
   require elapsed >= 0s
-  claim result.map(left => (left.time + elapsed, left.arrived))
-    == observations.filter(each => each.time > elapsed).map(each => (each.time, each.arrived))
+  claim result.map(left => (left.time + elapsed, left.is_complete))
+    == observations.filter(each => each.time > elapsed).map(each => (each.time, each.is_complete))
 
   // A shipment that's still underway is never told that it has no time left.
   claim every left in result { left.time > 0s }

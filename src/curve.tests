@@ -1,5 +1,5 @@
-fn arrived(time: Duration) -> Observation { Observation { time, arrived: true } }
-fn underway(time: Duration) -> Observation { Observation { time, arrived: false } }
+fn arrived(time: Duration) -> Observation { Observation { time, is_complete: true } }
+fn underway(time: Duration) -> Observation { Observation { time, is_complete: false } }
 
 test "it agrees with the published curve for Freireich's 6-MP trial" {
   ended = [6, 6, 6, 7, 10, 13, 16, 22, 23].map(days => arrived(days * 24h))
@@ -55,7 +55,7 @@ test "it agrees with the textbook" (drawn: List<(QuarterDays, Bool)>, percent: P
   shipments = drawn.first_items(40).map(((quarters, has_arrived)) => (quarters * 6, has_arrived))
   curve = estimate(shipments.map(((hours, has_arrived)) => Observation {
     time: hours * 1h,
-    arrived: has_arrived,
+    is_complete: has_arrived,
   }))
 
   var first_day: Int? = none
@@ -78,7 +78,7 @@ test "a shipment that's slower than all the rest never makes a route look faster
 ) {
   observations = drawn.map(((quarters, has_arrived)) => Observation {
     time: quarters * 6h,
-    arrived: has_arrived,
+    is_complete: has_arrived,
   })
 
   with_slow = estimate(observations + [underway(200h)])

@@ -11,11 +11,11 @@ fn steps_of(observations: [Observation]) -> List<Step> {
   // Each time of arrival has one step.
   claim is_in_order(result)
   claim every each in observations {
-    if each.arrived { result.any(step => step.time == each.time) }
+    if each.is_complete { result.any(step => step.time == each.time) }
   }
 
   all_times = sorted_times(observations)
-  arrival_times = sorted_times(observations.filter(each => each.arrived))
+  arrival_times = sorted_times(observations.filter(each => each.is_complete))
   var steps = List<Step>()
   for at, time in arrival_times {
     invariant if at == 0 {
@@ -38,7 +38,7 @@ fn steps_of(observations: [Observation]) -> List<Step> {
 
 spec fn counts_rightly(step: Step, observations: [Observation]) -> Bool {
   step.at_risk == observations.count(each => each.time >= step.time)
-    and step.arrivals == observations.count(each => each.arrived and each.time == step.time)
+    and step.arrivals == observations.count(each => each.is_complete and each.time == step.time)
 }
 
 spec fn is_in_order(steps: [Step]) -> Bool {
@@ -50,21 +50,21 @@ spec fn is_in_order(steps: [Step]) -> Bool {
 proof fn counts_split(observations: [Observation], time: Duration) {
   claim observations.count(each => each.time >= time)
     == observations.size - observations.count(each => each.time < time)
-  claim observations.count(each => each.arrived and each.time == time)
-    == observations.filter(each => each.arrived).count(each => each.time <= time)
-      - observations.filter(each => each.arrived).count(each => each.time < time)
+  claim observations.count(each => each.is_complete and each.time == time)
+    == observations.filter(each => each.is_complete).count(each => each.time <= time)
+      - observations.filter(each => each.is_complete).count(each => each.time < time)
 }
 
 proof fn counts_through(observations: [Observation], time: Duration) {
   claim observations.count(each => each.time > time)
     == observations.size - observations.count(each => each.time <= time)
-  claim observations.count(each => each.arrived and each.time <= time)
-    == observations.filter(each => each.arrived).count(each => each.time <= time)
+  claim observations.count(each => each.is_complete and each.time <= time)
+    == observations.filter(each => each.is_complete).count(each => each.time <= time)
 }
 
 proof fn no_chance_before_an_arrival(steps: [Step], observations: [Observation], time: Duration) {
   require every step in steps { counts_rightly(step, observations) }
-  claim observations.count(each => each.arrived and each.time <= time) > 0
+  claim observations.count(each => each.is_complete and each.time <= time) > 0
     or steps.count(step => step.time <= time) == 0
 }
 

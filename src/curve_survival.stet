@@ -72,8 +72,8 @@ spec fn Survival.follows(self, before: Survival, step: Step) -> Bool {
       == before.left * before.top.value() * @bottom.value() * (step.at_risk - step.arrivals)
 }
 
-// Multiplies the chance by the share that didn't arrive. Unless an unfinished shipment has dropped
-// out since the last step, the factors cancel, so finished shipments don't make the numbers grow.
+// Multiplies the chance by the share that didn't arrive. The factors cancel unless an incomplete
+// observation has dropped out since the last step, so complete ones don't make the numbers grow.
 fn Survival.apply(edit self, step: Step) {
   claim if (old @bottom).value() > 0 { @follows(old self, step) }
 

@@ -88,9 +88,9 @@ fn count(standings: [Standing]) -> Counts {
       + result.not_started
       + result.missing_start
     == standings.size
-  claim result.arrived == transit.observations(standings).count(seen => seen.arrived)
+  claim result.arrived == transit.observations(standings).count(seen => seen.is_complete)
   claim result.unfinished + result.missing_start + standings.count(each => each is :closed(some(_)))
-    == transit.observations(standings).count(seen => not seen.arrived)
+    == transit.observations(standings).count(seen => not seen.is_complete)
   claim result.closed == standings.count(each => each is :closed(_))
   claim result.missing_start == standings.count(each => each is :missing_start(_))
 

@@ -42,7 +42,7 @@ fn outlook_reply(
   spec standing = transit.standing(shipment.journey, now)
   claim if standing is :unfinished(_) {
     stays.of(reference, shipment.journey, now).last() is some(stay)
-      and not stay.here.arrived
+      and not stay.here.is_complete
       and not stay.is_closed
       and result
         == outlook_while_waiting(stay, access.stays_on(state, shipment.route, now), wanted, now)
@@ -97,7 +97,7 @@ fn outlook_while_waiting(
     == wanted.read_off(curve.estimate(stages.times_to_delivery(peers, waited)))
   claim result.days_waited is some(days) and days.units == waited.micros() * 100 / 24h.micros()
   claim result.overdue == curve.percentile(curve.estimate(peers.map(other => other.here)), 80)
-    .map(days => not stay.here.arrived and not stay.is_closed and waited > days * 24h)
+    .map(days => not stay.here.is_complete and not stay.is_closed and waited > days * 24h)
 
   // One that has waited longer than any other there isn't flattered by the rest of the route, and
   // none is said to be due in no time at all.

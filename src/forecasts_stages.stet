@@ -52,7 +52,7 @@ fn times_by_stage(on_route: [Stay], route: Route, wanted: Wanted) -> List<StageT
 fn times_at(stage: Stage, at_stage: [Stay], wanted: Wanted) -> StageTimes {
   spec lengths = curve.estimate(at_stage.map(stay => stay.here))
   claim result.stage() == stage and result.ended + result.waiting + result.closed == at_stage.size
-  claim result.ended == at_stage.count(stay => stay.here.arrived)
+  claim result.ended == at_stage.count(stay => stay.here.is_complete)
   claim result.closed == at_stage.count(stay => stay.is_closed)
   claim result.percentiles == wanted.read_off(lengths, verb: "move on")
   claim result.overdue
@@ -62,7 +62,7 @@ fn times_at(stage: Stage, at_stage: [Stay], wanted: Wanted) -> StageTimes {
   StageTimes {
     kind: stage.kind,
     place: stage.place,
-    ended: at_stage.count(stay => stay.here.arrived),
+    ended: at_stage.count(stay => stay.here.is_complete),
     waiting: at_stage.count(stay => stay.is_waiting()),
     closed: at_stage.count(stay => stay.is_closed),
     percentiles: wanted.read_off(points, verb: "move on"),

@@ -20,7 +20,7 @@ pub fn overdue(stays: [Stay], limit: Duration) -> List<Text> {
   claim every reference: Text {
     result.has(reference) == stays.any(
       stay => stay.reference == reference
-        and not stay.here.arrived
+        and not stay.here.is_complete
         and not stay.is_closed
         and stay.here.time > limit
     )
@@ -34,10 +34,10 @@ pub fn overdue(stays: [Stay], limit: Duration) -> List<Text> {
 
 // Times each shipment that stayed longer than `waited`, from when it had waited that long.
 pub fn times_to_delivery(stays: [Stay], waited: Duration) -> List<Observation> {
-  claim result.map(left => (left.time, left.arrived))
+  claim result.map(left => (left.time, left.is_complete))
     == stays
       .filter(stay => stay.here.time > waited)
-      .map(stay => (stay.onward.time - waited, stay.onward.arrived))
+      .map(stay => (stay.onward.time - waited, stay.onward.is_complete))
   claim every left in result { left.time > 0s }
 
   stays

@@ -9,8 +9,8 @@ import ./transit
 
 pub data Stage { kind: Kind, place: Place }
 
-// Both observations are timed from `since`. `here` arrives when the shipment moves on, and `onward`
-// when it's delivered. `is_closed` says that it was still here when its tracking ended.
+// Both observations are timed from `since`. `here` is complete once the shipment moves on, and
+// `onward` once it's delivered. `is_closed` says that it was still here when its tracking ended.
 pub data Stay {
   reference: Text,
   stage: Stage,
@@ -18,9 +18,9 @@ pub data Stay {
   here: Observation,
   onward: Observation,
   is_closed: Bool,
-} where here.time <= onward.time and not (is_closed and here.arrived)
+} where here.time <= onward.time and not (is_closed and here.is_complete)
 
-pub fn Stay.is_waiting(self) -> Bool { not @here.arrived and not @is_closed }
+pub fn Stay.is_waiting(self) -> Bool { not @here.is_complete and not @is_closed }
 
 // Returns a shipment's stays in order, as they stood at `now`.
 pub fn of(reference: Str, journey: Journey, now: Moment) -> List<Stay> {
@@ -31,10 +31,10 @@ pub fn of(reference: Str, journey: Journey, now: Moment) -> List<Stay> {
   spec cutoff = if journey.closed_at is some(closing) and closing < now { closing } else { now }
   claim result.sum(stay => stay.here.time.micros())
     == (standing.observation()?.time else 0s).micros()
-  claim result.count(stay => not stay.here.arrived and not stay.is_closed)
+  claim result.count(stay => not stay.here.is_complete and not stay.is_closed)
     == if standing is :unfinished(_) { 1 } else { 0 }
   claim every at, stay in result {
-    stay.here.arrived == (at + 1 < result.size or is_over)
+    stay.here.is_complete == (at + 1 < result.size or is_over)
       and stay.is_closed == (at + 1 == result.size and journey.closed_at is not none)
   }
 
@@ -61,8 +61,8 @@ pub fn of(reference: Str, journey: Journey, now: Moment) -> List<Stay> {
   }
 
   claim every stay in result {
-    stay.onward.arrived == is_over
-      and if stay.onward.arrived {
+    stay.onward.is_complete == is_over
+      and if stay.onward.is_complete {
         journey.delivery() is some(delivery) and stay.onward.time == delivery - stay.since
       } else {
         stay.onward.time == cutoff - stay.since
@@ -73,7 +73,7 @@ pub fn of(reference: Str, journey: Journey, now: Moment) -> List<Stay> {
 
   // A closed shipment never arrives, and never waits, so it can't be overdue.
   claim if journey.closed_at is not none {
-    every stay in result { not stay.onward.arrived and not stay.is_waiting() }
+    every stay in result { not stay.onward.is_complete and not stay.is_waiting() }
   }
 
   (end, is_delivered) = if journey.delivery() is some(at) and at <= now {
@@ -91,9 +91,9 @@ pub fn of(reference: Str, journey: Journey, now: Moment) -> List<Stay> {
       since,
       here: Observation {
         time: (left else end) - since,
-        arrived: left is not none or is_delivered,
+        is_complete: left is not none or is_delivered,
       },
-      onward: Observation { time: end - since, arrived: is_delivered },
+      onward: Observation { time: end - since, is_complete: is_delivered },
       is_closed: left is none and journey.closed_at is not none,
     }
   })

@@ -104,7 +104,7 @@ test "a closing only cuts the stays short, and they still add up to the time obs
     == of("S1", open, day(today)).map(stay => (stay.stage, stay.since))
   expect stays.sum(stay => stay.here.time.micros())
     == (transit.standing(closed, day(today)).observation()?.time else 0s).micros()
-  expect stays.all(stay => not stay.is_waiting() and not stay.onward.arrived)
+  expect stays.all(stay => not stay.is_waiting() and not stay.onward.is_complete)
 }
 
 test "where no stage is reported twice, the stays go from place to place as the legs do" (

@@ -53,9 +53,9 @@ proof fn lengths_add_up(stays: [Stay]) {
 }
 
 proof fn only_the_last_waits(stays: [Stay]) {
-  require every at in 0..stays.size - 1 { stays[at].here.arrived }
-  claim stays.count(stay => not stay.here.arrived and not stay.is_closed)
-    == if stays.last() is some(last) and not last.here.arrived and not last.is_closed {
+  require every at in 0..stays.size - 1 { stays[at].here.is_complete }
+  claim stays.count(stay => not stay.here.is_complete and not stay.is_closed)
+    == if stays.last() is some(last) and not last.here.is_complete and not last.is_closed {
       1
     } else {
       0

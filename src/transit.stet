@@ -16,14 +16,14 @@ pub type Standing =
 
 pub fn Standing.observation(self) -> Observation? {
   claim (result is none) == (self is :not_started | :closed(none))
-  claim (result is some(seen) and seen.arrived) == (self is :arrived(_))
+  claim (result is some(seen) and seen.is_complete) == (self is :arrived(_))
 
   match self {
     :not_started | :closed(none) => none
-    :arrived(time) => Observation { time, arrived: true }
+    :arrived(time) => Observation { time, is_complete: true }
     :unfinished(time) | :missing_start(time) | :closed(some(time)) => Observation {
       time,
-      arrived: false,
+      is_complete: false,
     }
   }
 }
@@ -57,7 +57,7 @@ pub fn standing(journey: Journey, now: Moment) -> Standing {
 
   // A closed one is never an arrival.
   claim (result is :closed(_)) == (journey.closed_at is not none)
-  claim if journey.closed_at is not none { result.observation()?.arrived != true }
+  claim if journey.closed_at is not none { result.observation()?.is_complete != true }
 
   // No shipment that has set out is left out, and each counts for as long as it was observed.
   claim (result.observation() is none) == journey.actuals.all(actual => actual.at > now)
@@ -149,7 +149,7 @@ pub proof fn counts_carry_over(standings: [Standing], times: [Observation], time
 
 pub proof fn non_arrivals_add_up(standings: [Standing], times: [Observation]) {
   require times == standings.filter_map(each => each.observation())
-  claim times.count(seen => not seen.arrived)
+  claim times.count(seen => not seen.is_complete)
     == standings.count(each => each is :unfinished(_))
       + standings.count(each => each is :missing_start(_))
       + standings.count(each => each is :closed(some(_)))
