@@ -26,10 +26,12 @@ spec fn Journey.is_valid_next(self, new: Milestone, now: Moment) -> Bool {
     and (new.estimated or (new.at <= now and @would_end_with_delivery(new)))
 }
 
-// The years 2000 to 9999 are 20 of the calendar's cycles of 146,097 days, and begin 10,957 days
-// after 1970 did.
+// Moments count from 1970. That's 30 years before 2000, and 7 of them were leap years.
+const days_to_2000 = 30 * 365 + 7
+
+// The years 2000 to 9999 are 20 of the calendar's cycles of 146,097 days.
 spec fn is_in_calendar(at: Moment) -> Bool {
-  10_957 * 24h.micros() <= at.micros() < (10_957 + 20 * 146_097) * 24h.micros()
+  days_to_2000 * 24h.micros() <= at.micros() < (days_to_2000 + 20 * 146_097) * 24h.micros()
 }
 
 spec fn Journey.has_room_for(self, new: Milestone) -> Bool {
@@ -48,7 +50,7 @@ spec fn Journey.would_end_with_delivery(self, new: Milestone) -> Bool {
 }
 
 spec fn Journey.is_valid_closing(self, at: Moment, now: Moment) -> Bool {
-  at.micros() >= 10_957 * 24h.micros()
+  at.micros() >= days_to_2000 * 24h.micros()
     and at <= now
     and (@closed_at is not none or not @actuals.is_empty())
     and every actual in @actuals { actual.kind is not :delivered and actual.at <= at }

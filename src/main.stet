@@ -18,7 +18,7 @@ import ./shipments
 import ./tracking
 import ./state { admin_role, database, State }
 
-// These are the only ways to look inside a saved shipment.
+// Apart from the table's indexes, these are the only ways to look inside a saved shipment.
 claim never uses private_rows.read_as except [
   access.read_shipment,
   access.standings_on,

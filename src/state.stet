@@ -50,7 +50,8 @@ pub type State {
   pub parties: store.Table<Text, Party> = store.Table(),  // by member id
   pub routes: store.Table<Text, Route, store.InMemory, RouteIndexes> = store.Table(),  // by code
 
-  // By reference. Only access.stet can look inside a row.
+  // By reference. Handlers can only look inside a row through access.stet. The rules and indexes
+  // in this file open rows for themselves.
   pub shipments: store.Table<Text, Private<Shipment>, store.InMemory, ShipmentIndexes> =
     store.Table(),
 }

@@ -82,7 +82,7 @@ pub fn of(reference: Str, journey: Journey, now: Moment) -> List<Stay> {
     (transit.tracked_until(journey, now), false)
   }
 
-  entries = entries_by(journey, now)
+  entries = stage_entries(journey, now)
   stays = List.filled_by(entries.size, at => {
     (since, left) = (entries[at].at, entries.get(at + 1)?.at)
     Stay {
@@ -119,8 +119,9 @@ fn stage_of(milestone: Milestone) -> Stage {
   Stage { kind: milestone.kind, place: milestone.place }
 }
 
-// Returns the milestones that enter a stage, which are the first that count of each kind and place.
-fn entries_by(journey: Journey, now: Moment) -> List<Milestone> {
+// Returns the milestones at which it had entered a stage by `now`, in order. Those are the first
+// that count of each kind and place.
+fn stage_entries(journey: Journey, now: Moment) -> List<Milestone> {
   claim is_by_time(result) and has_no_repeats(result)
   claim every entry in result {
     entry.at <= now and enters(journey.actuals, stage_of(entry), entry.at)
