@@ -4,7 +4,7 @@ part journey_reopening, journey_specs, journey_v1
 
 import json { Json }
 import server/store
-import ./routes { Code, Place }
+import ./routes { Code, Lane, Place }
 
 // Milestones at the same place and moment are taken to have happened in this order.
 pub type Kind = discharged | transferred | loaded | sailed | delivered
@@ -145,6 +145,8 @@ fn check_room(milestones: [Milestone], carrier: Str) {
     fail Refusal.too_many
   }
 }
+
+pub fn Journey.lane(self) -> Lane { Lane { origin: @origin, destination: @destination } }
 
 pub fn Journey.milestones(self) -> List<Milestone> { @actuals + @estimates }
 

@@ -2,7 +2,7 @@
 import json { Json }
 import ./journey { Journey, Milestone }
 import ./ordering
-import ./routes { Code }
+import ./routes { Code, Lane }
 
 // `start` is the last milestone in one place, and `end` is the first in the next, if one is known.
 pub data Leg { start: Milestone, end: Milestone? }
@@ -39,13 +39,16 @@ pub fn assemble(journey: Journey, carriers: [Code]) -> List<Leg> {
   }
 
   claim every leg in result {
-    every end in leg.ends() { not end.estimated or not has_sailed_from(journey, end.place) }
+    every end in leg.ends() {
+      not end.estimated or not has_sailed_from(journey.actuals, end.place)
+    }
   }
 
   is_delivered = journey.delivery() is not none
-  var timeline = ordering.as_traveled(journey.actuals, journey)
+  var timeline = ordering.as_traveled(journey.actuals, journey.lane())
   if not is_delivered {
-    timeline.append(plan_after(timeline.last(), journey, carriers))
+    track = Track { lane: journey.lane(), actuals: timeline }
+    timeline.append(plan_after(track, journey.estimates, carriers))
   }
 
   last = timeline.last() else return []
@@ -61,31 +64,34 @@ pub fn assemble(journey: Journey, carriers: [Code]) -> List<Leg> {
   legs
 }
 
-spec fn has_sailed_from(journey: Journey, place: Str) -> Bool {
-  any actual in journey.actuals { actual.kind is :sailed and actual.place == place }
+spec fn has_sailed_from(actuals: [Milestone], place: Str) -> Bool {
+  any actual in actuals { actual.kind is :sailed and actual.place == place }
 }
 
-// Returns the estimates that take the journey on from its latest actual milestone, if it has one.
-fn plan_after(latest: read Milestone?, journey: Journey, carriers: [Code]) -> List<Milestone> {
-  proved require (latest is none) == journey.actuals.is_empty()
+// Where a shipment has been so far. `actuals` are in the order traveled.
+data Track { lane: Lane, actuals: [Milestone] }
+
+fn Track.here(self) -> Str { @actuals.last()?.place else @lane.origin }
+
+// Returns the estimates that take the shipment on from the end of its track.
+fn plan_after(track: Track, estimates: [Milestone], carriers: [Code]) -> List<Milestone> {
   claim every estimate in result {
-    journey.estimates.has(estimate)
+    estimates.has(estimate)
       and carriers.has(estimate.carrier)
-      and not has_sailed_from(journey, estimate.place)
+      and not has_sailed_from(track.actuals, estimate.place)
   }
 
-  ahead = journey.estimates.filter(estimate => {
-    carriers.has(estimate.carrier)
-      and not (latest is some(actual) and is_overtaken(estimate, actual, journey))
-  })
+  ahead = estimates.filter(
+    estimate => carriers.has(estimate.carrier) and not track.has_overtaken(estimate)
+  )
 
   // Carriers revise estimates one at a time, so their times alone could send the journey back and
   // forth. It visits each place once, starting where it is, with the destination last.
-  here = latest?.place else journey.origin
-  visits = ordering.as_one_way(ahead, journey)
+  here = track.here()
+  visits = ordering.as_one_way(ahead, track.lane)
     .group_by(estimate => estimate.place)
     .values()
-    .sorted_by(visit => (visit[0].place != here, visit[0].place == journey.destination))
+    .sorted_by(visit => (visit[0].place != here, visit[0].place == track.lane.destination))
 
   // Without this step, the claim takes a long search.
   prove every visit in visits {
@@ -103,19 +109,20 @@ fn plan_after(latest: read Milestone?, journey: Journey, carriers: [Code]) -> Li
 }
 
 // An estimate that the actual milestones have overtaken would send the journey backward.
-fn is_overtaken(estimate: Milestone, latest: Milestone, journey: Journey) -> Bool {
+fn Track.has_overtaken(self, estimate: Milestone) -> Bool {
+  latest = @actuals.last() else return false
   estimate.at < latest.at
-    or journey.actuals.any(actual => actual.is_same_event(estimate))
-    or is_done_with(estimate.place, here: latest.place, journey)
+    or @actuals.any(actual => actual.is_same_event(estimate))
+    or @is_done_with(estimate.place)
 }
 
 // A shipment is done with the place where it is once it has sailed from there. No plan takes it
 // back to another where it has been, which always includes its origin, or on from its destination.
-fn is_done_with(place: Str, here: Str, journey: Journey) -> Bool {
-  if place == here {
-    return journey.actuals.any(actual => actual.kind is :sailed and actual.place == here)
+fn Track.is_done_with(self, place: Str) -> Bool {
+  if place == @here() {
+    return @actuals.any(actual => actual.kind is :sailed and actual.place == place)
   }
 
-  has_been_there = place == journey.origin or journey.actuals.any(actual => actual.place == place)
-  has_been_there or here == journey.destination
+  has_been_there = place == @lane.origin or @actuals.any(actual => actual.place == place)
+  has_been_there or @here() == @lane.destination
 }

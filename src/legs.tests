@@ -134,7 +134,7 @@ test "the completed legs visit each actual place, and estimates don't change the
 
 test "an estimate never undoes what has actually happened" (reports: List<Report>) {
   journey = drawn_journey(reports)
-  latest = ordering.as_traveled(journey.actuals, journey).last() else return
+  latest = ordering.as_traveled(journey.actuals, journey.lane()).last() else return
   ahead = legs_of(journey).filter(leg => leg.progress() is not :completed)
 
   // A shipment that has sailed isn't shown as waiting to.

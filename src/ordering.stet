@@ -1,23 +1,24 @@
 // Puts a journey's milestones in order. They go by time, but feeds that only have dates give many
 // ties, and those are settled so that the journey doesn't double back.
 import ./journey { Journey, Milestone }
+import ./routes { Lane }
 
 // The order of actual milestones, which the legs and the stays both follow.
-pub fn as_traveled(actuals: [Milestone], journey: Journey) -> List<Milestone> {
-  in_order(actuals, journey, traveled_turn)
+pub fn as_traveled(actuals: [Milestone], lane: Lane) -> List<Milestone> {
+  in_order(actuals, lane, traveled_turn)
 }
 
 // The order on a journey that never turns back, which is how estimates are read.
-pub fn as_one_way(milestones: [Milestone], journey: Journey) -> List<Milestone> {
-  in_order(milestones, journey, one_way_turn)
+pub fn as_one_way(milestones: [Milestone], lane: Lane) -> List<Milestone> {
+  in_order(milestones, lane, one_way_turn)
 }
 
 // All of a journey's milestones, as they're shown. Each estimate has its position in the one-way
 // order, and the actual ones fill the other positions as they were traveled. Both orders are by
 // time, so each position is filled from its own moment, and the whole list stays in time order.
 pub fn listing(journey: Journey) -> List<Milestone> {
-  var listed = as_one_way(journey.milestones(), journey), position = 0
-  for actual in take as_traveled(journey.actuals, journey) {
+  var listed = as_one_way(journey.milestones(), journey.lane()), position = 0
+  for actual in take as_traveled(journey.actuals, journey.lane()) {
     while listed[position].estimated { position += 1 }
     listed[position] = actual
     position += 1
@@ -59,11 +60,7 @@ fn rank_within_turn(clues: Clues, last_there: Milestone) -> (Int, Int, Str) {
   (along_the_way, -Int(last_there.kind), last_there.place[..])
 }
 
-fn in_order(
-  milestones: [Milestone],
-  journey: Journey,
-  turn_of: fn(Clues) -> Turn,
-) -> List<Milestone> {
+fn in_order(milestones: [Milestone], lane: Lane, turn_of: fn(Clues) -> Turn) -> List<Milestone> {
   claim every milestone in result { milestones.has(milestone) }
   claim is_permutation(result, milestones) and is_by_time(result)
 
@@ -78,7 +75,7 @@ fn in_order(
     invariant ordered.map(each => each.at)
       == moments[..at].flat_map(run => run).map(each => each.at)
 
-    previous_place = ordered.last()?.place else journey.origin
+    previous_place = ordered.last()?.place else lane.origin
 
     // A delivery is last of all, so it doesn't show where the shipment went next.
     next = (moments.get(at + 1) else []).filter(milestone => milestone.kind is not :delivered)
@@ -87,8 +84,8 @@ fn in_order(
     in_turn = tied.sorted_by(milestone => {
       clues = Clues {
         is_delivery: milestone.kind is :delivered,
-        is_at_origin: milestone.place == journey.origin,
-        is_at_destination: milestone.place == journey.destination,
+        is_at_origin: milestone.place == lane.origin,
+        is_at_destination: milestone.place == lane.destination,
         was_there_before: milestone.place == previous_place,
         is_there_next: next_places.has(milestone.place),
       }

@@ -33,5 +33,5 @@ test "every milestone is listed by time, and the actual ones as in the legs" (
   expect listed.map(each => each.at).is_sorted()
   expect listed.sorted_by(each => each.id[..])
     == journey.milestones().sorted_by(each => each.id[..])
-  expect listed.filter(each => not each.estimated) == as_traveled(journey.actuals, journey)
+  expect listed.filter(each => not each.estimated) == as_traveled(journey.actuals, journey.lane())
 }

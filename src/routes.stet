@@ -16,6 +16,8 @@ fn is_code(text: Str) -> Bool {
 
 pub type Stops = List<Place> where it.size <= 20, "must have at most 20 places"
 
-// One way of serving a lane, which is an origin and a destination.
+pub data Lane { origin: Str, destination: Str }
+
+// One way of serving a lane.
 pub data Route { origin: Place, via: Stops = [], destination: Place }
 pub Route is Json

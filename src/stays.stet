@@ -133,7 +133,8 @@ fn stage_entries(journey: Journey, now: Moment) -> List<Milestone> {
     }
   }
 
-  timeline = ordering.as_traveled(journey.actuals.filter(actual => actual.at <= now), journey)
+  timeline =
+    ordering.as_traveled(journey.actuals.filter(actual => actual.at <= now), journey.lane())
   var entries = List<Milestone>(), entered = Set<Stage>()
   for at, milestone in timeline {
     invariant every known: Stage {
