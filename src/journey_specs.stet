@@ -1,5 +1,5 @@
-// The rules for milestones and closings as NOTES.md gives them. They share no helper and no limit
-// with the code, so that one slip can't change both.
+// The rules for milestones and closings as README.md and NOTES.md give them. They share no helper
+// and no limit with the code, so that one slip can't change both.
 part of journey
 
 spec fn says_the_same(a: Milestone, b: Milestone) -> Bool {

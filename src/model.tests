@@ -1,5 +1,5 @@
-// A slow, plain model of the service, written from SPEC.md and NOTES.md. It imports none of the
-// code that it checks. scenes/histories.tests compares it with the server.
+// A slow, plain model of the service, written from SPEC.md, README.md and NOTES.md. It imports none
+// of the code that it checks. scenes/histories.tests compares it with the server.
 import json { Json }
 
 pub data Event {
